@@ -1,0 +1,77 @@
+// A number of diapers for each item. It serves for what a shelf holds, and for a change to that.
+import ./goods { Item, Lot }
+import ./names { Name }
+
+pub type Tally { diapers: Map<Item, Int> = Map() }
+
+pub fn Tally.new() -> Tally {
+  claim every item: Item { result.get(item) == 0 }
+  claim every size: Name { result.total(size) == 0 }
+
+  Tally {}
+}
+
+pub fn Tally.of(lots: [Lot]) -> Tally {
+  claim every item: Item {
+    result.get(item)
+      == lots.sum(lot => if lot.item == item { lot.units * lot.item.pack } else { 0 })
+  }
+
+  claim every size: Name {
+    result.total(size)
+      == lots.sum(lot => if lot.item.size == size { lot.units * lot.item.pack } else { 0 })
+  }
+
+  var tally = Tally.new()
+  for lot in lots { tally.add(lot.item, lot.diapers()) }
+  tally
+}
+
+pub fn Tally.get(self, item: Item) -> Int { @diapers.get(item) else 0 }
+
+// The diapers of one size, whether they're loose or in cases.
+pub spec fn Tally.total(self, size: Name) -> Int {
+  @diapers.entry_list().sum(entry => if entry.key.size == size { entry.value } else { 0 })
+}
+
+// Lists the items that aren't at zero, by size and then by pack.
+pub fn Tally.items(self) -> List<Item> {
+  @diapers.filter_map((item, diapers) => if diapers != 0 { item } else { none }).sorted()
+}
+
+pub fn Tally.add(edit self, item: Item, diapers: Int) {
+  claim @get(item) == (old self).get(item) + diapers
+  claim every other: Item { other == item or @get(other) == (old self).get(other) }
+  claim every size: Name {
+    @total(size) == (old self).total(size) + if item.size == size { diapers } else { 0 }
+  }
+
+  @diapers.get_or_insert(item, 0) += diapers
+}
+
+pub fn Tally.add_all(edit self, other: Tally) {
+  claim every item: Item { @get(item) == (old self).get(item) + other.get(item) }
+  claim every size: Name { @total(size) == (old self).total(size) + other.total(size) }
+
+  for item, diapers in other.diapers { @add(item, diapers) }
+}
+
+pub fn Tally.minus(self, other: Tally) -> Tally {
+  claim every item: Item { result.get(item) == @get(item) - other.get(item) }
+  claim every size: Name { result.total(size) == @total(size) - other.total(size) }
+
+  var difference = copy self
+  for item, diapers in other.diapers { difference.add(item, -diapers) }
+  difference
+}
+
+pub Tally is Shown {
+  fn text(self) -> Text {
+    items = @items()
+    if items.is_empty() {
+      "nothing"
+    } else {
+      items.map(item => item.describe(@get(item))).join(" ")
+    }
+  }
+}
