@@ -23,6 +23,10 @@ pub data Lot { item: Item, units: Units }
 
 pub fn Lot.diapers(self) -> Int { @units * @item.pack }
 
+pub spec fn diapers_of(lots: [Lot], size: Name) -> Int {
+  lots.sum(lot => if lot.item.size == size { lot.units * lot.item.pack } else { 0 })
+}
+
 pub Lot is Shown {
   fn text(self) -> Text { @item.describe(@diapers()) }
 }

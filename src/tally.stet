@@ -1,5 +1,5 @@
 // A number of diapers for each item. It serves for what a shelf holds, and for a change to that.
-import ./goods { Item, Lot }
+import ./goods { Item, Lot, diapers_of }
 import ./names { Name }
 
 pub type Tally { diapers: Map<Item, Int> = Map() }
@@ -17,10 +17,7 @@ pub fn Tally.of(lots: [Lot]) -> Tally {
       == lots.sum(lot => if lot.item == item { lot.units * lot.item.pack } else { 0 })
   }
 
-  claim every size: Name {
-    result.total(size)
-      == lots.sum(lot => if lot.item.size == size { lot.units * lot.item.pack } else { 0 })
-  }
+  claim every size: Name { result.total(size) == diapers_of(lots, size) }
 
   var tally = Tally.new()
   for lot in lots { tally.add(lot.item, lot.diapers()) }

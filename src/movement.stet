@@ -1,0 +1,50 @@
+// The ways in which diapers come, go and change places.
+import ./goods { Item, Lot, diapers_of }
+import ./names { Name }
+import ./tally { Tally }
+
+pub type Action = deliver | handout | open | move(to: Name)
+
+pub data Movement { action: Action, shelf: Name, lots: List<Lot> }
+
+// The other shelf that a move changes.
+pub fn Movement.destination(self) -> Name? {
+  if @action is :move(to) { to } else { none }
+}
+
+// What the movement does to its own shelf. A move's destination gains the lots.
+pub fn Movement.change(self) -> Tally {
+  claim if @action is :open {
+    every size: Name { result.total(size) == 0 }
+  }
+
+  goods = Tally.of(@lots)
+  match @action {
+    :deliver => goods
+    :handout | :move(_) => Tally.new().minus(goods)
+    :open => unpacked(@lots).minus(goods)
+  }
+}
+
+fn unpacked(lots: [Lot]) -> Tally {
+  claim every size: Name { result.total(size) == diapers_of(lots, size) }
+
+  var loose = Tally.new()
+  for lot in lots {
+    loose.add(Item { size: lot.item.size, pack: 1 }, lot.diapers())
+  }
+
+  loose
+}
+
+pub Movement is Shown {
+  fn text(self) -> Text {
+    goods = @lots.map(lot => "{lot}").join(" ")
+    match @action {
+      :deliver => "delivered {goods} to {@shelf}"
+      :handout => "handed out {goods} from {@shelf}"
+      :open => "opened {goods} on {@shelf}"
+      :move(to) => "moved {goods} from {@shelf} to {to}"
+    }
+  }
+}
