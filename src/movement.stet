@@ -1,4 +1,5 @@
 // The ways in which diapers come, go and change places.
+import json { Json }
 import ./goods { Item, Lot, diapers_of }
 import ./names { Name }
 import ./tally { Tally }
@@ -6,6 +7,8 @@ import ./tally { Tally }
 pub type Action = deliver | handout | open | move(to: Name)
 
 pub data Movement { action: Action, shelf: Name, lots: List<Lot> }
+
+pub Movement is Json
 
 // The other shelf that a move changes.
 pub fn Movement.destination(self) -> Name? {
