@@ -36,6 +36,13 @@ pub fn Tally.items(self) -> List<Item> {
   @diapers.filter_map((item, diapers) => if diapers != 0 { item } else { none }).sorted()
 }
 
+// The diapers of each size that has an item, in order.
+pub fn Tally.by_size(self) -> Map<Name, Int> {
+  var sizes = Map<Name, Int>()
+  for item in @items() { sizes.get_or_insert(item.size, 0) += @get(item) }
+  sizes
+}
+
 pub fn Tally.add(edit self, item: Item, diapers: Int) {
   claim @get(item) == (old self).get(item) + diapers
   claim every other: Item { other == item or @get(other) == (old self).get(other) }

@@ -1,0 +1,25 @@
+// The command line. The comments on these types are the text of --help.
+import cli
+import ./goods { Lot }
+import ./names { Name }
+
+// Keeps a diaper bank's books, and counts its shelves while orders are still being filled.
+// Goods are written as 4:3x120 (3 cases of 120 in size 4) or 4:37 (37 loose).
+pub data Options {
+  dir: cli.File?,  // the journal's folder (default: $STOCKTAKE_DIR, or else ./books)
+  command: Command,
+}
+
+pub type Command =
+  | add_shelf(shelves: Names)                 // add empty shelves
+  | deliver(shelf: Name, goods: Goods)        // record a delivery to a shelf
+  | handout(shelf: Name, goods: Goods)        // record what was taken for an order
+  | open(shelf: Name, cases: Goods)           // record that cases were opened
+  | move(from: Name, to: Name, goods: Goods)  // record a move between shelves
+  | stock                                     // show what the books have on each shelf
+  | log                                       // show the journal
+
+pub type Names = List<Name> where it.size > 0
+pub type Goods = List<Lot> where it.size > 0
+
+pub Options is cli.Cli { dir as "--dir FOLDER", command as "COMMAND" }
