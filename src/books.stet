@@ -1,14 +1,25 @@
 // The books of the whole diaper bank. They're rebuilt by applying the journal's events in order, so
 // nothing here may read a clock or a file.
+import ./goods { Lot }
 import ./movement { Movement }
 import ./names { Name }
 import ./refusal { Refusal }
-import ./shelf { Shelf }
+import ./shelf { Change, Shelf }
 import ./tally { Tally }
 
-pub type Event = shelves_added(List<Name>) | moved(Movement)
+pub type Event =
+  | shelves_added(List<Name>)
+  | moved(Movement)
+  | begun
+  | started(shelf: Name, again: Bool)
+  | finished(shelf: Name, count: Int, found: List<Lot>)
+  // This one event makes every adjustment, so a crash can't leave some of them made.
+  | closed(is_partial: Bool)
 
-pub type Books { pub readonly shelves: Map<Name, Shelf> = Map() }
+pub type Books {
+  pub readonly shelves: Map<Name, Shelf> = Map(),
+  pub readonly is_stocktake_open: Bool = false,
+}
 
 pub fn Books.new() -> Books { Books {} }
 
@@ -17,7 +28,8 @@ spec fn Books.total(self, size: Name) -> Int {
   @shelves.values().sum(shelf => shelf.stock.total(size))
 }
 
-pub fn Books.apply(edit self, event: Event) {
+// Applies the event in the journal's entry with this number.
+pub fn Books.apply(edit self, entry: Int, event: Event) {
   // Opening a case or moving it never changes the number of diapers of any size.
   claim if event is :moved(movement) and movement.action is :open | :move(_) {
     every size: Name { @total(size) == (old self).total(size) }
@@ -25,7 +37,20 @@ pub fn Books.apply(edit self, event: Event) {
 
   match event {
     :shelves_added(names) => @add_shelves(names)
-    :moved(movement) => @record(movement)
+    :moved(movement) => @record(entry, movement)
+    :begun => {
+      if @is_stocktake_open { fail Refusal.stocktake_open }
+      @is_stocktake_open = true
+    }
+    :started(name, again) => {
+      @check_countable(name)
+      @shelves[name].start(entry, again)
+    }
+    :finished(name, count, found) => {
+      @check_countable(name)
+      @shelves[name].finish(count, Tally.of(found))
+    }
+    :closed(is_partial) => @close(is_partial)
   }
 }
 
@@ -38,7 +63,7 @@ fn Books.add_shelves(edit self, names: [Name]) {
 }
 
 // A shelf may go below zero. The books are what's in doubt, and the diapers have left either way.
-fn Books.record(edit self, movement: Movement) {
+fn Books.record(edit self, entry: Int, movement: Movement) {
   claim if fails { identical(self, old self) }
 
   @check_shelf(movement.shelf)
@@ -49,12 +74,27 @@ fn Books.record(edit self, movement: Movement) {
   if movement.destination() is some(to) {
     @check_shelf(to)
     if to == movement.shelf { fail Refusal.same_shelf }
-    @shelves[to].record(Tally.of(movement.lots))
+    @shelves[to].record(Change { entry, movement, amount: Tally.of(movement.lots) })
   }
 
-  @shelves[movement.shelf].record(movement.change())
+  @shelves[movement.shelf].record(Change { entry, movement, amount: movement.change() })
 }
 
-pub fn Books.check_shelf(self, name: Name) {
+fn Books.close(edit self, is_partial: Bool) {
+  if not @is_stocktake_open { fail Refusal.no_stocktake }
+  unsettled = @names().filter(name => @shelves[name].adjustment() is none)
+  if not is_partial and not unsettled.is_empty() { fail Refusal.unsettled(unsettled) }
+  for _, edit shelf in @shelves { shelf.close() }
+  @is_stocktake_open = false
+}
+
+pub fn Books.names(self) -> List<Name> { @shelves.keys().sorted() }
+
+fn Books.check_shelf(self, name: Name) {
   if not @shelves.has(name) { fail Refusal.unknown_shelf(name) }
+}
+
+fn Books.check_countable(self, name: Name) {
+  if not @is_stocktake_open { fail Refusal.no_stocktake }
+  @check_shelf(name)
 }

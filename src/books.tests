@@ -3,13 +3,13 @@ import ./samples { lots, name }
 
 fn two_shelves() -> Books {
   var books = Books.new()
-  books.apply(:shelves_added([name("A"), name("B")]))
+  books.apply(0, :shelves_added([name("A"), name("B")]))
   books.act(:deliver, "A", "4:3x120 4:10")
   books
 }
 
 fn Books.act(edit self, action: Action, shelf: Str, goods: Str) {
-  @apply(:moved(Movement { action, shelf: name(shelf), lots: lots(goods) }))
+  @apply(0, :moved(Movement { action, shelf: name(shelf), lots: lots(goods) }))
 }
 
 fn Books.on(self, shelf: Str) -> Text { "{@shelves[name(shelf)].stock}" }
@@ -35,6 +35,74 @@ test "a movement that makes no sense is refused" {
 
 test "adding a shelf again doesn't empty it" {
   var books = two_shelves()
-  expect books.apply(:shelves_added([name("C"), name("a")])) fails :shelf_exists(_)
+  expect books.apply(0, :shelves_added([name("C"), name("a")])) fails :shelf_exists(_)
   expect books == two_shelves()
+}
+
+fn in_stocktake() -> Books {
+  var books = two_shelves()
+  books.apply(0, :begun)
+  books
+}
+
+fn Books.start(edit self, count: Int, shelf: Str, again: Bool = false) {
+  @apply(count, :started(name(shelf), again))
+}
+
+fn Books.finish(edit self, count: Int, shelf: Str, found: Str) {
+  @apply(0, :finished(name(shelf), count, lots(found)))
+}
+
+test "a count adjusts the stock at the close, once, and keeps what moved after it" {
+  var books = in_stocktake()
+  books.act(:handout, "A", "4:1")
+  books.start(1, "A")
+  books.act(:deliver, "B", "3:5")
+  books.finish(1, "A", "4:2x120 4:12")
+  books.act(:handout, "A", "4:1x120")
+  expect books.on("A") == "4:9 4:2x120"
+
+  expect books.apply(0, :closed(false)) fails Refusal.unsettled([name("B")])
+  books.apply(0, :closed(true))
+  expect books.on("A") == "4:12 4:1x120" and books.on("B") == "3:5"
+
+  expect books.apply(0, :closed(true)) fails :no_stocktake
+  books.apply(0, :begun)
+  books.apply(0, :closed(true))
+  expect books.on("A") == "4:12 4:1x120"
+}
+
+test "a count isn't accepted if anything moved during it, even if it was put back" {
+  var books = in_stocktake()
+  books.start(1, "A")
+  books.start(2, "B")
+  books.act(:move(name("B")), "A", "4:1x120")
+  books.act(:move(name("A")), "B", "4:1x120")
+  books.finish(1, "A", "")
+  books.finish(2, "B", "4:7")
+  books.apply(0, :closed(true))
+  expect books.on("A") == "4:10 4:3x120" and books.on("B") == "nothing"
+}
+
+test "a recount replaces the count before it, whose figures can't be used any more" {
+  var books = in_stocktake()
+  books.start(1, "A")
+  expect books.start(2, "A") fails :being_counted(1)
+  books.start(2, "A", again: true)
+  expect books.finish(1, "A", "4:1") fails :no_such_count(1)
+  books.finish(2, "A", "4:2")
+  expect books.finish(2, "A", "4:2") fails :already_finished(2)
+  expect books.start(3, "A") fails :already_counted(2)
+  books.start(3, "A", again: true)
+  books.finish(3, "A", "4:3")
+  books.apply(0, :closed(true))
+  expect books.on("A") == "4:3"
+}
+
+test "counting needs an open stocktake" {
+  var books = two_shelves()
+  expect books.start(1, "A") fails :no_stocktake
+  books.apply(0, :begun)
+  expect books.apply(0, :begun) fails :stocktake_open
+  expect books.start(1, "C") fails :unknown_shelf(_)
 }

@@ -22,5 +22,7 @@ pub Name is FromText {
   }
 }
 
+pub fn join(names: [Name]) -> Text { names.map(name => name.text).join(" ") }
+
 expect Name.read("2t-3t") is some(name) and "{name}" == "2T-3T"
 expect Name.read(each("", "a b", "../a", "é", "a".repeat(41))) is none

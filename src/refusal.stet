@@ -1,7 +1,18 @@
 // The reasons why something can't be recorded, in a volunteer's words.
 import ./names { Name }
 
-pub type Refusal = unknown_shelf(Name) | shelf_exists(Name) | same_shelf | not_a_case
+pub type Refusal =
+  | unknown_shelf(Name)
+  | shelf_exists(Name)
+  | same_shelf
+  | not_a_case
+  | no_stocktake
+  | stocktake_open
+  | being_counted(Int)
+  | already_counted(Int)
+  | no_such_count(Int)
+  | already_finished(Int)
+  | unsettled(List<Name>)
 
 pub Refusal is Shown {
   fn text(self) -> Text {
@@ -10,6 +21,14 @@ pub Refusal is Shown {
       :shelf_exists(shelf) => "there's already a shelf {shelf}"
       :same_shelf => "a move needs two different shelves"
       :not_a_case => "only cases can be opened, such as 4:1x120"
+      :no_stocktake => "no stocktake is open. To open one: begin"
+      :stocktake_open => "a stocktake is already open"
+      :being_counted(count) => "count {count} is under way there. To start over, add --again"
+      :already_counted(count) => "count {count} was accepted there. To withdraw it, add --again"
+      :no_such_count(count) => "{count} isn't that shelf's current count. See status"
+      :already_finished(count) => "count {count} has already been finished"
+      :unsettled(shelves) =>
+        "no count is accepted for {names.join(shelves)}. To close without them, add --partial"
     }
   }
 }

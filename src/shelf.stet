@@ -1,20 +1,72 @@
-// One shelf's books.
+// One shelf's books, and its count in the open stocktake.
+//
+// A count doesn't replace the stock. It's compared with what the books had when it was made, and
+// the difference is added at the close, so whatever has moved since then stays moved.
 import ./goods { Item }
+import ./movement { Movement }
 import ./names { Name }
+import ./refusal { Refusal }
 import ./tally { Tally }
 
-pub type Shelf { pub readonly stock: Tally }
+// What the movement in a journal entry did to this shelf.
+pub data Change { entry: Int, movement: Movement, amount: Tally }
 
-pub fn Shelf.new() -> Shelf { Shelf { stock: Tally.new() } }
+pub type Stage = counting | finished(found: Tally)
 
-pub fn Shelf.record(edit self, change: Tally) {
+pub data Count {
+  number: Int,  // The journal entry that started it.
+  stage: Stage,
+  expected: Tally,         // What the shelf should have held, leaving out the overlaps.
+  overlaps: List<Change>,  // The movements that the counter may or may not have seen.
+}
+
+pub fn Count.is_accepted(self) -> Bool { @stage is :finished(_) and @overlaps.is_empty() }
+
+pub type Shelf { pub readonly stock: Tally, pub readonly count: Count? }
+
+pub fn Shelf.new() -> Shelf { Shelf { stock: Tally.new(), count: none } }
+
+pub fn Shelf.record(edit self, change: Change) {
   claim every item: Item {
-    @stock.get(item) == (old @stock).get(item) + change.get(item)
+    @stock.get(item) == (old @stock).get(item) + change.amount.get(item)
   }
 
   claim every size: Name {
-    @stock.total(size) == (old @stock).total(size) + change.total(size)
+    @stock.total(size) == (old @stock).total(size) + change.amount.total(size)
   }
 
-  @stock.add_all(change)
+  @stock.add_all(change.amount)
+  if edit @count is some(count) and count.stage is :counting { count.overlaps.push(change) }
+}
+
+// It takes `again` to throw away a count that's accepted, or that someone may still be making.
+pub fn Shelf.start(edit self, number: Int, again: Bool) {
+  if not again and @count is some(count) {
+    if count.is_accepted() { fail Refusal.already_counted(count.number) }
+    if count.stage is :counting { fail Refusal.being_counted(count.number) }
+  }
+
+  @count = Count { number, stage: :counting, expected: @stock, overlaps: [] }
+}
+
+// The number keeps one volunteer's figures from being tied to another's later start.
+pub fn Shelf.finish(edit self, number: Int, found: Tally) {
+  edit count = @count else fail Refusal.no_such_count(number)
+  if count.number != number { fail Refusal.no_such_count(number) }
+  match count.stage {
+    :counting => count.stage = :finished(found)
+    :finished(_) => fail Refusal.already_finished(number)
+  }
+}
+
+// What closing will add to the stock. It's none unless the shelf has an accepted count.
+pub fn Shelf.adjustment(self) -> Tally? {
+  count = try @count
+  :finished(found) = count.stage else return none
+  if count.overlaps.is_empty() { found.minus(count.expected) } else { none }
+}
+
+pub fn Shelf.close(edit self) {
+  if @adjustment() is some(adjustment) { @stock.add_all(adjustment) }
+  @count = none
 }

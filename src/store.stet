@@ -30,7 +30,7 @@ fn check_exists(folder: Path) {
 fn replay(contents: [u8], visit: fn(Entry)) -> (Books, journal.End) {
   var books = Books.new()
   end = journal.parse(contents, entry => {
-    books.apply(entry.event) catch _ { fail Damaged { entry: entry.number } }
+    books.apply(entry.number, entry.event) catch _ { fail Damaged { entry: entry.number } }
     visit(entry)
   })
 
@@ -57,7 +57,7 @@ pub fn record(folder: Path, event: Event) -> (Int, Books) {
   log.sync()
   (replayed, end) = replay(log.file.read_all(), _ => {})
   var books = replayed
-  books.apply(event)
+  books.apply(end.next_number, event)
   append(edit log, journal.addition(end, Entry { number: end.next_number, at: Clock.now(), event }))
   (end.next_number, books)
 }

@@ -4,15 +4,17 @@ import zone { Zone }
 import ./books { Books, Event }
 import ./journal { Entry }
 import ./movement { Movement }
-import ./names { Name }
+import ./names
 import ./tally { Tally }
-
-pub fn names_text(names: [Name]) -> Text { names.map(name => "{name}").join(" ") }
 
 fn describe(event: Event) -> Text {
   match event {
-    :shelves_added(names) => "added {names_text(names)}"
+    :shelves_added(shelves) => "added {names.join(shelves)}"
     :moved(movement) => "{movement}"
+    :begun => "began a stocktake"
+    :started(shelf, _) => "started counting {shelf}"
+    :finished(shelf, count, found) => "finished count {count} of {shelf}: {Tally.of(found)}"
+    :closed(_) => "closed the stocktake"
   }
 }
 
@@ -39,7 +41,7 @@ pub fn movement_warnings(books: Books, movement: Movement) -> Text {
 
 pub fn stock(books: Books) -> Text {
   var shelves: List<List<Text>> = [["Shelf", "Holds"]], all = Tally.new()
-  for name in books.shelves.keys().sorted() {
+  for name in books.names() {
     held = books.shelves[name].stock
     shelves.push(["{name}", "{held}"])
     all.add_all(held)
