@@ -12,14 +12,11 @@ import ./store
 import ./views
 
 fn record(folder: Path, event: Event) -> Text {
-  (number, _) = store.record(folder, event)
-  views.receipt(number, event)
+  (number, books) = store.record(folder, event)
+  views.receipt(number, event, books)
 }
 
-fn record_movement(folder: Path, movement: Movement) -> Text {
-  (number, books) = store.record(folder, :moved(movement))
-  views.receipt(number, :moved(movement)) + views.movement_warnings(books, movement)
-}
+fn record_movement(folder: Path, movement: Movement) -> Text { record(folder, :moved(movement)) }
 
 fn show_log(folder: Path) -> Text {
   local = zone.local(system.time_zone())
@@ -40,6 +37,11 @@ fn run(folder: Path, command: Command) -> Text {
     :handout(shelf, lots) => record_movement(folder, Movement { action: :handout, shelf, lots })
     :open(shelf, lots) => record_movement(folder, Movement { action: :open, shelf, lots })
     :move(shelf, to, lots) => record_movement(folder, Movement { action: :move(to), shelf, lots })
+    :begin => record(folder, :begun)
+    :start(shelf, options) => record(folder, :started(shelf, options.again))
+    :finish(shelf, count, options) => record(folder, :finished(shelf, count, options.found))
+    :status => views.status(store.load(folder, _ => {}))
+    :close(options) => record(folder, :closed(options.partial))
     :stock => views.stock(store.load(folder, _ => {}))
     :log => show_log(folder)
   }

@@ -71,10 +71,73 @@ test "a damaged journal is neither used nor added to" with scenarios {
   })
 }
 
+// The journal has three entries when the scene begins.
+fn with_stocktake(scene: fn()) {
+  with_bank(() => {
+    _ = ok("begin")
+    scene()
+  })
+}
+
+test "a stocktake from start to close, with a recount" with scenarios {
+  with_stocktake(() => {
+    expect ok("start A") == "#4 started counting A\nWhen you've counted it: finish A 4 GOODS...\n"
+    expect ok("handout A 3:10")
+      == "#5 handed out 3:10 from A\nA is being counted. Tell the counter about this.\n"
+    expect ok("finish A 4 4:2x120 3:50").contains("A: needs a recount")
+    expect ok("status").starts_with("""
+      Shelf  Count  Status
+      A      4      needs a recount, since the shelf changed during the count
+      B      -      not counted
+
+      The count of A overlaps:
+        #5 handed out 3:10 from A
+      To recount: start A
+
+      """)
+    expect run_command("close")
+      == refused("no count is accepted for A B. To close without them, add --partial")
+
+    _ = ok("start A")
+    expect ok("finish A 7 4:2x120 3:40") == """
+      #8 finished count 7 of A: 3:40 4:2x120
+      A: accepted, with an adjustment of 4:-1x120.
+
+      """
+    _ = ok("start B")
+    expect run_command(each("finish B 9", "finish B 9 4:1 --empty")).exit_code == 2
+    expect ok("finish B 9 --empty").ends_with("B: accepted, and agrees with the books.\n")
+    _ = ok("handout A 3:15")
+    _ = ok("close")
+    expect ok("stock").contains("A      3:25 4:2x120\n")
+    expect ok("status") == "No stocktake is open.\n"
+  })
+}
+
+// Both shelves have an accepted count that differs from the books.
+fn with_counts(scene: fn()) {
+  with_stocktake(() => {
+    for command in ["start A", "start B", "finish A 4 4:2x120 3:45", "finish B 5 4:1x120"] {
+      _ = ok(command)
+    }
+
+    scene()
+  })
+}
+
+test "whatever fails, a close adjusts every shelf once or none" with scenarios {
+  with_counts(() => {
+    check_all_or_nothing("close", reads: ["stock", "status"], ignored_files: ["books/journal"])
+  })
+}
+
 table Concurrent | arguments: Str {
   add_shelf      | "add-shelf C"
   handout        | "handout A 3:30"
   move           | "move A B 4:1x120"
+  recount        | "start A --again"
+  finish         | "finish A 8 3:7"
+  close          | "close --partial"
   stock          | "stock"
 }
 
@@ -82,7 +145,10 @@ test "two commands at once act as if one ran after the other" (
   first: Concurrent,
   second: Concurrent,
 ) with scenarios {
-  with_bank(() => check_concurrent(first.arguments, second.arguments, reads: ["stock"]))
+  with_counts(() => {
+    _ = ok("start A --again")
+    check_concurrent(first.arguments, second.arguments, reads: ["stock", "status"])
+  })
 }
 
 test "whatever fails, a move changes both shelves or neither" with scenarios {

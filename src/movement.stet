@@ -15,6 +15,10 @@ pub fn Movement.destination(self) -> Name? {
   if @action is :move(to) { to } else { none }
 }
 
+pub fn Movement.shelves(self) -> List<Name> {
+  if @destination() is some(to) { [@shelf, to] } else { [@shelf] }
+}
+
 // What the movement does to its own shelf. A move's destination gains the lots.
 pub fn Movement.change(self) -> Tally {
   claim if @action is :open {

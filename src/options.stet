@@ -16,10 +16,29 @@ pub type Command =
   | handout(shelf: Name, goods: Goods)        // record what was taken for an order
   | open(shelf: Name, cases: Goods)           // record that cases were opened
   | move(from: Name, to: Name, goods: Goods)  // record a move between shelves
+  | begin                                     // open a stocktake
+  | start(shelf: Name, Start)                 // start counting a shelf, and get the count's number
+  | finish(shelf: Name, count: Int, Finish)   // record all that the count found
+  | status                                    // show how each shelf's count stands
+  | close(Close)                              // make the accepted counts' adjustments
   | stock                                     // show what the books have on each shelf
   | log                                       // show the journal
+
+pub data Start {
+  again: Bool,  // throw away the count that the shelf has
+}
+
+pub data Finish {
+  found: List<Lot>,
+  empty: Bool,  // the shelf has nothing on it
+} where found.is_empty() == empty, "give either the goods that you found, or --empty"
+
+pub data Close {
+  partial: Bool,  // leave the shelves that have no accepted count as they are
+}
 
 pub type Names = List<Name> where it.size > 0
 pub type Goods = List<Lot> where it.size > 0
 
 pub Options is cli.Cli { dir as "--dir FOLDER", command as "COMMAND" }
+pub Finish is cli.Cli { found as "GOODS" }

@@ -4,7 +4,8 @@ import zone { Zone }
 import ./books { Books, Event }
 import ./journal { Entry }
 import ./movement { Movement }
-import ./names
+import ./names { Name }
+import ./shelf { Shelf }
 import ./tally { Tally }
 
 fn describe(event: Event) -> Text {
@@ -18,17 +19,32 @@ fn describe(event: Event) -> Text {
   }
 }
 
-pub fn receipt(number: Int, event: Event) -> Text { "#{number} {describe(event)}\n" }
+// Says what has just been recorded, and what follows from it in these books.
+pub fn receipt(number: Int, event: Event, books: Books) -> Text {
+  advice = match event {
+    :shelves_added(_) | :begun | :closed(_) => ""
+    :moved(movement) => movement_warnings(books, movement)
+    :started(name, _) => "When you've counted it: finish {name} {number} GOODS...\n"
+    :finished(name, _, _) => verdict(name, books.shelves[name])
+  }
 
-pub fn log_line(entry: Entry, local: Zone) -> Text {
-  "{local.format("%Y-%m-%d %H:%M", entry.at)} {receipt(entry.number, entry.event)}"
+  "#{number} {describe(event)}\n{advice}"
 }
 
-// What the volunteer should know about a movement that has just been recorded.
-pub fn movement_warnings(books: Books, movement: Movement) -> Text {
+pub fn log_line(entry: Entry, local: Zone) -> Text {
+  "{local.format("%Y-%m-%d %H:%M", entry.at)} #{entry.number} {describe(entry.event)}\n"
+}
+
+fn movement_warnings(books: Books, movement: Movement) -> Text {
   held = books.shelves[movement.shelf].stock
   change = movement.change()
   var text = ""
+  for name in movement.shelves() {
+    if books.shelves[name].count is some(count) and count.stage is :counting {
+      text.add("{name} is being counted. Tell the counter about this.\n")
+    }
+  }
+
   for item in change.items() {
     if change.get(item) < 0 and held.get(item) < 0 {
       text.add("The books now show {item.describe(held.get(item))} on {movement.shelf}. ")
@@ -37,6 +53,50 @@ pub fn movement_warnings(books: Books, movement: Movement) -> Text {
   }
 
   text
+}
+
+// How a shelf's count stands, in one line. What it should hold isn't shown until it's been counted.
+fn standing(shelf: Shelf) -> Text {
+  count = shelf.count else return "not counted"
+  if shelf.adjustment() is some(adjustment) {
+    return if adjustment.items().is_empty() {
+      "accepted, and agrees with the books"
+    } else {
+      "accepted, with an adjustment of {adjustment}"
+    }
+  }
+
+  match count.stage {
+    :counting => "being counted"
+    :finished(_) => "needs a recount, since the shelf changed during the count"
+  }
+}
+
+fn verdict(name: Name, shelf: Shelf) -> Text {
+  "{name}: {standing(shelf)}.\n{next_steps(name, shelf)}"
+}
+
+// What to do about a finished count that isn't accepted.
+fn next_steps(name: Name, shelf: Shelf) -> Text {
+  count = shelf.count else return ""
+  if count.stage is not :finished(_) or count.is_accepted() { return "" }
+  var text = ""
+  for change in count.overlaps { text.add("  #{change.entry} {change.movement}\n") }
+  text + "To recount: start {name}\n"
+}
+
+pub fn status(books: Books) -> Text {
+  if not books.is_stocktake_open { return "No stocktake is open.\n" }
+  var rows: List<List<Text>> = [["Shelf", "Count", "Status"]], doubts = ""
+  for name in books.names() {
+    shelf = books.shelves[name]
+    number = shelf.count.map(count => "{count.number}") else "-"
+    rows.push(["{name}", number, standing(shelf)])
+    steps = next_steps(name, shelf)
+    if not steps.is_empty() { doubts.add("\nThe count of {name} overlaps:\n{steps}") }
+  }
+
+  unicode.format_table(rows, []) + doubts
 }
 
 pub fn stock(books: Books) -> Text {
