@@ -3,6 +3,7 @@
 import ./goods { Lot }
 import ./movement { Movement }
 import ./names { Name }
+import ./outcome { Finding, Outcome }
 import ./refusal { Refusal }
 import ./shelf { Change, Shelf }
 import ./tally { Tally }
@@ -19,6 +20,8 @@ pub type Event =
 pub type Books {
   pub readonly shelves: Map<Name, Shelf> = Map(),
   pub readonly is_stocktake_open: Bool = false,
+  // Past stocktakes, by the entry that closed each.
+  pub readonly closed: Map<Int, Outcome> = Map(),
 }
 
 pub fn Books.new() -> Books { Books {} }
@@ -50,7 +53,7 @@ pub fn Books.apply(edit self, entry: Int, event: Event) {
       @check_countable(name)
       @shelves[name].finish(count, Tally.of(found))
     }
-    :closed(is_partial) => @close(is_partial)
+    :closed(is_partial) => @close(entry, is_partial)
   }
 }
 
@@ -80,12 +83,32 @@ fn Books.record(edit self, entry: Int, movement: Movement) {
   @shelves[movement.shelf].record(Change { entry, movement, amount: movement.change() })
 }
 
-fn Books.close(edit self, is_partial: Bool) {
+fn Books.close(edit self, entry: Int, is_partial: Bool) {
   if not @is_stocktake_open { fail Refusal.no_stocktake }
-  unsettled = @names().filter(name => @shelves[name].adjustment() is none)
-  if not is_partial and not unsettled.is_empty() { fail Refusal.unsettled(unsettled) }
+  outcome = @outcome()
+  if not is_partial and not outcome.unsettled.is_empty() {
+    fail Refusal.unsettled(outcome.unsettled)
+  }
+
+  @closed[entry] = outcome
   for _, edit shelf in @shelves { shelf.close() }
   @is_stocktake_open = false
+}
+
+// What the open stocktake has found so far.
+pub fn Books.outcome(self) -> Outcome {
+  var outcome = Outcome { findings: [], unsettled: [] }
+  for name in @names() {
+    if @shelves[name].count is some(count)
+        and count.is_accepted()
+        and count.stage is :finished(found) {
+      outcome.findings.push(Finding { shelf: name, expected: count.expected, found })
+    } else {
+      outcome.unsettled.push(name)
+    }
+  }
+
+  outcome
 }
 
 pub fn Books.names(self) -> List<Name> { @shelves.keys().sorted() }

@@ -8,6 +8,7 @@ import ./books { Event }
 import ./movement { Movement }
 import ./options { Command, Options }
 import ./refusal { Refusal }
+import ./report
 import ./store
 import ./views
 
@@ -42,6 +43,7 @@ fn run(folder: Path, command: Command) -> Text {
     :finish(shelf, count, options) => record(folder, :finished(shelf, count, options.found))
     :status => views.status(store.load(folder, _ => {}))
     :close(options) => record(folder, :closed(options.partial))
+    :report(close) => report.choose(store.load(folder, _ => {}), close)
     :stock => views.stock(store.load(folder, _ => {}))
     :log => show_log(folder)
   }

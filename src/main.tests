@@ -125,6 +125,38 @@ fn with_counts(scene: fn()) {
   })
 }
 
+test "the report shows shortages and misplaced cases, before the close and after" with scenarios {
+  findings = """
+
+    Diapers by size:
+    Size  Expected  Found  Result
+    3           50     45  5 short
+    4          360    360  even
+
+    Shelves that differ from the books:
+    Shelf  Adjustment
+    A      3:-5 4:-1x120
+    B      4:1x120
+
+    Likely misplaced (if you carry them back, record a move):
+    Cases    Missing from  Found on
+    4:1x120  A             B
+
+    Left out, with no accepted count: C
+
+    """
+  with_counts(() => {
+    _ = ok("add-shelf C")
+    expect ok("report")
+      == "The stocktake is still open, so nothing has been adjusted yet.\n{findings}"
+    expect ok("close --partial") == "#9 closed the stocktake\n{findings}"
+    expect ok("report") == "The stocktake that #9 closed.\n{findings}"
+    _ = ok("begin")
+    expect ok("report 9") == "The stocktake that #9 closed.\n{findings}"
+    expect run_command("report 8") == refused("#8 didn't close a stocktake. See log")
+  })
+}
+
 test "whatever fails, a close adjusts every shelf once or none" with scenarios {
   with_counts(() => {
     check_all_or_nothing("close", reads: ["stock", "status"], ignored_files: ["books/journal"])

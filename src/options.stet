@@ -11,18 +11,19 @@ pub data Options {
 }
 
 pub type Command =
-  | add_shelf(shelves: Names)                 // add empty shelves
-  | deliver(shelf: Name, goods: Goods)        // record a delivery to a shelf
-  | handout(shelf: Name, goods: Goods)        // record what was taken for an order
-  | open(shelf: Name, cases: Goods)           // record that cases were opened
+  | add_shelf(shelves: Names)  // add empty shelves
+  | deliver(shelf: Name, goods: Goods)  // record a delivery to a shelf
+  | handout(shelf: Name, goods: Goods)  // record what was taken for an order
+  | open(shelf: Name, cases: Goods)  // record that cases were opened
   | move(from: Name, to: Name, goods: Goods)  // record a move between shelves
-  | begin                                     // open a stocktake
-  | start(shelf: Name, Start)                 // start counting a shelf, and get the count's number
-  | finish(shelf: Name, count: Int, Finish)   // record all that the count found
-  | status                                    // show how each shelf's count stands
-  | close(Close)                              // make the accepted counts' adjustments
-  | stock                                     // show what the books have on each shelf
-  | log                                       // show the journal
+  | begin  // open a stocktake
+  | start(shelf: Name, Start)  // start counting a shelf, and get the count's number
+  | finish(shelf: Name, count: Int, Finish)  // record all that the count found
+  | status  // show how each shelf's count stands
+  | close(Close)  // make the accepted counts' adjustments, and report
+  | report(close: Int?)  // show the latest stocktake's report, or an earlier close's
+  | stock  // show what the books have on each shelf
+  | log  // show the journal
 
 pub data Start {
   again: Bool,  // throw away the count that the shelf has

@@ -13,6 +13,7 @@ pub type Refusal =
   | no_such_count(Int)
   | already_finished(Int)
   | unsettled(List<Name>)
+  | not_a_close(Int)
 
 pub Refusal is Shown {
   fn text(self) -> Text {
@@ -29,6 +30,7 @@ pub Refusal is Shown {
       :already_finished(count) => "count {count} has already been finished"
       :unsettled(shelves) =>
         "no count is accepted for {names.join(shelves)}. To close without them, add --partial"
+      :not_a_close(entry) => "#{entry} didn't close a stocktake. See log"
     }
   }
 }

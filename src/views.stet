@@ -5,6 +5,7 @@ import ./books { Books, Event }
 import ./journal { Entry }
 import ./movement { Movement }
 import ./names { Name }
+import ./report
 import ./shelf { Shelf }
 import ./tally { Tally }
 
@@ -22,10 +23,11 @@ fn describe(event: Event) -> Text {
 // Says what has just been recorded, and what follows from it in these books.
 pub fn receipt(number: Int, event: Event, books: Books) -> Text {
   advice = match event {
-    :shelves_added(_) | :begun | :closed(_) => ""
+    :shelves_added(_) | :begun => ""
     :moved(movement) => movement_warnings(books, movement)
     :started(name, _) => "When you've counted it: finish {name} {number} GOODS...\n"
     :finished(name, _, _) => verdict(name, books.shelves[name])
+    :closed(_) => report.render(books.closed[number])
   }
 
   "#{number} {describe(event)}\n{advice}"
