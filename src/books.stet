@@ -14,6 +14,7 @@ pub type Event =
   | begun
   | started(shelf: Name, again: Bool)
   | finished(shelf: Name, count: Int, found: List<Lot>)
+  | confirmed(shelf: Name, count: Int, before: List<Int>, after: List<Int>)
   // This one event makes every adjustment, so a crash can't leave some of them made.
   | closed(is_partial: Bool)
 
@@ -52,6 +53,10 @@ pub fn Books.apply(edit self, entry: Int, event: Event) {
     :finished(name, count, found) => {
       @check_countable(name)
       @shelves[name].finish(count, Tally.of(found))
+    }
+    :confirmed(name, count, before, after) => {
+      @check_countable(name)
+      @shelves[name].confirm(count, before, after)
     }
     :closed(is_partial) => @close(entry, is_partial)
   }

@@ -106,3 +106,24 @@ test "counting needs an open stocktake" {
   expect books.apply(0, :begun) fails :stocktake_open
   expect books.start(1, "C") fails :unknown_shelf(_)
 }
+
+fn Books.confirm(edit self, count: Int, shelf: Str, before: List<Int>, after: List<Int>) {
+  @apply(0, :confirmed(name(shelf), count, before, after))
+}
+
+test "a confirmation has to answer for each overlap once, and is taken only once" {
+  var books = in_stocktake()
+  books.start(1, "A")
+  books.apply(2, :moved(Movement { action: :handout, shelf: name("A"), lots: lots("4:4") }))
+  expect books.confirm(1, "A", [2], []) fails :nothing_to_confirm(1)
+  books.finish(1, "A", "4:6 4:3x120")
+
+  expect books.confirm(1, "A", [], []) fails Refusal.wrong_overlaps([2])
+  expect books.confirm(1, "A", [2], [2]) fails :wrong_overlaps(_)
+  expect books.confirm(1, "A", [2], [3]) fails :wrong_overlaps(_)
+  expect books.confirm(9, "A", [2], []) fails :no_such_count(9)
+  books.confirm(1, "A", [2, 2], [])
+  expect books.confirm(1, "A", [2], []) fails :nothing_to_confirm(1)
+  books.apply(0, :closed(true))
+  expect books.on("A") == "4:6 4:3x120"
+}

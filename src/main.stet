@@ -41,6 +41,8 @@ fn run(folder: Path, command: Command) -> Text {
     :begin => record(folder, :begun)
     :start(shelf, options) => record(folder, :started(shelf, options.again))
     :finish(shelf, count, options) => record(folder, :finished(shelf, count, options.found))
+    :confirm(shelf, count, answers) =>
+      record(folder, :confirmed(shelf, count, answers.before, answers.after))
     :status => views.status(store.load(folder, _ => {}))
     :close(options) => record(folder, :closed(options.partial))
     :report(close) => report.choose(store.load(folder, _ => {}), close)

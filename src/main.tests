@@ -85,7 +85,7 @@ test "a stocktake from start to close, with a recount" with scenarios {
     expect ok("handout A 3:10")
       == "#5 handed out 3:10 from A\nA is being counted. Tell the counter about this.\n"
     expect ok("finish A 4 4:2x120 3:50").contains("A: needs a recount")
-    expect ok("status").starts_with("""
+    expect ok("status") == """
       Shelf  Count  Status
       A      4      needs a recount, since the shelf changed during the count
       B      -      not counted
@@ -93,8 +93,10 @@ test "a stocktake from start to close, with a recount" with scenarios {
       The count of A overlaps:
         #5 handed out 3:10 from A
       To recount: start A
+      Or, if you're sure whether each came before or after you counted those diapers:
+        confirm A 4 --before/--after 5
 
-      """)
+      """
     expect run_command("close")
       == refused("no count is accepted for A B. To close without them, add --partial")
 
@@ -111,6 +113,24 @@ test "a stocktake from start to close, with a recount" with scenarios {
     _ = ok("close")
     expect ok("stock").contains("A      3:25 4:2x120\n")
     expect ok("status") == "No stocktake is open.\n"
+  })
+}
+
+test "a confirmation says which movements the counter saw" with scenarios {
+  with_stocktake(() => {
+    for command in ["start A", "handout A 3:10", "open A 4:1x120", "finish A 4 4:3x120 3:38"] {
+      _ = ok(command)
+    }
+
+    expect run_command("confirm A 4 --before 5")
+      == refused("give either --before or --after for each of these entries, and for no other: 5 6")
+    expect ok("confirm A 4 --before 5 --after 6") == """
+      #8 confirmed count 4 of A: #5 came before it, #6 came after it
+      A: accepted, with an adjustment of 3:-2.
+
+      """
+    _ = ok("close --partial")
+    expect ok("stock").contains("A      3:38 4:120 4:2x120\n")
   })
 }
 

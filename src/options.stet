@@ -19,6 +19,7 @@ pub type Command =
   | begin  // open a stocktake
   | start(shelf: Name, Start)  // start counting a shelf, and get the count's number
   | finish(shelf: Name, count: Int, Finish)  // record all that the count found
+  | confirm(shelf: Name, count: Int, Confirm)  // accept a count that overlaps movements
   | status  // show how each shelf's count stands
   | close(Close)  // make the accepted counts' adjustments, and report
   | report(close: Int?)  // show the latest stocktake's report, or an earlier close's
@@ -34,6 +35,11 @@ pub data Finish {
   empty: Bool,  // the shelf has nothing on it
 } where found.is_empty() == empty, "give either the goods that you found, or --empty"
 
+pub data Confirm {
+  before: List<Int>,  // a movement that came before you counted those diapers
+  after: List<Int>,   // a movement that came after you counted them
+}
+
 pub data Close {
   partial: Bool,  // leave the shelves that have no accepted count as they are
 }
@@ -43,3 +49,4 @@ pub type Goods = List<Lot> where it.size > 0
 
 pub Options is cli.Cli { dir as "--dir FOLDER", command as "COMMAND" }
 pub Finish is cli.Cli { found as "GOODS" }
+pub Confirm is cli.Cli { before as "--before ENTRY", after as "--after ENTRY" }

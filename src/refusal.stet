@@ -12,6 +12,8 @@ pub type Refusal =
   | already_counted(Int)
   | no_such_count(Int)
   | already_finished(Int)
+  | nothing_to_confirm(Int)
+  | wrong_overlaps(List<Int>)
   | unsettled(List<Name>)
   | not_a_close(Int)
 
@@ -28,6 +30,11 @@ pub Refusal is Shown {
       :already_counted(count) => "count {count} was accepted there. To withdraw it, add --again"
       :no_such_count(count) => "{count} isn't that shelf's current count. See status"
       :already_finished(count) => "count {count} has already been finished"
+      :nothing_to_confirm(count) => "count {count} isn't waiting for a confirmation. See status"
+      :wrong_overlaps(entries) => {
+        numbers = entries.map(entry => "{entry}").join(" ")
+        "give either --before or --after for each of these entries, and for no other: {numbers}"
+      }
       :unsettled(shelves) =>
         "no count is accepted for {names.join(shelves)}. To close without them, add --partial"
       :not_a_close(entry) => "#{entry} didn't close a stocktake. See log"

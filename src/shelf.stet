@@ -59,6 +59,28 @@ pub fn Shelf.finish(edit self, number: Int, found: Tally) {
   }
 }
 
+// Settles a finished count, by saying which of its overlaps happened before the counter got to
+// those diapers, and which after. Each has to be named once, so none is confirmed unseen.
+pub fn Shelf.confirm(edit self, number: Int, before: [Int], after: [Int]) {
+  edit count = @count else fail Refusal.no_such_count(number)
+  if count.number != number { fail Refusal.no_such_count(number) }
+  if count.stage is not :finished(_) or count.overlaps.is_empty() {
+    fail Refusal.nothing_to_confirm(number)
+  }
+
+  entries = count.overlaps.map(change => change.entry)
+  if not entries.all(entry => before.has(entry) != after.has(entry))
+      or not (before + after).all(entry => entries.has(entry)) {
+    fail Refusal.wrong_overlaps(entries)
+  }
+
+  for change in count.overlaps {
+    if before.has(change.entry) { count.expected.add_all(change.amount) }
+  }
+
+  count.overlaps.clear()
+}
+
 // What closing will add to the stock. It's none unless the shelf has an accepted count.
 pub fn Shelf.adjustment(self) -> Tally? {
   count = try @count

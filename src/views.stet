@@ -16,6 +16,11 @@ fn describe(event: Event) -> Text {
     :begun => "began a stocktake"
     :started(shelf, _) => "started counting {shelf}"
     :finished(shelf, count, found) => "finished count {count} of {shelf}: {Tally.of(found)}"
+    :confirmed(shelf, count, before, after) => {
+      answers = before.map(entry => "#{entry} came before it")
+        + after.map(entry => "#{entry} came after it")
+      "confirmed count {count} of {shelf}: {answers.join(", ")}"
+    }
     :closed(_) => "closed the stocktake"
   }
 }
@@ -26,7 +31,7 @@ pub fn receipt(number: Int, event: Event, books: Books) -> Text {
     :shelves_added(_) | :begun => ""
     :moved(movement) => movement_warnings(books, movement)
     :started(name, _) => "When you've counted it: finish {name} {number} GOODS...\n"
-    :finished(name, _, _) => verdict(name, books.shelves[name])
+    :finished(name, _, _) | :confirmed(name, _, _, _) => verdict(name, books.shelves[name])
     :closed(_) => report.render(books.closed[number])
   }
 
@@ -84,7 +89,10 @@ fn next_steps(name: Name, shelf: Shelf) -> Text {
   if count.stage is not :finished(_) or count.is_accepted() { return "" }
   var text = ""
   for change in count.overlaps { text.add("  #{change.entry} {change.movement}\n") }
-  text + "To recount: start {name}\n"
+  text.add("To recount: start {name}\n")
+  text.add("Or, if you're sure whether each came before or after you counted those diapers:\n")
+  choices = count.overlaps.map(change => "--before/--after {change.entry}").join(" ")
+  text + "  confirm {name} {count.number} {choices}\n"
 }
 
 pub fn status(books: Books) -> Text {
