@@ -23,6 +23,7 @@ pub type Books {
   pub readonly is_stocktake_open: Bool = false,
   // Past stocktakes, by the entry that closed each.
   pub readonly closed: Map<Int, Outcome> = Map(),
+  slips: Map<Name, Int> = Map(),  // The entry that recorded each slip.
 }
 
 pub fn Books.new() -> Books { Books {} }
@@ -75,6 +76,10 @@ fn Books.record(edit self, entry: Int, movement: Movement) {
   claim if fails { identical(self, old self) }
 
   @check_shelf(movement.shelf)
+  if movement.slip is some(slip) and @slips.get(slip) is some(earlier) {
+    fail Refusal.slip_recorded(slip, earlier)
+  }
+
   if movement.action is :open and not movement.lots.all(lot => lot.item.is_case()) {
     fail Refusal.not_a_case
   }
@@ -86,6 +91,7 @@ fn Books.record(edit self, entry: Int, movement: Movement) {
   }
 
   @shelves[movement.shelf].record(Change { entry, movement, amount: movement.change() })
+  if movement.slip is some(slip) { @slips[slip] = entry }
 }
 
 fn Books.close(edit self, entry: Int, is_partial: Bool) {
@@ -114,6 +120,13 @@ pub fn Books.outcome(self) -> Outcome {
   }
 
   outcome
+}
+
+// What the last stocktake changed on this shelf, if anything.
+pub fn Books.last_adjustment(self, name: Name) -> Tally? {
+  outcome = @closed[try @closed.keys().last()]
+  adjustment = (try outcome.findings.first_where(finding => finding.shelf == name)).adjustment()
+  if adjustment.items().is_empty() { none } else { adjustment }
 }
 
 pub fn Books.names(self) -> List<Name> { @shelves.keys().sorted() }

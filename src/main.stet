@@ -5,8 +5,10 @@ import settings
 import system
 import zone
 import ./books { Event }
-import ./movement { Movement }
-import ./options { Command, Options }
+import ./goods { Lot }
+import ./movement { Action, Movement }
+import ./names { Name }
+import ./options { Command, Options, Paper }
 import ./refusal { Refusal }
 import ./report
 import ./store
@@ -17,7 +19,9 @@ fn record(folder: Path, event: Event) -> Text {
   views.receipt(number, event, books)
 }
 
-fn record_movement(folder: Path, movement: Movement) -> Text { record(folder, :moved(movement)) }
+fn moved(action: Action, shelf: Name, lots: List<Lot>, paper: Paper) -> Event {
+  :moved(Movement { action, shelf, lots, is_late: paper.late, slip: paper.slip })
+}
 
 fn show_log(folder: Path) -> Text {
   local = zone.local(system.time_zone())
@@ -34,10 +38,10 @@ fn run(folder: Path, command: Command) -> Text {
       store.create(folder)
       record(folder, :shelves_added(names))
     }
-    :deliver(shelf, lots) => record_movement(folder, Movement { action: :deliver, shelf, lots })
-    :handout(shelf, lots) => record_movement(folder, Movement { action: :handout, shelf, lots })
-    :open(shelf, lots) => record_movement(folder, Movement { action: :open, shelf, lots })
-    :move(shelf, to, lots) => record_movement(folder, Movement { action: :move(to), shelf, lots })
+    :deliver(shelf, lots, paper) => record(folder, moved(:deliver, shelf, lots, paper))
+    :handout(shelf, lots, paper) => record(folder, moved(:handout, shelf, lots, paper))
+    :open(shelf, lots, paper) => record(folder, moved(:open, shelf, lots, paper))
+    :move(shelf, to, lots, paper) => record(folder, moved(:move(to), shelf, lots, paper))
     :begin => record(folder, :begun)
     :start(shelf, options) => record(folder, :started(shelf, options.again))
     :finish(shelf, count, options) => record(folder, :finished(shelf, count, options.found))

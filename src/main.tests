@@ -87,7 +87,7 @@ test "a stocktake from start to close, with a recount" with scenarios {
     expect ok("finish A 4 4:2x120 3:50").contains("A: needs a recount")
     expect ok("status") == """
       Shelf  Count  Status
-      A      4      needs a recount, since the shelf changed during the count
+      A      4      needs a recount, since a movement overlaps it
       B      -      not counted
 
       The count of A overlaps:
@@ -174,6 +174,26 @@ test "the report shows shortages and misplaced cases, before the close and after
     _ = ok("begin")
     expect ok("report 9") == "The stocktake that #9 closed.\n{findings}"
     expect run_command("report 8") == refused("#8 didn't close a stocktake. See log")
+  })
+}
+
+test "a slip that's entered after the count isn't taken off twice" with scenarios {
+  with_counts(() => {
+    expect ok("handout A 3:5 --late").contains("A: needs a recount")
+    expect run_command("close").exit_code == 1
+    expect ok("confirm A 4 --before 8").ends_with("with an adjustment of 4:-1x120.\n")
+    _ = ok("close")
+    expect ok("stock").contains("A      3:45 4:2x120\n")
+    expect ok("move A B 4:1x120 --late").contains("The last stocktake adjusted B by 4:1x120.")
+  })
+}
+
+test "a slip is recorded once, however often it's tried" with scenarios {
+  with_bank(() => {
+    expect ok("handout A 3:5 --slip t-17") == "#3 handed out 3:5 from A, slip T-17\n"
+    expect run_command("handout A 3:5 --slip T-17")
+      == refused("slip T-17 is already recorded, as #3")
+    expect ok("stock").contains("3:45")
   })
 }
 

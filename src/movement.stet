@@ -6,9 +6,15 @@ import ./tally { Tally }
 
 pub type Action = deliver | handout | open | move(to: Name)
 
-pub data Movement { action: Action, shelf: Name, lots: List<Lot> }
+pub data Movement {
+  action: Action,
+  shelf: Name,
+  lots: List<Lot>,
+  is_late: Bool = false,  // It happened some time before it was recorded.
+  slip: Name? = none,     // Its paper slip's number, by which it's recorded only once.
+}
 
-pub Movement is Json
+pub Movement is Json { omits_defaults = true }
 
 // The other shelf that a move changes.
 pub fn Movement.destination(self) -> Name? {
@@ -47,11 +53,14 @@ fn unpacked(lots: [Lot]) -> Tally {
 pub Movement is Shown {
   fn text(self) -> Text {
     goods = @lots.map(lot => "{lot}").join(" ")
-    match @action {
+    deed = match @action {
       :deliver => "delivered {goods} to {@shelf}"
       :handout => "handed out {goods} from {@shelf}"
       :open => "opened {goods} on {@shelf}"
       :move(to) => "moved {goods} from {@shelf} to {to}"
     }
+
+    slip = @slip.map(name => ", slip {name}") else ""
+    "{deed}{slip}{if @is_late { ", entered late" } else { "" }}"
   }
 }

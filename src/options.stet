@@ -12,10 +12,10 @@ pub data Options {
 
 pub type Command =
   | add_shelf(shelves: Names)  // add empty shelves
-  | deliver(shelf: Name, goods: Goods)  // record a delivery to a shelf
-  | handout(shelf: Name, goods: Goods)  // record what was taken for an order
-  | open(shelf: Name, cases: Goods)  // record that cases were opened
-  | move(from: Name, to: Name, goods: Goods)  // record a move between shelves
+  | deliver(shelf: Name, goods: Goods, Paper)  // record a delivery to a shelf
+  | handout(shelf: Name, goods: Goods, Paper)  // record what was taken for an order
+  | open(shelf: Name, cases: Goods, Paper)  // record that cases were opened
+  | move(from: Name, to: Name, goods: Goods, Paper)  // record a move between shelves
   | begin  // open a stocktake
   | start(shelf: Name, Start)  // start counting a shelf, and get the count's number
   | finish(shelf: Name, count: Int, Finish)  // record all that the count found
@@ -25,6 +25,11 @@ pub type Command =
   | report(close: Int?)  // show the latest stocktake's report, or an earlier close's
   | stock  // show what the books have on each shelf
   | log  // show the journal
+
+pub data Paper {
+  late: Bool,   // it happened earlier, perhaps before the shelf was counted
+  slip: Name?,  // a number of your own, which is recorded only once, so that it's safe to retry
+}
 
 pub data Start {
   again: Bool,  // throw away the count that the shelf has

@@ -6,6 +6,7 @@ pub type Refusal =
   | shelf_exists(Name)
   | same_shelf
   | not_a_case
+  | slip_recorded(slip: Name, entry: Int)
   | no_stocktake
   | stocktake_open
   | being_counted(Int)
@@ -24,6 +25,7 @@ pub Refusal is Shown {
       :shelf_exists(shelf) => "there's already a shelf {shelf}"
       :same_shelf => "a move needs two different shelves"
       :not_a_case => "only cases can be opened, such as 4:1x120"
+      :slip_recorded(slip, entry) => "slip {slip} is already recorded, as #{entry}"
       :no_stocktake => "no stocktake is open. To open one: begin"
       :stocktake_open => "a stocktake is already open"
       :being_counted(count) => "count {count} is under way there. To start over, add --again"

@@ -36,7 +36,11 @@ pub fn Shelf.record(edit self, change: Change) {
   }
 
   @stock.add_all(change.amount)
-  if edit @count is some(count) and count.stage is :counting { count.overlaps.push(change) }
+
+  // A late entry may have happened at any time, so it puts even an accepted count in doubt.
+  if edit @count is some(count) and (count.stage is :counting or change.movement.is_late) {
+    count.overlaps.push(change)
+  }
 }
 
 // It takes `again` to throw away a count that's accepted, or that someone may still be making.

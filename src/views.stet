@@ -47,8 +47,16 @@ fn movement_warnings(books: Books, movement: Movement) -> Text {
   change = movement.change()
   var text = ""
   for name in movement.shelves() {
-    if books.shelves[name].count is some(count) and count.stage is :counting {
+    shelf = books.shelves[name]
+    if shelf.count is some(count) and count.stage is :counting {
       text.add("{name} is being counted. Tell the counter about this.\n")
+    } else if movement.is_late and shelf.count is not none {
+      text.add(verdict(name, shelf))
+    } else if movement.is_late and books.last_adjustment(name) is some(adjustment) {
+      text.add(
+        "The last stocktake adjusted {name} by {adjustment}. If that was for this movement, "
+      )
+      text.add("it's now in the books twice, and {name} needs another count.\n")
     }
   }
 
@@ -75,7 +83,7 @@ fn standing(shelf: Shelf) -> Text {
 
   match count.stage {
     :counting => "being counted"
-    :finished(_) => "needs a recount, since the shelf changed during the count"
+    :finished(_) => "needs a recount, since a movement overlaps it"
   }
 }
 
