@@ -1,5 +1,6 @@
 // The books of the whole diaper bank. They're rebuilt by applying the journal's events in order, so
 // nothing here may read a clock or a file.
+import ./crash { Crash }
 import ./goods { Lot }
 import ./movement { Movement }
 import ./names { Name }
@@ -15,6 +16,7 @@ pub type Event =
   | started(shelf: Name, again: Bool)
   | finished(shelf: Name, count: Int, found: List<Lot>)
   | confirmed(shelf: Name, count: Int, before: List<Int>, after: List<Int>)
+  | crashed(Crash)
   // This one event makes every adjustment, so a crash can't leave some of them made.
   | closed(is_partial: Bool)
 
@@ -59,6 +61,7 @@ pub fn Books.apply(edit self, entry: Int, event: Event) {
       @check_countable(name)
       @shelves[name].confirm(count, before, after)
     }
+    :crashed(crash) => for _, edit shelf in @shelves { shelf.interrupt(crash) }
     :closed(is_partial) => @close(entry, is_partial)
   }
 }

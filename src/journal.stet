@@ -7,7 +7,13 @@ import crc
 import json { Json }
 import ./books { Event }
 
-pub data Entry { number: Int, at: Moment, event: Event }
+// An entry is all that one command did: the crashes that it noticed, and then its own event.
+pub data Entry {
+  number: Int,
+  at: Moment,  // This is only for people to read, so a clock that's set back does no harm.
+  boot: Text,  // The kernel's id for the time between two restarts.
+  events: List<Event>,
+}
 
 Entry is Json { is_saved = true }
 

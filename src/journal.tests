@@ -3,7 +3,7 @@ import ./samples { lots, name }
 
 fn entry(number: Int) -> Entry {
   movement = Movement { action: :move(name("B")), shelf: name("A"), lots: lots("4:2x120 N:7") }
-  Entry { number, at: Moment.epoch(), event: :moved(movement) }
+  Entry { number, at: Moment.epoch(), boot: "first", events: [:moved(movement)] }
 }
 
 fn line(number: Int) -> List<u8> {
@@ -27,7 +27,7 @@ test "a write that's torn at any byte is left out, and the journal carries on" {
   (entries, end) = entries_in(torn)
   expect entries == [entry(1)] and end == End { next_number: 2, is_torn: true }
 
-  next = Entry { ..entry(2), event: :shelves_added([name("C")]) }
+  next = Entry { ..entry(2), events: [:begun] }
   expect entries_in(torn + addition(end, next))
     == ([entry(1), next], End { next_number: 3, is_torn: false })
 }
@@ -44,6 +44,6 @@ test "so is an entry that's missing, repeated or of an unknown kind" {
   expect entries_in(line(1) + line(3)) fails Damaged { entry: 2 }
   expect entries_in(line(1) + line(1)) fails Damaged { entry: 2 }
 
-  body = `{"number":2,"at":"2027-01-08T10:00:00Z","event":"flooded"}`
+  body = `{"number":2,"at":"2027-01-08T10:00:00Z","boot":"first","events":["flooded"]}`
   expect entries_in(concat([line(1), checksum(body), body, "\n"])) fails Damaged { entry: 2 }
 }

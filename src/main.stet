@@ -26,7 +26,7 @@ fn moved(action: Action, shelf: Name, lots: List<Lot>, paper: Paper) -> Event {
 fn show_log(folder: Path) -> Text {
   local = zone.local(system.time_zone())
   var text = ""
-  _ = store.load(folder, entry => text.add(views.log_line(entry, local)))
+  _ = store.load(folder, entry => text.add(views.log_lines(entry, local)))
   text
 }
 

@@ -14,9 +14,11 @@ fn refused(message: Str) -> CommandResult {
   CommandResult { exit_code: 1, stderr: "stocktake: {message}\n" }
 }
 
+const boot_id = "/proc/sys/kernel/random/boot_id"
+
 // The journal has two entries when the scene begins.
 fn with_bank(scene: fn()) {
-  scenarios.run(main, autostart: false, () => {
+  scenarios.run(main, autostart: false, files: [(boot_id, "first\n")], () => {
     _ = ok("add-shelf A B")
     _ = ok("deliver A 4:3x120 3:50")
     scene()
@@ -200,6 +202,43 @@ test "a slip is recorded once, however often it's tried" with scenarios {
 test "whatever fails, a close adjusts every shelf once or none" with scenarios {
   with_counts(() => {
     check_all_or_nothing("close", reads: ["stock", "status"], ignored_files: ["books/journal"])
+  })
+}
+
+test "a restart spoils the count that was under way, and no other" with scenarios {
+  with_counts(() => {
+    _ = ok("start B --again")
+    write_file(boot_id, "second\n")
+    expect ok("status") == """
+      Shelf  Count  Status
+      A      4      accepted, with an adjustment of 3:-5 4:-1x120
+      B      8      needs a recount, since the machine restarted
+
+      """
+    expect run_command("finish B 8 4:1")
+      == refused("the machine restarted during count 8, so start a recount")
+    expect run_command("confirm B 8").exit_code == 1
+
+    _ = ok("start B")
+    expect ok("finish B 9 4:1").contains("B: accepted")
+    expect ok("log").contains("#9 noticed that the machine restarted\n")
+  })
+}
+
+test "so does a torn write, which may have been a movement" with scenarios {
+  with_stocktake(() => {
+    _ = ok("start A")
+    _ = ok("handout A 3:10")
+    whole = read_file("books/journal") else ""
+    write_file("books/journal", whole[..whole.size - each(1, 2, 60)])
+    expect run_command("deliver B 4:1") == CommandResult {
+      stdout: "#5 delivered 4:1 to B\n",
+      stderr: "stocktake: the last write was cut short, and isn't in the books. Enter it again\n",
+    }
+
+    expect run_command("finish A 4 3:40")
+      == refused("a write to the journal was cut short during count 4, so start a recount")
+    expect ok("stock").contains("3:50")
   })
 }
 

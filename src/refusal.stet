@@ -1,4 +1,5 @@
 // The reasons why something can't be recorded, in a volunteer's words.
+import ./crash { Crash }
 import ./names { Name }
 
 pub type Refusal =
@@ -13,6 +14,7 @@ pub type Refusal =
   | already_counted(Int)
   | no_such_count(Int)
   | already_finished(Int)
+  | interrupted(count: Int, by: Crash)
   | nothing_to_confirm(Int)
   | wrong_overlaps(List<Int>)
   | unsettled(List<Name>)
@@ -32,6 +34,7 @@ pub Refusal is Shown {
       :already_counted(count) => "count {count} was accepted there. To withdraw it, add --again"
       :no_such_count(count) => "{count} isn't that shelf's current count. See status"
       :already_finished(count) => "count {count} has already been finished"
+      :interrupted(count, crash) => "{crash.cause} during count {count}, so start a recount"
       :nothing_to_confirm(count) => "count {count} isn't waiting for a confirmation. See status"
       :wrong_overlaps(entries) => {
         numbers = entries.map(entry => "{entry}").join(" ")

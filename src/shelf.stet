@@ -2,6 +2,7 @@
 //
 // A count doesn't replace the stock. It's compared with what the books had when it was made, and
 // the difference is added at the close, so whatever has moved since then stays moved.
+import ./crash { Crash }
 import ./goods { Item }
 import ./movement { Movement }
 import ./names { Name }
@@ -11,7 +12,7 @@ import ./tally { Tally }
 // What the movement in a journal entry did to this shelf.
 pub data Change { entry: Int, movement: Movement, amount: Tally }
 
-pub type Stage = counting | finished(found: Tally)
+pub type Stage = counting | interrupted(Crash) | finished(found: Tally)
 
 pub data Count {
   number: Int,  // The journal entry that started it.
@@ -53,12 +54,18 @@ pub fn Shelf.start(edit self, number: Int, again: Bool) {
   @count = Count { number, stage: :counting, expected: @stock, overlaps: [] }
 }
 
+// A count that was finished before the crash stands.
+pub fn Shelf.interrupt(edit self, crash: Crash) {
+  if edit @count is some(count) and count.stage is :counting { count.stage = :interrupted(crash) }
+}
+
 // The number keeps one volunteer's figures from being tied to another's later start.
 pub fn Shelf.finish(edit self, number: Int, found: Tally) {
   edit count = @count else fail Refusal.no_such_count(number)
   if count.number != number { fail Refusal.no_such_count(number) }
   match count.stage {
     :counting => count.stage = :finished(found)
+    :interrupted(crash) => fail Refusal.interrupted(number, crash)
     :finished(_) => fail Refusal.already_finished(number)
   }
 }

@@ -27,14 +27,31 @@ fn check_exists(folder: Path) {
   if not io.exists(path) { fail NoJournal { path: path.display() } }
 }
 
-fn replay(contents: [u8], visit: fn(Entry)) -> (Books, journal.End) {
-  var books = Books.new()
-  end = journal.parse(contents, entry => {
-    books.apply(entry.number, entry.event) catch _ { fail Damaged { entry: entry.number } }
+// The books, and the start of the entry that would come next, with the crashes since the last one.
+data Present { books: Books, end: journal.End, next: Entry }
+
+// The caller has to hold the journal's lock.
+fn catch_up(file: io.File, visit: fn(Entry)) -> Present {
+  var books = Books.new(), last_boot: Text? = none
+  end = journal.parse(file.read_all(), entry => {
+    for event in entry.events {
+      books.apply(entry.number, event) catch _ { fail Damaged { entry: entry.number } }
+    }
+
+    last_boot = entry.boot
     visit(entry)
   })
 
-  (books, end)
+  boot = copy io.read_text("/proc/sys/kernel/random/boot_id").trim()
+  var events = List<Event>()
+  if last_boot is some(earlier) and earlier != boot { events.push(:crashed(:restart)) }
+  if end.is_torn {
+    Log.line("stocktake: the last write was cut short, and isn't in the books. Enter it again")
+    events.push(:crashed(:torn_write))
+  }
+
+  for event in events { books.apply(end.next_number, event) }
+  Present { books, end, next: Entry { number: end.next_number, at: Clock.now(), boot, events } }
 }
 
 // Returns the books as they stand, and passes `visit` each entry that led to them.
@@ -42,10 +59,7 @@ pub fn load(folder: Path, visit: fn(Entry)) -> Books {
   check_exists(folder)
   file = io.open(journal_path(folder))
   file.lock(shared: true)
-  contents = file.read_all()
-  file.unlock()
-  (books, _) = replay(contents, visit)
-  books
+  catch_up(file, visit).books
 }
 
 // Adds the event to the journal, unless the books refuse it. Returns its number and the new books.
@@ -55,11 +69,11 @@ pub fn record(folder: Path, event: Event) -> (Int, Books) {
 
   // A command that was killed may have left its entry unsynced. Ours mustn't reach the disk first.
   log.sync()
-  (replayed, end) = replay(log.file.read_all(), _ => {})
-  var books = replayed
-  books.apply(end.next_number, event)
-  append(edit log, journal.addition(end, Entry { number: end.next_number, at: Clock.now(), event }))
-  (end.next_number, books)
+  var present = catch_up(log.file, _ => {})
+  present.books.apply(present.next.number, event)
+  present.next.events.push(event)
+  append(edit log, journal.addition(present.end, present.next))
+  (present.next.number, take present.books)
 }
 
 fn append(edit log: io.Appender, line: [u8]) {

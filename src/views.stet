@@ -21,6 +21,7 @@ fn describe(event: Event) -> Text {
         + after.map(entry => "#{entry} came after it")
       "confirmed count {count} of {shelf}: {answers.join(", ")}"
     }
+    :crashed(crash) => "noticed that {crash.cause}"
     :closed(_) => "closed the stocktake"
   }
 }
@@ -28,7 +29,7 @@ fn describe(event: Event) -> Text {
 // Says what has just been recorded, and what follows from it in these books.
 pub fn receipt(number: Int, event: Event, books: Books) -> Text {
   advice = match event {
-    :shelves_added(_) | :begun => ""
+    :shelves_added(_) | :begun | :crashed(_) => ""
     :moved(movement) => movement_warnings(books, movement)
     :started(name, _) => "When you've counted it: finish {name} {number} GOODS...\n"
     :finished(name, _, _) | :confirmed(name, _, _, _) => verdict(name, books.shelves[name])
@@ -38,8 +39,9 @@ pub fn receipt(number: Int, event: Event, books: Books) -> Text {
   "#{number} {describe(event)}\n{advice}"
 }
 
-pub fn log_line(entry: Entry, local: Zone) -> Text {
-  "{local.format("%Y-%m-%d %H:%M", entry.at)} #{entry.number} {describe(entry.event)}\n"
+pub fn log_lines(entry: Entry, local: Zone) -> Text {
+  time = local.format("%Y-%m-%d %H:%M", entry.at)
+  entry.events.map(event => "{time} #{entry.number} {describe(event)}\n").join("")
 }
 
 fn movement_warnings(books: Books, movement: Movement) -> Text {
@@ -83,6 +85,7 @@ fn standing(shelf: Shelf) -> Text {
 
   match count.stage {
     :counting => "being counted"
+    :interrupted(crash) => "needs a recount, since {crash.cause}"
     :finished(_) => "needs a recount, since a movement overlaps it"
   }
 }
