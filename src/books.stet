@@ -13,10 +13,11 @@ pub type Event =
   | shelves_added(List<Name>)
   | moved(Movement)
   | begun
-  | started(shelf: Name, again: Bool)
+  | started(shelf: Name, again: Bool, at_terminal: Bool)
   | finished(shelf: Name, count: Int, found: List<Lot>)
   | confirmed(shelf: Name, count: Int, before: List<Int>, after: List<Int>)
   | crashed(Crash)
+  | counter_gone(shelf: Name)
   // This one event makes every adjustment, so a crash can't leave some of them made.
   | closed(is_partial: Bool)
 
@@ -49,9 +50,9 @@ pub fn Books.apply(edit self, entry: Int, event: Event) {
       if @is_stocktake_open { fail Refusal.stocktake_open }
       @is_stocktake_open = true
     }
-    :started(name, again) => {
+    :started(name, again, at_terminal) => {
       @check_countable(name)
-      @shelves[name].start(entry, again)
+      @shelves[name].start(entry, again, at_terminal)
     }
     :finished(name, count, found) => {
       @check_countable(name)
@@ -62,6 +63,10 @@ pub fn Books.apply(edit self, entry: Int, event: Event) {
       @shelves[name].confirm(count, before, after)
     }
     :crashed(crash) => for _, edit shelf in @shelves { shelf.interrupt(crash) }
+    :counter_gone(name) => {
+      @check_countable(name)
+      @shelves[name].interrupt(:counter_gone)
+    }
     :closed(is_partial) => @close(entry, is_partial)
   }
 }

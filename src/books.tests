@@ -46,7 +46,7 @@ fn in_stocktake() -> Books {
 }
 
 fn Books.start(edit self, count: Int, shelf: Str, again: Bool = false) {
-  @apply(count, :started(name(shelf), again))
+  @apply(count, :started(name(shelf), again, false))
 }
 
 fn Books.finish(edit self, count: Int, shelf: Str, found: Str) {

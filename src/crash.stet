@@ -3,4 +3,5 @@
 pub table Crash | cause: Str {
   restart       | "the machine restarted"
   torn_write    | "a write to the journal was cut short"
+  counter_gone  | "its terminal stopped"
 }

@@ -12,6 +12,7 @@ import ./options { Command, Options, Paper }
 import ./refusal { Refusal }
 import ./report
 import ./store
+import ./terminal_count
 import ./views
 
 fn record(folder: Path, event: Event) -> Text {
@@ -43,8 +44,9 @@ fn run(folder: Path, command: Command) -> Text {
     :open(shelf, lots, paper) => record(folder, moved(:open, shelf, lots, paper))
     :move(shelf, to, lots, paper) => record(folder, moved(:move(to), shelf, lots, paper))
     :begin => record(folder, :begun)
-    :start(shelf, options) => record(folder, :started(shelf, options.again))
+    :start(shelf, options) => record(folder, :started(shelf, options.again, false))
     :finish(shelf, count, options) => record(folder, :finished(shelf, count, options.found))
+    :count(shelf, options) => terminal_count.run(folder, shelf, options.again)
     :confirm(shelf, count, answers) =>
       record(folder, :confirmed(shelf, count, answers.before, answers.after))
     :status => views.status(store.load(folder, _ => {}))

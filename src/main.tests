@@ -1,6 +1,7 @@
 // These tests run the real main on a simulated machine.
 import server/scenarios {
-  CommandResult, check_all_or_nothing, check_concurrent, read_file, run_command, write_file,
+  HostProcess, becomes_true, start_command, CommandResult, check_all_or_nothing, check_concurrent,
+  read_file, run_command, write_file,
 }
 
 // Runs a command that has to succeed, and returns what it printed.
@@ -239,6 +240,57 @@ test "so does a torn write, which may have been a movement" with scenarios {
     expect run_command("finish A 4 3:40")
       == refused("a write to the journal was cut short during count 4, so start a recount")
     expect ok("stock").contains("3:50")
+  })
+}
+
+fn wait_for(process: HostProcess, text: Str) {
+  expect becomes_true(5s, () => process.stdout().contains(text))
+}
+
+fn count_at_terminal(shelf: Str) -> HostProcess {
+  process = start_command("count {shelf}", has_terminal: true)
+  wait_for(process, "Type what you find")
+  process
+}
+
+test "a count is typed in at a terminal, where a mistake can be taken back" with scenarios {
+  with_stocktake(() => {
+    counter = count_at_terminal("A")
+    expect ok("status").contains("A      4      being counted")
+    expect run_command("count A --again")
+      == refused("a terminal is counting A. To take over: start A --again")
+
+    counter.type_text("done\r4:1x120 3:50\r3:1 oops\r4:9x120\rundo\r4:2x120\rdone\r")
+    expect counter.wait_for_exit(5s) == 0
+    expect counter.stdout().count("That line wasn't taken") == 2
+    expect ok("status").contains("A      4      accepted, and agrees with the books")
+  })
+}
+
+test "a count whose terminal is stopped needs a recount" with scenarios {
+  with_stocktake(() => {
+    (counter, other) = (count_at_terminal("A"), count_at_terminal("B"))
+    counter.signal(each(:kill, :int, :hup))
+    expect counter.wait_for_exit(5s) is not none
+    expect ok("status") == """
+      Shelf  Count  Status
+      A      4      needs a recount, since its terminal stopped
+      B      5      being counted
+
+      """
+    expect run_command("finish A 4 3:1").exit_code == 1
+    expect run_command("count A", input: "3:50 4:3x120\ndone").stdout.contains("A: accepted")
+    other.type_text("empty\r")
+    expect other.wait_for_exit(5s) == 0
+    _ = ok("close")
+  })
+}
+
+test "a count from a pipe is given up if it's cut off, or a line can't be read" with scenarios {
+  with_stocktake(() => {
+    result = run_command("count A", input: each("", "3:50\n4:3", "3:50\n4;3x120\ndone\n"))
+    expect result.exit_code == 1 and result.stderr.contains("the count was given up")
+    expect ok("status").contains("A      4      needs a recount")
   })
 }
 

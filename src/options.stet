@@ -19,6 +19,7 @@ pub type Command =
   | begin  // open a stocktake
   | start(shelf: Name, Start)  // start counting a shelf, and get the count's number
   | finish(shelf: Name, count: Int, Finish)  // record all that the count found
+  | count(shelf: Name, Start)  // start and finish a count, typing it in as you go
   | confirm(shelf: Name, count: Int, Confirm)  // accept a count that overlaps movements
   | status  // show how each shelf's count stands
   | close(Close)  // make the accepted counts' adjustments, and report

@@ -15,6 +15,8 @@ pub type Refusal =
   | no_such_count(Int)
   | already_finished(Int)
   | interrupted(count: Int, by: Crash)
+  | terminal_open(Name)
+  | abandoned(why: Text)
   | nothing_to_confirm(Int)
   | wrong_overlaps(List<Int>)
   | unsettled(List<Name>)
@@ -35,6 +37,8 @@ pub Refusal is Shown {
       :no_such_count(count) => "{count} isn't that shelf's current count. See status"
       :already_finished(count) => "count {count} has already been finished"
       :interrupted(count, crash) => "{crash.cause} during count {count}, so start a recount"
+      :terminal_open(shelf) => "a terminal is counting {shelf}. To take over: start {shelf} --again"
+      :abandoned(why) => "the count was given up: {why}"
       :nothing_to_confirm(count) => "count {count} isn't waiting for a confirmation. See status"
       :wrong_overlaps(entries) => {
         numbers = entries.map(entry => "{entry}").join(" ")

@@ -17,6 +17,7 @@ pub type Stage = counting | interrupted(Crash) | finished(found: Tally)
 pub data Count {
   number: Int,  // The journal entry that started it.
   stage: Stage,
+  at_terminal: Bool,       // A process has to stay alive until it's finished.
   expected: Tally,         // What the shelf should have held, leaving out the overlaps.
   overlaps: List<Change>,  // The movements that the counter may or may not have seen.
 }
@@ -45,13 +46,13 @@ pub fn Shelf.record(edit self, change: Change) {
 }
 
 // It takes `again` to throw away a count that's accepted, or that someone may still be making.
-pub fn Shelf.start(edit self, number: Int, again: Bool) {
+pub fn Shelf.start(edit self, number: Int, again: Bool, at_terminal: Bool) {
   if not again and @count is some(count) {
     if count.is_accepted() { fail Refusal.already_counted(count.number) }
     if count.stage is :counting { fail Refusal.being_counted(count.number) }
   }
 
-  @count = Count { number, stage: :counting, expected: @stock, overlaps: [] }
+  @count = Count { number, stage: :counting, at_terminal, expected: @stock, overlaps: [] }
 }
 
 // A count that was finished before the crash stands.

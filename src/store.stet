@@ -4,6 +4,8 @@
 import io
 import ./books { Books, Event }
 import ./journal { Damaged, Entry }
+import ./names { Name }
+import ./refusal { Refusal }
 
 pub data NoJournal { path: Text }
 
@@ -27,11 +29,27 @@ fn check_exists(folder: Path) {
   if not io.exists(path) { fail NoJournal { path: path.display() } }
 }
 
+// A terminal that's counting a shelf holds a lock on this folder. Unlike a process id, that can't
+// outlive it or pass to another program. It's only taken or tried under the journal's lock.
+fn presence_path(folder: Path, shelf: Name) -> Path { "{folder}/terminals/{shelf.text()}/" }
+
+fn is_terminal_open(folder: Path, shelf: Name) -> Bool {
+  _probe = io.lock(presence_path(folder, shelf), 0s, shared: true) catch e {
+    return match e.reason {
+      :busy => true
+      :missing => false
+      else => fail e
+    }
+  }
+
+  false
+}
+
 // The books, and the start of the entry that would come next, with the crashes since the last one.
 data Present { books: Books, end: journal.End, next: Entry }
 
 // The caller has to hold the journal's lock.
-fn catch_up(file: io.File, visit: fn(Entry)) -> Present {
+fn catch_up(folder: Path, file: io.File, visit: fn(Entry)) -> Present {
   var books = Books.new(), last_boot: Text? = none
   end = journal.parse(file.read_all(), entry => {
     for event in entry.events {
@@ -50,6 +68,15 @@ fn catch_up(file: io.File, visit: fn(Entry)) -> Present {
     events.push(:crashed(:torn_write))
   }
 
+  for name, shelf in books.shelves {
+    if shelf.count is some(count)
+        and count.at_terminal
+        and count.stage is :counting
+        and not is_terminal_open(folder, name) {
+      events.push(:counter_gone(name))
+    }
+  }
+
   for event in events { books.apply(end.next_number, event) }
   Present { books, end, next: Entry { number: end.next_number, at: Clock.now(), boot, events } }
 }
@@ -59,19 +86,38 @@ pub fn load(folder: Path, visit: fn(Entry)) -> Books {
   check_exists(folder)
   file = io.open(journal_path(folder))
   file.lock(shared: true)
-  catch_up(file, visit).books
+  catch_up(folder, file, visit).books
 }
 
 // Adds the event to the journal, unless the books refuse it. Returns its number and the new books.
 pub fn record(folder: Path, event: Event) -> (Int, Books) {
+  record_with(folder, event, () => {})
+}
+
+// Starts a count that's interrupted unless it's finished before the lock is released.
+pub fn start_at_terminal(folder: Path, shelf: Name, again: Bool) -> (Int, io.Lock) {
+  var presence: io.Lock? = none
+  (number, _) = record_with(folder, :started(shelf, again, true), () => {
+    io.make_folders(presence_path(folder, shelf), durable: false)
+    presence = io.lock(presence_path(folder, shelf), 0s) catch io.Error { reason: :busy, .. } {
+      fail Refusal.terminal_open(shelf)
+    }
+  })
+
+  (number, take presence else panic("the lock is taken before the count is recorded"))
+}
+
+// Calls `prepare` once the books have taken the event, before anyone else can see it.
+fn record_with<E>(folder: Path, event: Event, prepare: fn() fails E) -> (Int, Books) {
   check_exists(folder)
   var log = io.open_appender(journal_path(folder))
 
   // A command that was killed may have left its entry unsynced. Ours mustn't reach the disk first.
   log.sync()
-  var present = catch_up(log.file, _ => {})
+  var present = catch_up(folder, log.file, _ => {})
   present.books.apply(present.next.number, event)
   present.next.events.push(event)
+  prepare()
   append(edit log, journal.addition(present.end, present.next))
   (present.next.number, take present.books)
 }

@@ -14,7 +14,7 @@ fn describe(event: Event) -> Text {
     :shelves_added(shelves) => "added {names.join(shelves)}"
     :moved(movement) => "{movement}"
     :begun => "began a stocktake"
-    :started(shelf, _) => "started counting {shelf}"
+    :started(shelf, _, _) => "started counting {shelf}"
     :finished(shelf, count, found) => "finished count {count} of {shelf}: {Tally.of(found)}"
     :confirmed(shelf, count, before, after) => {
       answers = before.map(entry => "#{entry} came before it")
@@ -22,6 +22,7 @@ fn describe(event: Event) -> Text {
       "confirmed count {count} of {shelf}: {answers.join(", ")}"
     }
     :crashed(crash) => "noticed that {crash.cause}"
+    :counter_gone(shelf) => "noticed that the terminal counting {shelf} had stopped"
     :closed(_) => "closed the stocktake"
   }
 }
@@ -29,9 +30,9 @@ fn describe(event: Event) -> Text {
 // Says what has just been recorded, and what follows from it in these books.
 pub fn receipt(number: Int, event: Event, books: Books) -> Text {
   advice = match event {
-    :shelves_added(_) | :begun | :crashed(_) => ""
+    :shelves_added(_) | :begun | :crashed(_) | :counter_gone(_) => ""
     :moved(movement) => movement_warnings(books, movement)
-    :started(name, _) => "When you've counted it: finish {name} {number} GOODS...\n"
+    :started(name, _, _) => "When you've counted it: finish {name} {number} GOODS...\n"
     :finished(name, _, _) | :confirmed(name, _, _, _) => verdict(name, books.shelves[name])
     :closed(_) => report.render(books.closed[number])
   }
