@@ -286,6 +286,29 @@ test "a count whose terminal is stopped needs a recount" with scenarios {
   })
 }
 
+test "the counter hears at once of a movement on the shelf" with scenarios {
+  with_stocktake(() => {
+    counter = count_at_terminal("B")
+    _ = ok("handout A 3:1")
+    _ = ok("move A B 3:2")
+    wait_for(counter, "#6 moved 3:2 from A to B. Note whether you've counted those yet.")
+    _ = ok("handout B 3:1")
+    wait_for(counter, "#7 handed out")
+    counter.type_text("3:2\rdone\r")
+    expect counter.wait_for_exit(5s) == 0
+    expect counter.stdout().count("Note whether") == 2
+    expect counter.stdout().contains("confirm B 4 --before/--after 6 --before/--after 7")
+  })
+}
+
+test "and is stopped if someone takes the count over, or closes the stocktake" with scenarios {
+  with_stocktake(() => {
+    counter = count_at_terminal("A")
+    _ = ok(each("start A --again", "close --partial"))
+    expect counter.wait_for_exit(5s) == 1
+  })
+}
+
 test "a count from a pipe is given up if it's cut off, or a line can't be read" with scenarios {
   with_stocktake(() => {
     result = run_command("count A", input: each("", "3:50\n4:3", "3:50\n4;3x120\ndone\n"))

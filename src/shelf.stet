@@ -24,6 +24,14 @@ pub data Count {
 
 pub fn Count.is_accepted(self) -> Bool { @stage is :finished(_) and @overlaps.is_empty() }
 
+pub fn Count.check_under_way(self) {
+  match @stage {
+    :counting => {}
+    :interrupted(crash) => fail Refusal.interrupted(@number, crash)
+    :finished(_) => fail Refusal.already_finished(@number)
+  }
+}
+
 pub type Shelf { pub readonly stock: Tally, pub readonly count: Count? }
 
 pub fn Shelf.new() -> Shelf { Shelf { stock: Tally.new(), count: none } }
@@ -64,11 +72,8 @@ pub fn Shelf.interrupt(edit self, crash: Crash) {
 pub fn Shelf.finish(edit self, number: Int, found: Tally) {
   edit count = @count else fail Refusal.no_such_count(number)
   if count.number != number { fail Refusal.no_such_count(number) }
-  match count.stage {
-    :counting => count.stage = :finished(found)
-    :interrupted(crash) => fail Refusal.interrupted(number, crash)
-    :finished(_) => fail Refusal.already_finished(number)
-  }
+  count.check_under_way()
+  count.stage = :finished(found)
 }
 
 // Settles a finished count, by saying which of its overlaps happened before the counter got to

@@ -1,6 +1,7 @@
 // The journal on disk. Any number of commands may run at once: each takes the kernel's lock on the
 // file, replays it, and holds the lock until its own entry is synced. So the journal's order is the
 // only clock that the books need.
+import file_watch
 import io
 import ./books { Books, Event }
 import ./journal { Damaged, Entry }
@@ -87,6 +88,12 @@ pub fn load(folder: Path, visit: fn(Entry)) -> Books {
   file = io.open(journal_path(folder))
   file.lock(shared: true)
   catch_up(folder, file, visit).books
+}
+
+// Has the kernel say when the journal changes.
+pub fn watch(folder: Path) -> file_watch.TreeWatch {
+  check_exists(folder)
+  file_watch.watch_tree(folder, ["/terminals"])
 }
 
 // Adds the event to the journal, unless the books refuse it. Returns its number and the new books.

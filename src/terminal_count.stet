@@ -2,7 +2,9 @@
 //
 // Nothing is cleaned up if it's stopped, by Ctrl-C or by anything else. The kernel releases its
 // lock, and the next command sees from that that the count was interrupted.
+import file_watch { TreeWatch }
 import io
+import tasks
 import unix
 import ./books { Event }
 import ./goods { Lot }
@@ -62,16 +64,57 @@ fn Sheet.feed(edit self, input: [u8]) -> Bool {
   false
 }
 
+// Tells the counter of new movements on the shelf, while it's still easy to remember what had been
+// counted by then. Fails if the count can't be finished any more. Returns how many there have been.
+fn announce_overlaps(folder: Path, shelf: Name, number: Int, announced: Int) -> Int {
+  books = store.load(folder, _ => {})
+  count = books.shelves.get(shelf)?.count else fail Refusal.abandoned("the stocktake was closed")
+  if count.number != number {
+    fail Refusal.abandoned("count {count.number} has taken over")
+  }
+
+  count.check_under_way()
+  for at, change in count.overlaps {
+    if at < announced { continue }
+    io.write_stdout("#{change.entry} {change.movement}. Note whether you've counted those yet.\n")
+  }
+
+  count.overlaps.size
+}
+
+// A side of a race can't fail, so this returns its failure.
+fn next_change(edit watch: TreeWatch) -> Wake {
+  changes = watch.next() catch e { return :failed(e) }
+  if changes is none { :nothing } else { :changed }
+}
+
+type Wake = changed | nothing | failed(io.Error)
+
 // Counts a shelf, and returns the last thing to print.
 pub fn run(folder: Path, shelf: Name, again: Bool) -> Text {
+  var watch = store.watch(folder)
   (number, _presence) = store.start_at_terminal(folder, shelf, again)
   io.write_stdout("#{number} started counting {shelf}\n{instructions}")
 
-  var sheet = Sheet {}
+  var sheet = Sheet {}, announced = 0
   loop {
-    input = io.read_stdin_chunk()
-    if sheet.feed(input else "\n".bytes) { break }
-    if input is none { fail Refusal.abandoned("the input ended before done") }
+    (wake, input) = tasks.race(() => next_change(edit watch), () => Stdin.read(4096))
+    match wake {
+      :changed => announced = announce_overlaps(folder, shelf, number, announced)
+      :nothing => {}
+      :failed(e) => fail e
+    }
+
+    match input {
+      :ok(bytes) => if sheet.feed(bytes) { break }
+      :closed => if sheet.feed("\n") {
+        break
+      } else {
+        fail Refusal.abandoned("the input ended before done")
+      }
+      :timed_out | :canceled => {}
+      :failed(_) | :malformed => fail Refusal.abandoned("the input can't be read")
+    }
   }
 
   event = Event.finished(shelf, number, sheet.found())

@@ -26,3 +26,32 @@ B      4:4800
 Size  Diapers
 4      12,000
 END
+
+# Waits up to 10 seconds for some text to appear in a file.
+wait_for() {
+  for attempt in $(seq 100); do
+    if grep -qF -- "$2" "$1"; then return; fi
+    sleep 0.1
+  done
+  echo "expected '$2' in $1, but got: $(cat "$1")"
+  exit 1
+}
+
+# A counter hears of a handout from the real inotify, and its death releases a real lock.
+"$PROGRAM" begin > /dev/null
+mkfifo keys
+"$PROGRAM" count B < keys > counter &
+counter=$!
+exec 3> keys
+wait_for counter 'started counting B'
+"$PROGRAM" handout B 4:25 > /dev/null
+wait_for counter 'handed out 4:25 from B'
+"$PROGRAM" status | grep -q 'B .* being counted'
+kill -9 "$counter"
+wait "$counter" || [ $? = 137 ]
+"$PROGRAM" status | grep -q 'B .* needs a recount, since its terminal stopped'
+
+printf '4:4770\ndone\n' | "$PROGRAM" count B > counter
+grep -q 'accepted, with an adjustment of 4:-5' counter
+"$PROGRAM" close --partial > report
+grep -q '5 short' report
