@@ -5,6 +5,7 @@ import ./goods { Lot }
 import ./movement { Movement }
 import ./names { Name }
 import ./outcome { Finding, Outcome }
+import ./promises { Step, keeps_promises }
 import ./refusal { Refusal }
 import ./shelf { Change, Shelf }
 import ./tally { Tally }
@@ -43,6 +44,8 @@ pub fn Books.apply(edit self, entry: Int, event: Event) {
     every size: Name { @total(size) == (old self).total(size) }
   }
 
+  claim if succeeds { keeps_promises(old self, self, entry, event) }
+
   match event {
     :shelves_added(names) => @add_shelves(names)
     :moved(movement) => @record(entry, movement)
@@ -62,7 +65,7 @@ pub fn Books.apply(edit self, entry: Int, event: Event) {
       @check_countable(name)
       @shelves[name].confirm(count, before, after)
     }
-    :crashed(crash) => for _, edit shelf in @shelves { shelf.interrupt(crash) }
+    :crashed(crash) => @interrupt_all(entry, crash)
     :counter_gone(name) => {
       @check_countable(name)
       @shelves[name].interrupt(:counter_gone)
@@ -72,16 +75,28 @@ pub fn Books.apply(edit self, entry: Int, event: Event) {
 }
 
 fn Books.add_shelves(edit self, names: [Name]) {
+  claim every name, was in old @shelves { @shelves.get(name) is some(now) and identical(now, was) }
+
   for name in names {
     if @shelves.has(name) { fail Refusal.shelf_exists(name) }
   }
 
-  for name in names { @shelves[name] = Shelf.new() }
+  for name in names {
+    invariant every other, was in old @shelves {
+      @shelves.get(other) is some(now) and identical(now, was)
+    }
+
+    @shelves[name] = Shelf.new()
+  }
 }
 
 // A shelf may go below zero. The books are what's in doubt, and the diapers have left either way.
 fn Books.record(edit self, entry: Int, movement: Movement) {
   claim if fails { identical(self, old self) }
+  claim if succeeds { keeps_promises(old self, self, entry, :moved(movement)) }
+  claim if movement.action is :open | :move(_) {
+    every size: Name { @total(size) == (old self).total(size) }
+  }
 
   @check_shelf(movement.shelf)
   if movement.slip is some(slip) and @slips.get(slip) is some(earlier) {
@@ -102,7 +117,26 @@ fn Books.record(edit self, entry: Int, movement: Movement) {
   if movement.slip is some(slip) { @slips[slip] = entry }
 }
 
+fn Books.interrupt_all(edit self, entry: Int, crash: Crash) {
+  claim keeps_promises(old self, self, entry, :crashed(crash))
+
+  for _, edit shelf in @shelves {
+    invariant every other, was in old @shelves {
+      @shelves.get(other) is some(now)
+        and if _rest.has(other) {
+          identical(now, was)
+        } else {
+          Step { name: other, was, now, entry, event: :crashed(crash) }.is_allowed()
+        }
+    }
+
+    shelf.interrupt(crash)
+  }
+}
+
 fn Books.close(edit self, entry: Int, is_partial: Bool) {
+  claim if succeeds { keeps_promises(old self, self, entry, :closed(is_partial)) }
+
   if not @is_stocktake_open { fail Refusal.no_stocktake }
   outcome = @outcome()
   if not is_partial and not outcome.unsettled.is_empty() {
@@ -110,7 +144,19 @@ fn Books.close(edit self, entry: Int, is_partial: Bool) {
   }
 
   @closed[entry] = outcome
-  for _, edit shelf in @shelves { shelf.close() }
+  for _, edit shelf in @shelves {
+    invariant every other, was in old @shelves {
+      @shelves.get(other) is some(now)
+        and if _rest.has(other) {
+          identical(now, was)
+        } else {
+          Step { name: other, was, now, entry, event: :closed(is_partial) }.is_allowed()
+        }
+    }
+
+    shelf.close()
+  }
+
   @is_stocktake_open = false
 }
 

@@ -6,6 +6,7 @@ import ./crash { Crash }
 import ./goods { Item }
 import ./movement { Movement }
 import ./names { Name }
+import ./promises { seen }
 import ./refusal { Refusal }
 import ./tally { Tally }
 
@@ -79,6 +80,20 @@ pub fn Shelf.finish(edit self, number: Int, found: Tally) {
 // Settles a finished count, by saying which of its overlaps happened before the counter got to
 // those diapers, and which after. Each has to be named once, so none is confirmed unseen.
 pub fn Shelf.confirm(edit self, number: Int, before: [Int], after: [Int]) {
+  claim identical(@stock, old @stock)
+  claim if succeeds {
+    old @count is some(was)
+      and @count is some(now)
+      and was.number == number
+      and now.number == number
+      and identical(now.stage, was.stage)
+      and now.overlaps.size == 0
+      and (every change in was.overlaps { before.has(change.entry) != after.has(change.entry) })
+      and every item: Item {
+        now.expected.get(item) == was.expected.get(item) + seen(was.overlaps, before, item)
+      }
+  }
+
   edit count = @count else fail Refusal.no_such_count(number)
   if count.number != number { fail Refusal.no_such_count(number) }
   if count.stage is not :finished(_) or count.overlaps.is_empty() {

@@ -116,6 +116,8 @@ pub fn start_at_terminal(folder: Path, shelf: Name, again: Bool) -> (Int, io.Loc
 
 // Calls `prepare` once the books have taken the event, before anyone else can see it.
 fn record_with<E>(folder: Path, event: Event, prepare: fn() fails E) -> (Int, Books) {
+  claim if succeeds { append returned _ }
+
   check_exists(folder)
   var log = io.open_appender(journal_path(folder))
 

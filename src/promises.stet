@@ -1,0 +1,137 @@
+// The rules of NOTES.md, as what one event may do to one shelf. `Books.apply` is proved to keep
+// them. They call none of the code that decides these things, so a slip there can't change them
+// too.
+import ./books { Books, Event }
+import ./goods { Item, Lot }
+import ./movement { Movement }
+import ./names { Name }
+import ./shelf { Change, Shelf }
+
+pub spec fn keeps_promises(before: Books, after: Books, entry: Int, event: Event) -> Bool {
+  every name, was in before.shelves {
+    after.shelves.get(name) is some(now) and Step { name, was, now, entry, event }.is_allowed()
+  }
+}
+
+pub spec fn Step.is_allowed(self) -> Bool {
+  @adjusts_once()
+    and @stays_anchored()
+    and @keeps_figures()
+    and @holds_overlaps()
+    and @distrusts_crashes()
+}
+
+// The shelf with this name, as it was before the event and as it is now.
+pub spec data Step { name: Name, was: Shelf, now: Shelf, entry: Int, event: Event }
+
+spec fn amount(lots: [Lot], item: Item) -> Int {
+  lots.sum(lot => if lot.item == item { lot.units * lot.item.pack } else { 0 })
+}
+
+// What the overlaps that came before the count did to an item.
+pub spec fn seen(overlaps: [Change], before: [Int], item: Item) -> Int {
+  overlaps.sum(change => if before.has(change.entry) { change.amount.get(item) } else { 0 })
+}
+
+spec fn touches(movement: Movement, name: Name) -> Bool {
+  movement.shelf == name or (movement.action is :move(to) and to == name)
+}
+
+spec fn is_accepted(shelf: Shelf) -> Bool {
+  shelf.count is some(count) and count.stage is :finished(_) and count.overlaps.size == 0
+}
+
+// Whether the event ends this shelf's count, by starting another or by closing the stocktake.
+spec fn Step.ends_count(self) -> Bool {
+  @event is :closed(_) or (@event is :started(name, _, _) and name == @name)
+}
+
+// Only a movement on the shelf or a close changes its stock. A close uses up every count. It sets
+// the stock to what an accepted one found, plus all that has moved since what it expected.
+spec fn Step.adjusts_once(self) -> Bool {
+  match @event {
+    :moved(movement) if touches(movement, @name) => true
+    :closed(_) => {
+      @now.count is none
+        and if is_accepted(@was) and @was.count is some(count) and count.stage is :finished(found) {
+          every item: Item {
+            @now.stock.get(item)
+              == found.get(item) + (@was.stock.get(item) - count.expected.get(item))
+          }
+        } else {
+          identical(@now.stock, @was.stock)
+        }
+    }
+    else => identical(@now.stock, @was.stock)
+  }
+}
+
+// A count expects what the books had at its start. After that, the only movements that change what
+// it expects are those confirmed to have come before it, so the close keeps all the others.
+spec fn Step.stays_anchored(self) -> Bool {
+  count = @now.count else return @was.count is none or @event is :closed(_)
+  if @ends_count() {
+    return count.number == @entry
+      and count.stage is :counting
+      and identical(count.expected, @was.stock)
+  }
+
+  earlier = @was.count else return false
+  count.number == earlier.number
+    and if @event is :confirmed(name, _, before, _) and name == @name {
+      every item: Item {
+        count.expected.get(item)
+          == earlier.expected.get(item) + seen(earlier.overlaps, before, item)
+      }
+    } else {
+      identical(count.expected, earlier.expected)
+    }
+}
+
+// A count's figures are those that were given with its number, and they never change.
+spec fn Step.keeps_figures(self) -> Bool {
+  if @ends_count() { return true }
+  (some(earlier), some(count)) = (@was.count, @now.count) else return true
+  if earlier.stage is :finished(_) { return identical(count.stage, earlier.stage) }
+  :finished(found) = count.stage else return true
+  @event is :finished(name, number, lots)
+    and name == @name
+    and number == count.number
+    and every item: Item { found.get(item) == amount(lots, item) }
+}
+
+// A movement during a count, or one that's entered late, is held against it, with the very change
+// that it made to the stock. Only a confirmation that names it takes it away.
+spec fn Step.holds_overlaps(self) -> Bool {
+  if @ends_count() { return true }
+  (some(earlier), some(count)) = (@was.count, @now.count) else return true
+  match @event {
+    :moved(movement)
+        if touches(movement, @name) and (earlier.stage is :counting or movement.is_late) => {
+      count.overlaps.last() is some(last)
+        and last.entry == @entry
+        and identical(count.overlaps[..count.overlaps.size - 1], earlier.overlaps[..])
+        and every item: Item {
+          last.amount.get(item) == @now.stock.get(item) - @was.stock.get(item)
+        }
+    }
+    :confirmed(name, number, before, after) if name == @name => {
+      number == count.number
+        and count.overlaps.size == 0
+        and every change in earlier.overlaps { before.has(change.entry) != after.has(change.entry) }
+    }
+    else => identical(count.overlaps, earlier.overlaps)
+  }
+}
+
+// A crash interrupts a count that's under way, and nothing but a recount gets that shelf accepted.
+spec fn Step.distrusts_crashes(self) -> Bool {
+  earlier = @was.count else return true
+  is_hit = @event is :crashed(_) or (@event is :counter_gone(name) and name == @name)
+  if earlier.stage is :interrupted(_) or (earlier.stage is :counting and is_hit) {
+    not is_accepted(@now)
+      and (@ends_count() or (@now.count is some(count) and count.stage is :interrupted(_)))
+  } else {
+    true
+  }
+}
