@@ -1,7 +1,8 @@
 // These tests run the real main on a simulated machine.
+import tasks
 import server/scenarios {
-  HostProcess, becomes_true, start_command, CommandResult, check_all_or_nothing, check_concurrent,
-  read_file, run_command, write_file,
+  main_host, HostProcess, becomes_true, start_command, CommandResult, check_all_or_nothing,
+  check_concurrent, read_file, run_command, write_file,
 }
 
 // Runs a command that has to succeed, and returns what it printed.
@@ -340,5 +341,45 @@ test "two commands at once act as if one ran after the other" (
 test "whatever fails, a move changes both shelves or neither" with scenarios {
   with_bank(() => {
     check_all_or_nothing("move A B 4:1x120", reads: ["stock"], ignored_files: ["books/journal"])
+  })
+}
+
+test "whatever fails, each slip is recorded once, and none that was confirmed is lost"
+    with scenarios {
+  set_time_limit(120s)
+  with_counts(() => {
+    commands = ["handout A 3:1 --slip 1", "close", "handout A 3:10 --slip 2"]
+    results = simulate(() => tasks.map_index(3, at => run_command(commands[at])))
+
+    // The volunteers can't be sure what went through, so they enter it all again.
+    main_host().power_loss()
+    for at, command in commands {
+      retry = run_command(command)
+      if results[at].exit_code == 0 or retry.exit_code != 0 {
+        expect retry.exit_code == 1
+        expect retry.stderr.contains(
+          if command == "close" { "no stocktake" } else { "already recorded" }
+        )
+      }
+    }
+
+    expect run_command("stock").stdout.starts_with("""
+      Shelf  Holds
+      A      3:34 4:2x120
+      B      4:1x120
+      """)
+  })
+}
+
+test "whatever fails, a count is accepted only if no handout is recorded during it" with scenarios {
+  set_time_limit(120s)
+  with_stocktake(() => {
+    _ = ok("start A")
+    handout = simulate(() => run_command("handout A 3:10"))
+    left = read_file("books/journal") else ""
+    is_untouched = left.lines().size == 4 and left.ends_with("\n")
+    finish = run_command("finish A 4 3:40 4:3x120")
+    expect finish.stdout.contains("A: accepted") == is_untouched
+    if handout.exit_code == 0 { expect finish.stdout.contains("A: needs a recount") }
   })
 }
