@@ -1,0 +1,76 @@
+#!/usr/bin/env python3
+# Runs each command on years of a busy bank's journal: 500 shelves and 100,000 movements. The journal
+# is written here, so this also checks the format that README.md gives.
+import json
+import os
+import subprocess
+import time
+
+SHELVES = [f"S{n}" for n in range(500)]
+ROUNDS = int(os.environ.get("ROUNDS", 100))
+
+
+def table_entry(crc):
+    for _ in range(8):
+        crc = (crc >> 1) ^ (0x82F63B78 if crc & 1 else 0)
+    return crc
+
+
+TABLE = [table_entry(byte) for byte in range(256)]
+
+
+def crc32c(data):
+    crc = 0xFFFFFFFF
+    for byte in data:
+        crc = TABLE[(crc ^ byte) & 0xFF] ^ (crc >> 8)
+    return crc ^ 0xFFFFFFFF
+
+
+events = [{"shelves_added": SHELVES}]
+for _ in range(ROUNDS):
+    for shelf in SHELVES:
+        for action, lots in [("deliver", ["4:1x120", "3:50"]), ("handout", ["3:50"])]:
+            slip = str(len(events))
+            events.append({"moved": {"action": action, "shelf": shelf, "lots": lots, "slip": slip}})
+
+# Every shelf but the first two has been counted. Half lack a case, and half have an extra one.
+events.append("begun")
+for at, shelf in enumerate(SHELVES[2:]):
+    events.append({"started": [shelf, False, False]})
+    events.append({"finished": [shelf, len(events), [f"4:{ROUNDS + (1 if at % 2 else -1)}x120"]]})
+
+os.mkdir("books")
+with open("books/journal", "wb") as journal:
+    for number, event in enumerate(events, 1):
+        entry = {"number": number, "at": "2027-01-08T10:00:00Z", "boot": "old", "events": [event]}
+        body = json.dumps(entry).encode()
+        journal.write(b"%08x %s\n" % (crc32c(body), body))
+
+
+def run(command, typed=""):
+    began = time.monotonic()
+    done = subprocess.run(
+        [os.environ["PROGRAM"], *command.split()], input=typed, capture_output=True, text=True
+    )
+    print(f"{time.monotonic() - began:5.2f} s  {command}")
+    assert done.returncode == 0, done.stderr
+    return done.stdout
+
+
+count = len(events) + 1
+run("start S0")
+run("handout S0 4:1x120")
+assert "needs a recount" in run(f"finish S0 {count} 4:{ROUNDS - 2}x120")
+assert "4:-1x120" in run(f"confirm S0 {count} --before {count + 1}")
+assert "agrees with the books" in run("count S1", f"4:{ROUNDS}x120\ndone\n")
+assert run("status").count("accepted") == 500
+assert "120 short" in run("close")
+assert len(run("report").split("Found on\n")[1].splitlines()) == 249
+assert run("stock").split()[-1] == f"{(500 * ROUNDS - 2) * 120:,}"
+
+# The largest lot that can be written.
+run("deliver S0 5:1000000x10000")
+run("move S0 S1 5:1000000x10000")
+run("open S1 5:1000000x10000")
+assert run("stock").split()[-1] == "10,000,000,000"
+assert len(run("log").splitlines()) == len(events) + 11
