@@ -62,6 +62,8 @@ spec fn Step.adjusts_once(self) -> Bool {
           identical(@now.stock, @was.stock)
         }
     }
+    // An accepted count is only withdrawn on purpose.
+    :started(name, false, _) if name == @name and is_accepted(@was) => false
     else => identical(@now.stock, @was.stock)
   }
 }
