@@ -235,7 +235,7 @@ test "so does a torn write, which may have been a movement" with scenarios {
     write_file("books/journal", whole[..whole.size - each(1, 2, 60)])
     expect run_command("deliver B 4:1") == CommandResult {
       stdout: "#5 delivered 4:1 to B\n",
-      stderr: "stocktake: the last write was cut short, and isn't in the books. Enter it again\n",
+      stderr: "stocktake: the last write was cut short. If it was a movement, redo it with --late\n",
     }
 
     expect run_command("finish A 4 3:40")

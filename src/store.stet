@@ -65,7 +65,7 @@ fn catch_up(folder: Path, file: io.File, visit: fn(Entry)) -> Present {
   var events = List<Event>()
   if last_boot is some(earlier) and earlier != boot { events.push(:crashed(:restart)) }
   if end.is_torn {
-    Log.line("stocktake: the last write was cut short, and isn't in the books. Enter it again")
+    Log.line("stocktake: the last write was cut short. If it was a movement, redo it with --late")
     events.push(:crashed(:torn_write))
   }
 
