@@ -1,6 +1,12 @@
 # Notes
 
 ## Open questions
+- **When did a movement happen?** The program only knows when it was entered, and takes that as the
+  moment unless it's marked `--late`. A handout that's made during a count, but entered after its
+  finish without that mark, is taken off twice. Should one that's entered within a few minutes of a
+  finish need confirming too? For now it doesn't.
+- **What about a slip that turns up after the close?** It's recorded. If the last stocktake adjusted
+  that shelf, a warning says that it may be in the books twice, and only a new count mends that.
 - **Which crashes make a count unclear?** The spec doesn't say. Here there are three: the machine
   restarted during the count, a write to the journal was cut short during it, or the program that
   was taking it died. The first two may hide a movement, so nobody can confirm such a count, and the
@@ -18,3 +24,24 @@
 5. Opening a case or moving it never changes the total number of diapers.
 6. Closing the stocktake adjusts all of its shelves or none, whenever the power fails.
 7. Once we're told that something is recorded, it's never lost.
+
+## Other rules
+- Shelves, sizes and slips are named by 1 to 40 letters, digits, hyphens or underscores, in either
+  case. A shelf has to be added before it's used, but any size is taken.
+- A lot has 1 to 1,000,000 cases or loose diapers, and a case holds up to 10,000, so that sums can't
+  overflow. `4:3x1` is three loose diapers.
+- Cases of different packs are kept apart, and from loose diapers. A handout never opens a case.
+- A count covers a whole shelf, so whatever it doesn't list was found to be absent. An empty shelf
+  has to be called so, by `--empty` or by typing `empty`.
+- Any movement on a shelf overlaps its count, even if it's of another size or is put back.
+- One stocktake is open at a time. It won't close until every shelf has an accepted count, unless
+  `--partial` leaves the others as they are. Their counts are then dropped.
+- `stock` doesn't include a count's adjustment until the close.
+- A shortage is the net of all accepted counts for a size. Only sealed cases of the same size and pack
+  are called misplaced, and shelves whose gaps are equal are paired first.
+- A slip number belongs to one movement, for good. An order from two shelves needs two numbers.
+- Nothing is taken out of the journal. Correct a wrong movement with its opposite, or by a count.
+- At a terminal, `count` asks again for a line that it can't read. From a pipe, it gives the count up.
+- Damage to the journal stops every command. Damage to its last entry can't be told from a torn
+  write, so that entry is left out, with a warning.
+- Only `add-shelf` makes a new journal.
