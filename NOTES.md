@@ -15,6 +15,9 @@
   counter's figures already show it. A bare "yes" wouldn't say what the shelf should have held.
 - **What if more is handed out than the books show?** It's recorded with a warning, and the books go
   below zero. The books are what's in doubt, and a refused handout would still leave the building.
+- **Should the last entry's number be kept outside the journal too?** For now it isn't, so that a
+  backup is one file. So whole entries that something cuts off the end aren't missed, and last entries
+  that are wiped of both their numbers and their line breaks pass for one torn write, with its warning.
 
 ## Rules that must always hold
 1. Each accepted count adjusts stock exactly once, and no other count adjusts it at all.
@@ -42,6 +45,6 @@
 - A slip number belongs to one movement, for good. An order from two shelves needs two numbers.
 - Nothing is taken out of the journal. Correct a wrong movement with its opposite, or by a count.
 - At a terminal, `count` asks again for a line that it can't read. From a pipe, it gives the count up.
-- Damage to the journal stops every command. Damage to its last entry can't be told from a torn
-  write, so that entry is left out, with a warning.
+- Damage to the journal stops every command, and so do line endings that were changed to CR LF. Damage
+  to its last entry alone is left out with a warning, if a torn write could have left the same bytes.
 - Only `add-shelf` makes a new journal.

@@ -2,7 +2,8 @@
 //
 // Nothing is ever cut out of it. What a crash leaves of a line stays where it is, and the next
 // entry takes the number that the torn one would have had. So a bad line is a torn write if the
-// numbers carry on after it, and it's damage if they skip.
+// numbers carry on after it, and it's damage if they skip. At the journal's end no number follows,
+// so there it's damage unless tries at one entry could have left it.
 import crc
 import json { Json }
 import ./books { Event }
@@ -32,6 +33,7 @@ pub Damaged is Shown {
 const torn_mark = "!\n"
 
 const checksum_size = 9
+const digits = ascii_set("0123456789")
 
 fn checksum(body: [u8]) -> Text { "{crc.crc32c(0, body).hex(8)} " }
 
@@ -43,24 +45,45 @@ pub fn addition(end: End, entry: Entry) -> List<u8> {
 
 // Passes each whole entry to `visit`, in order.
 pub fn parse<E>(contents: [u8], visit: fn(Entry) fails E | Damaged) -> End {
-  var end = End { next_number: 1, is_torn: false }, rest = contents
-  while not rest.is_empty() {
-    (line, some(after)) = rest.cut('\n') else return End { ..end, is_torn: true }
+  var next_number = 1, rest = contents, tail = contents
+  while rest.cut('\n') is (line, some(after)) {
     rest = after
-    if checked_body(line) is some(body) {
-      entry = json.decode_saved<Entry>(body) catch _ { fail Damaged { entry: end.next_number } }
-      if entry.number != end.next_number { fail Damaged { entry: end.next_number } }
-      visit(entry)
-      end = End { next_number: entry.number + 1, is_torn: false }
-    } else {
-      end.is_torn = true
-    }
+    body = checked_body(line) else continue
+    entry = json.decode_saved<Entry>(body) catch _ { fail Damaged { entry: next_number } }
+    if entry.number != next_number { fail Damaged { entry: next_number } }
+    visit(entry)
+    next_number += 1
+    tail = rest
   }
 
-  end
+  if not could_be_torn(tail, next_number) { fail Damaged { entry: next_number } }
+  End { next_number, is_torn: not tail.is_empty() }
 }
 
 fn checked_body(line: [u8]) -> [u8]? {
   body = try line.slice(checksum_size, line.size)
   if line.starts_with(checksum(body)) { body } else { none }
+}
+
+// Whether the bytes after the last whole entry could be what's left of tries at the entry with this
+// number. There may have been several, if one crash followed another.
+fn could_be_torn(tail: [u8], number: Int) -> Bool {
+  for at, byte in tail {
+    if byte == '\n' and not is_break_between_tries(tail, at) { return false }
+    if number_at(tail[at..]) is some(shown) and shown > number { return false }
+  }
+
+  // Something has converted the line endings, since a carriage return is never written.
+  not tail.ends_with("\r\n")
+}
+
+// Each try after the first begins with the mark, though a power cut may leave zeros in its place.
+fn is_break_between_tries(tail: [u8], at: Int) -> Bool {
+  tail.get(at - 1) is some('!' | 0) or tail.get(at + 1) is none | some('!' | 0)
+}
+
+// The number of the entry whose JSON begins here, if that much of it is left.
+fn number_at(bytes: [u8]) -> Int? {
+  rest = try bytes.strip_prefix(`{"number":`)
+  rest[..rest.skip(0, digits)].parse_digits(10)
 }

@@ -47,3 +47,79 @@ test "so is an entry that's missing, repeated or of an unknown kind" {
   body = `{"number":2,"at":"2027-01-08T10:00:00Z","boot":"first","events":["flooded"]}`
   expect entries_in(concat([line(1), checksum(body), body, "\n"])) fails Damaged { entry: 2 }
 }
+
+// A change to one byte of a line.
+data Flaw { position: u16, flipped_bits: NotZero }
+type NotZero = u8 where it != 0
+
+// Leaves alone that many bytes at the start and the end.
+fn flawed(take bytes: List<u8>, flaw: Flaw, start: Int = 0, end: Int = 0) -> List<u8> {
+  bytes[start + Int(flaw.position) % (bytes.size - start - end)] ^= flaw.flipped_bits
+  bytes
+}
+
+test "damage to the last few entries isn't taken for a torn write, if a number is left" (
+  first: Flaw,
+  others: List<Flaw>,
+  last: Flaw,
+) {
+  var contents = line(1) + flawed(line(2), first)
+  for at, flaw in others { contents.append(flawed(line(3 + at), flaw)) }
+  contents.append(flawed(line(3 + others.size), last, start: checksum_size + `{"number":999,`.size))
+  expect entries_in(contents) fails Damaged { entry: 2 }
+}
+
+test "nor if the break between two of their lines is left" (first: Flaw, second: Flaw) {
+  contents = line(1) + flawed(line(2), first, end: 2) + flawed(line(3), second, start: 1)
+  expect entries_in(contents) fails Damaged { entry: 2 }
+}
+
+test "nor if they've lost their numbers, or run together" {
+  expect entries_in(line(1) + (line(2) + line(3)).replace("number", "Number")) fails Damaged {
+    entry: 2,
+  }
+
+  expect entries_in(concat([
+    line(1),
+    line(2).replace("\n", each("", " ", "!")),
+    line(3),
+  ])) fails Damaged { entry: 2 }
+}
+
+test "nor are other line endings" {
+  ending = each("\r\n", "\r", " \n")
+  expect entries_in((line(1) + line(2)).replace("\n", ending)) fails Damaged { entry: 1 }
+  expect entries_in(line(1).replace("\n", "\r\n")) fails Damaged { entry: 1 }
+}
+
+// What a crash does to a write. It's cut short, or a stretch of it never reaches the disk, or both.
+data Tear { lost_at_end: u8, zeros_from: u8, zeros: u8 }
+
+fn torn(take bytes: List<u8>, tear: Tear) -> List<u8> {
+  from = Int(tear.zeros_from) % bytes.size
+  for at in from..min(from + Int(tear.zeros), bytes.size) { bytes[at] = 0 }
+  bytes.truncate(bytes.size - Int(tear.lost_at_end) % bytes.size)
+  bytes
+}
+
+test "one crash after another is never taken for damage, and loses no whole entry" (
+  writes: List<Tear?>,
+) {
+  var contents = List<u8>(), entries = List<Entry>(), end = End { next_number: 1, is_torn: false }
+  for tear in writes {
+    next = entry(entries.size + 1)
+    bytes = addition(end, next)
+    contents.append(if tear is some(how) { torn(bytes, how) } else { bytes })
+
+    (found, new_end) = entries_in(contents)
+    expect found == entries + [next] or (tear is not none and found == entries)
+    (entries, end) = (found, new_end)
+  }
+}
+
+test "even where a power cut left zeros in place of the mark" {
+  holed = torn(line(2), Tear { lost_at_end: 0, zeros_from: 30, zeros: 9 })
+  mark = each("!\n", "\0\0", "\0\n", "!\0")
+  expect entries_in(concat([line(1), holed, mark, holed]))
+    == ([entry(1)], End { next_number: 2, is_torn: true })
+}

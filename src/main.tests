@@ -75,6 +75,19 @@ test "a damaged journal is neither used nor added to" with scenarios {
   })
 }
 
+test "nor is one whose last few entries are damaged, or whose lines end in CR LF" with scenarios {
+  with_bank(() => {
+    for _ in 0..3 { _ = ok("deliver A 4:100") }
+    (from, to, entry) = each(("4:100", "4:900", 3), ("\n", "\r\n", 1))
+    damaged = (read_file("books/journal") else "").replace(from, to)
+    write_file("books/journal", damaged)
+    result = run_command(each("stock", "log", "add-shelf C"))
+    expect result.exit_code == 3 and result.stdout == ""
+    expect result.stderr.contains("entry {entry} is damaged")
+    expect read_file("books/journal") == damaged
+  })
+}
+
 // The journal has three entries when the scene begins.
 fn with_stocktake(scene: fn()) {
   with_bank(() => {
