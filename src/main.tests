@@ -396,3 +396,12 @@ test "whatever fails, a count is accepted only if no handout is recorded during 
     if handout.exit_code == 0 { expect finish.stdout.contains("A: needs a recount") }
   })
 }
+
+test "whatever fails, an entry that the log has shown is never lost" with scenarios {
+  with_bank(() => {
+    _ = simulate(() => run_command("handout A 3:10"))
+    shown = run_command("log").stdout
+    main_host().power_loss()
+    expect run_command("log").stdout == shown
+  })
+}

@@ -87,6 +87,10 @@ pub fn load(folder: Path, visit: fn(Entry)) -> Books {
   check_exists(folder)
   file = io.open(journal_path(folder))
   file.lock(shared: true)
+
+  // A command that was killed may have left its entry unsynced, and whoever sees it won't enter it
+  // again. A backup on a disk that can't be synced can still be read.
+  file.sync() catch io.Error { reason: :read_only | :unsupported | :invalid, .. } {}
   catch_up(folder, file, visit).books
 }
 
