@@ -5,7 +5,7 @@ import ./goods { Lot }
 import ./movement { Movement }
 import ./names { Name }
 import ./outcome { Finding, Outcome }
-import ./promises { Step, keeps_promises }
+import ./promises { Step, adds_only_empty_shelves, is_new, keeps_promises }
 import ./refusal { Refusal }
 import ./shelf { Change, Shelf }
 import ./tally { Tally }
@@ -45,6 +45,7 @@ pub fn Books.apply(edit self, entry: Int, event: Event) {
   }
 
   claim if succeeds { keeps_promises(old self, self, entry, event) }
+  claim adds_only_empty_shelves(old self, self, event)
 
   match event {
     :shelves_added(names) => @add_shelves(names)
@@ -76,6 +77,9 @@ pub fn Books.apply(edit self, entry: Int, event: Event) {
 
 fn Books.add_shelves(edit self, names: [Name]) {
   claim every name, was in old @shelves { @shelves.get(name) is some(now) and identical(now, was) }
+  claim every name, shelf in @shelves {
+    (old @shelves).has(name) or (names.has(name) and is_new(shelf))
+  }
 
   for name in names {
     if @shelves.has(name) { fail Refusal.shelf_exists(name) }
@@ -93,6 +97,7 @@ fn Books.add_shelves(edit self, names: [Name]) {
 // A shelf may go below zero. The books are what's in doubt, and the diapers have left either way.
 fn Books.record(edit self, entry: Int, movement: Movement) {
   claim if fails { identical(self, old self) }
+  claim @shelves.keys() == (old @shelves).keys()
   claim if succeeds { keeps_promises(old self, self, entry, :moved(movement)) }
   claim if movement.action is :open | :move(_) {
     every size: Name { @total(size) == (old self).total(size) }
@@ -119,6 +124,7 @@ fn Books.record(edit self, entry: Int, movement: Movement) {
 
 fn Books.interrupt_all(edit self, entry: Int, crash: Crash) {
   claim keeps_promises(old self, self, entry, :crashed(crash))
+  claim @shelves.keys() == (old @shelves).keys()
 
   for _, edit shelf in @shelves {
     invariant every other, was in old @shelves {
@@ -136,6 +142,7 @@ fn Books.interrupt_all(edit self, entry: Int, crash: Crash) {
 
 fn Books.close(edit self, entry: Int, is_partial: Bool) {
   claim if succeeds { keeps_promises(old self, self, entry, :closed(is_partial)) }
+  claim @shelves.keys() == (old @shelves).keys()
 
   if not @is_stocktake_open { fail Refusal.no_stocktake }
   outcome = @outcome()

@@ -2,6 +2,7 @@
 import json { Json }
 import ./goods { Item, Lot, diapers_of }
 import ./names { Name }
+import ./promises { effect }
 import ./tally { Tally }
 
 pub type Action = deliver | handout | open | move(to: Name)
@@ -27,6 +28,7 @@ pub fn Movement.shelves(self) -> List<Name> {
 
 // What the movement does to its own shelf. A move's destination gains the lots.
 pub fn Movement.change(self) -> Tally {
+  claim every item: Item { result.get(item) == effect(self, @shelf, item) }
   claim if @action is :open {
     every size: Name { result.total(size) == 0 }
   }
@@ -40,6 +42,10 @@ pub fn Movement.change(self) -> Tally {
 }
 
 fn unpacked(lots: [Lot]) -> Tally {
+  claim every item: Item {
+    result.get(item) == if item.pack == 1 { diapers_of(lots, item.size) } else { 0 }
+  }
+
   claim every size: Name { result.total(size) == diapers_of(lots, size) }
 
   var loose = Tally.new()

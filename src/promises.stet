@@ -2,15 +2,28 @@
 // them. They call none of the code that decides these things, so a slip there can't change them
 // too.
 import ./books { Books, Event }
-import ./goods { Item, Lot }
+import ./goods { Item, Lot, diapers_of }
 import ./movement { Movement }
 import ./names { Name }
 import ./shelf { Change, Shelf }
+import ./tally { Tally }
 
 pub spec fn keeps_promises(before: Books, after: Books, entry: Int, event: Event) -> Bool {
   every name, was in before.shelves {
     after.shelves.get(name) is some(now) and Step { name, was, now, entry, event }.is_allowed()
   }
+}
+
+// A shelf only appears when it's added, with nothing on it and no count.
+pub spec fn adds_only_empty_shelves(before: Books, after: Books, event: Event) -> Bool {
+  every name, shelf in after.shelves {
+    before.shelves.has(name)
+      or (event is :shelves_added(names) and names.has(name) and is_new(shelf))
+  }
+}
+
+pub spec fn is_new(shelf: Shelf) -> Bool {
+  shelf.count is none and identical(shelf.stock, Tally.new())
 }
 
 pub spec fn Step.is_allowed(self) -> Bool {
@@ -26,6 +39,20 @@ pub spec data Step { name: Name, was: Shelf, now: Shelf, entry: Int, event: Even
 
 spec fn amount(lots: [Lot], item: Item) -> Int {
   lots.sum(lot => if lot.item == item { lot.units * lot.item.pack } else { 0 })
+}
+
+// What a movement does to the diapers of one item on the shelf with this name.
+pub spec fn effect(movement: Movement, name: Name, item: Item) -> Int {
+  goods = amount(movement.lots, item)
+  here = movement.shelf == name
+  match movement.action {
+    :deliver if here => goods
+    :handout | :move(_) if here => -goods
+    :move(to) if to == name => goods
+    :open if here and item.pack == 1 => diapers_of(movement.lots, item.size) - goods
+    :open if here => -goods
+    else => 0
+  }
 }
 
 // What the overlaps that came before the count did to an item.
@@ -46,11 +73,14 @@ spec fn Step.ends_count(self) -> Bool {
   @event is :closed(_) or (@event is :started(name, _, _) and name == @name)
 }
 
-// Only a movement on the shelf or a close changes its stock. A close uses up every count. It sets
-// the stock to what an accepted one found, plus all that has moved since what it expected.
+// Only a movement on the shelf or a close changes its stock, and a movement by just its goods. A
+// close uses up every count. It sets the stock to what an accepted one found, plus all that has
+// moved since what it expected.
 spec fn Step.adjusts_once(self) -> Bool {
   match @event {
-    :moved(movement) if touches(movement, @name) => true
+    :moved(movement) if touches(movement, @name) => every item: Item {
+      @now.stock.get(item) == @was.stock.get(item) + effect(movement, @name, item)
+    }
     :closed(_) => {
       @now.count is none
         and if is_accepted(@was) and @was.count is some(count) and count.stage is :finished(found) {
