@@ -5,7 +5,9 @@ import ./goods { Lot }
 import ./movement { Movement }
 import ./names { Name }
 import ./outcome { Finding, Outcome }
-import ./promises { Step, adds_only_empty_shelves, is_new, keeps_promises }
+import ./promises {
+  Step, adds_only_empty_shelves, is_accepted, is_new, is_valid, keeps_promises, keeps_records,
+}
 import ./refusal { Refusal }
 import ./shelf { Change, Shelf }
 import ./tally { Tally }
@@ -27,7 +29,7 @@ pub type Books {
   pub readonly is_stocktake_open: Bool = false,
   // Past stocktakes, by the entry that closed each.
   pub readonly closed: Map<Int, Outcome> = Map(),
-  slips: Map<Name, Int> = Map(),  // The entry that recorded each slip.
+  pub readonly slips: Map<Name, Int> = Map(),  // The entry that recorded each slip.
 }
 
 pub fn Books.new() -> Books { Books {} }
@@ -45,7 +47,12 @@ pub fn Books.apply(edit self, entry: Int, event: Event) {
   }
 
   claim if succeeds { keeps_promises(old self, self, entry, event) }
+  claim if succeeds { keeps_records(old self, self, entry, event) }
   claim adds_only_empty_shelves(old self, self, event)
+
+  // Every valid event is taken, and any other changes nothing.
+  claim succeeds == is_valid(old self, event)
+  claim if fails { identical(self, old self) }
 
   match event {
     :shelves_added(names) => @add_shelves(names)
@@ -76,6 +83,8 @@ pub fn Books.apply(edit self, entry: Int, event: Event) {
 }
 
 fn Books.add_shelves(edit self, names: [Name]) {
+  claim succeeds == every name in names { not (old @shelves).has(name) }
+  claim if fails { identical(self, old self) }
   claim every name, was in old @shelves { @shelves.get(name) is some(now) and identical(now, was) }
   claim every name, shelf in @shelves {
     (old @shelves).has(name) or (names.has(name) and is_new(shelf))
@@ -96,6 +105,7 @@ fn Books.add_shelves(edit self, names: [Name]) {
 
 // A shelf may go below zero. The books are what's in doubt, and the diapers have left either way.
 fn Books.record(edit self, entry: Int, movement: Movement) {
+  claim succeeds == is_valid(old self, :moved(movement))
   claim if fails { identical(self, old self) }
   claim @shelves.keys() == (old @shelves).keys()
   claim if succeeds { keeps_promises(old self, self, entry, :moved(movement)) }
@@ -142,6 +152,7 @@ fn Books.interrupt_all(edit self, entry: Int, crash: Crash) {
 
 fn Books.close(edit self, entry: Int, is_partial: Bool) {
   claim if succeeds { keeps_promises(old self, self, entry, :closed(is_partial)) }
+  claim succeeds == is_valid(old self, :closed(is_partial))
   claim @shelves.keys() == (old @shelves).keys()
 
   if not @is_stocktake_open { fail Refusal.no_stocktake }
@@ -169,8 +180,20 @@ fn Books.close(edit self, entry: Int, is_partial: Bool) {
 
 // What the open stocktake has found so far.
 pub fn Books.outcome(self) -> Outcome {
+  claim every name: Name {
+    result.unsettled.has(name) == (@shelves.get(name) is some(shelf) and not is_accepted(shelf))
+  }
+
   var outcome = Outcome { findings: [], unsettled: [] }
-  for name in @names() {
+  names = @names()
+  for at, name in names {
+    invariant every other: Name {
+      outcome.unsettled.has(other)
+        == (names[..at].has(other)
+          and @shelves.get(other) is some(shelf)
+          and not is_accepted(shelf))
+    }
+
     if @shelves[name].count is some(count)
         and count.is_accepted()
         and count.stage is :finished(found) {
@@ -190,7 +213,12 @@ pub fn Books.last_adjustment(self, name: Name) -> Tally? {
   if adjustment.items().is_empty() { none } else { adjustment }
 }
 
-pub fn Books.names(self) -> List<Name> { @shelves.keys().sorted() }
+pub fn Books.names(self) -> List<Name> {
+  claim is_permutation(result, @shelves.keys())
+  claim every name: Name { result.has(name) == @shelves.has(name) }
+
+  @shelves.keys().sorted()
+}
 
 fn Books.check_shelf(self, name: Name) {
   if not @shelves.has(name) { fail Refusal.unknown_shelf(name) }

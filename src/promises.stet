@@ -5,13 +5,83 @@ import ./books { Books, Event }
 import ./goods { Item, Lot, diapers_of }
 import ./movement { Movement }
 import ./names { Name }
-import ./shelf { Change, Shelf }
+import ./shelf { Change, Count, Shelf }
 import ./tally { Tally }
 
 pub spec fn keeps_promises(before: Books, after: Books, entry: Int, event: Event) -> Bool {
   every name, was in before.shelves {
     after.shelves.get(name) is some(now) and Step { name, was, now, entry, event }.is_allowed()
   }
+}
+
+// The events that the books have to take, and the only ones that they may. Without this, books that
+// refused everything would keep every promise, and a change could lock people out of old journals.
+pub spec fn is_valid(books: Books, event: Event) -> Bool {
+  is_open = books.is_stocktake_open
+  match event {
+    :shelves_added(names) => every name in names { not books.shelves.has(name) }
+    :moved(movement) => is_valid_movement(books, movement)
+    :begun => not is_open
+    :started(name, again, _) =>
+      is_open and books.shelves.get(name) is some(shelf) and (again or needs_count(shelf))
+    :finished(name, number, _) => is_open
+      and count_on(books, name) is some(count)
+      and count.number == number
+      and count.stage is :counting
+    :confirmed(name, number, before, after) =>
+      is_open and count_on(books, name) is some(count) and settles(count, number, before, after)
+    :crashed(_) => true
+    :counter_gone(name) => is_open and books.shelves.has(name)
+    :closed(is_partial) =>
+      is_open and (is_partial or every _, shelf in books.shelves { is_accepted(shelf) })
+  }
+}
+
+spec fn is_valid_movement(books: Books, movement: Movement) -> Bool {
+  books.shelves.has(movement.shelf)
+    and (if movement.slip is some(slip) { not books.slips.has(slip) })
+    and match movement.action {
+      :deliver | :handout => true
+      :open => every lot in movement.lots { lot.item.pack > 1 }
+      :move(to) => to != movement.shelf and books.shelves.has(to)
+    }
+}
+
+spec fn count_on(books: Books, name: Name) -> Count? { (try books.shelves.get(name)).count }
+
+spec fn needs_count(shelf: Shelf) -> Bool {
+  count = shelf.count else return true
+  count.stage is not :counting and not is_accepted(shelf)
+}
+
+// Whether a confirmation answers once for each of a finished count's overlaps, and for nothing
+// else.
+pub spec fn settles(count: Count, number: Int, before: [Int], after: [Int]) -> Bool {
+  count.number == number
+    and count.stage is :finished(_)
+    and count.overlaps.size > 0
+    and (every change in count.overlaps { before.has(change.entry) != after.has(change.entry) })
+    and every entry in before + after {
+      any change in count.overlaps { change.entry == entry }
+    }
+}
+
+// A slip is on record from its movement on, for good. Only a beginning and a close change whether a
+// stocktake is open.
+pub spec fn keeps_records(before: Books, after: Books, entry: Int, event: Event) -> Bool {
+  (every slip: Name {
+    after.slips.get(slip)
+      == if event is :moved(movement) and movement.slip == slip {
+        entry
+      } else {
+        before.slips.get(slip)
+      }
+  })
+    and after.is_stocktake_open == match event {
+      :begun => true
+      :closed(_) => false
+      else => before.is_stocktake_open
+    }
 }
 
 // A shelf only appears when it's added, with nothing on it and no count.
@@ -32,6 +102,7 @@ pub spec fn Step.is_allowed(self) -> Bool {
     and @keeps_figures()
     and @holds_overlaps()
     and @distrusts_crashes()
+    and @makes_progress()
 }
 
 // The shelf with this name, as it was before the event and as it is now.
@@ -64,7 +135,7 @@ spec fn touches(movement: Movement, name: Name) -> Bool {
   movement.shelf == name or (movement.action is :move(to) and to == name)
 }
 
-spec fn is_accepted(shelf: Shelf) -> Bool {
+pub spec fn is_accepted(shelf: Shelf) -> Bool {
   shelf.count is some(count) and count.stage is :finished(_) and count.overlaps.size == 0
 }
 
@@ -159,11 +230,28 @@ spec fn Step.holds_overlaps(self) -> Bool {
 // A crash interrupts a count that's under way, and nothing but a recount gets that shelf accepted.
 spec fn Step.distrusts_crashes(self) -> Bool {
   earlier = @was.count else return true
-  is_hit = @event is :crashed(_) or (@event is :counter_gone(name) and name == @name)
-  if earlier.stage is :interrupted(_) or (earlier.stage is :counting and is_hit) {
+  if earlier.stage is :interrupted(_) or (earlier.stage is :counting and @is_crash()) {
     not is_accepted(@now)
       and (@ends_count() or (@now.count is some(count) and count.stage is :interrupted(_)))
   } else {
     true
   }
+}
+
+// A start begins a count that nothing overlaps, and a finish finishes it. Nothing else but a crash
+// changes its stage. So a count that nothing disturbs is accepted.
+spec fn Step.makes_progress(self) -> Bool {
+  count = @now.count else return not (@event is :started(name, _, _) and name == @name)
+  match @event {
+    :started(name, _, at_terminal) if name == @name =>
+      count.overlaps.size == 0 and count.at_terminal == at_terminal
+    :finished(name, _, _) if name == @name => count.stage is :finished(_)
+    else => @was.count is some(earlier)
+      and count.at_terminal == earlier.at_terminal
+      and (@is_crash() or identical(count.stage, earlier.stage))
+  }
+}
+
+spec fn Step.is_crash(self) -> Bool {
+  @event is :crashed(_) or (@event is :counter_gone(name) and name == @name)
 }

@@ -6,7 +6,7 @@ import ./crash { Crash }
 import ./goods { Item }
 import ./movement { Movement }
 import ./names { Name }
-import ./promises { seen }
+import ./promises { seen, settles }
 import ./refusal { Refusal }
 import ./tally { Tally }
 
@@ -80,12 +80,15 @@ pub fn Shelf.finish(edit self, number: Int, found: Tally) {
 // Settles a finished count, by saying which of its overlaps happened before the counter got to
 // those diapers, and which after. Each has to be named once, so none is confirmed unseen.
 pub fn Shelf.confirm(edit self, number: Int, before: [Int], after: [Int]) {
+  claim succeeds == (old @count is some(was) and settles(was, number, before, after))
+  claim if fails { identical(self, old self) }
   claim identical(@stock, old @stock)
   claim if succeeds {
     old @count is some(was)
       and @count is some(now)
       and was.number == number
       and now.number == number
+      and now.at_terminal == was.at_terminal
       and identical(now.stage, was.stage)
       and now.overlaps.size == 0
       and (every change in was.overlaps { before.has(change.entry) != after.has(change.entry) })
