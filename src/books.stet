@@ -7,6 +7,7 @@ import ./names { Name }
 import ./outcome { Finding, Outcome }
 import ./promises {
   Step, adds_only_empty_shelves, is_accepted, is_new, is_valid, keeps_promises, keeps_records,
+  lists_counts, reports_truly, shows, surplus,
 }
 import ./refusal { Refusal }
 import ./shelf { Change, Shelf }
@@ -39,6 +40,10 @@ spec fn Books.total(self, size: Name) -> Int {
   @shelves.values().sum(shelf => shelf.stock.total(size))
 }
 
+spec fn Books.surplus_on(self, name: Name, size: Name) -> Int {
+  if @shelves.get(name) is some(shelf) { surplus(shelf, size) } else { 0 }
+}
+
 // Applies the event in the journal's entry with this number.
 pub fn Books.apply(edit self, entry: Int, event: Event) {
   // Opening a case or moving it never changes the number of diapers of any size.
@@ -46,7 +51,15 @@ pub fn Books.apply(edit self, entry: Int, event: Event) {
     every size: Name { @total(size) == (old self).total(size) }
   }
 
+  // What a close reports for a size is just what it does to the stock of that size.
+  claim if succeeds and event is :closed(_) {
+    @closed.get(entry) is some(outcome) and every size: Name {
+      @total(size) == (old self).total(size) + outcome.surplus(size)
+    }
+  }
+
   claim if succeeds { keeps_promises(old self, self, entry, event) }
+  claim if succeeds { reports_truly(old self, self, entry, event) }
   claim if succeeds { keeps_records(old self, self, entry, event) }
   claim adds_only_empty_shelves(old self, self, event)
 
@@ -152,6 +165,13 @@ fn Books.interrupt_all(edit self, entry: Int, crash: Crash) {
 
 fn Books.close(edit self, entry: Int, is_partial: Bool) {
   claim if succeeds { keeps_promises(old self, self, entry, :closed(is_partial)) }
+  claim if succeeds { reports_truly(old self, self, entry, :closed(is_partial)) }
+  claim if succeeds {
+    @closed.get(entry) is some(outcome) and every size: Name {
+      @total(size) == (old self).total(size) + outcome.surplus(size)
+    }
+  }
+
   claim succeeds == is_valid(old self, :closed(is_partial))
   claim @shelves.keys() == (old @shelves).keys()
 
@@ -161,7 +181,6 @@ fn Books.close(edit self, entry: Int, is_partial: Bool) {
     fail Refusal.unsettled(outcome.unsettled)
   }
 
-  @closed[entry] = outcome
   for _, edit shelf in @shelves {
     invariant every other, was in old @shelves {
       @shelves.get(other) is some(now)
@@ -172,16 +191,23 @@ fn Books.close(edit self, entry: Int, is_partial: Bool) {
         }
     }
 
+    invariant every size: Name {
+      @total(size) + @shelves.values().sum(left => surplus(left, size))
+        == (old self).total(size) + outcome.surplus(size)
+    }
+
     shelf.close()
   }
 
+  @closed[entry] = outcome
   @is_stocktake_open = false
 }
 
 // What the open stocktake has found so far.
 pub fn Books.outcome(self) -> Outcome {
-  claim every name: Name {
-    result.unsettled.has(name) == (@shelves.get(name) is some(shelf) and not is_accepted(shelf))
+  claim lists_counts(result, self)
+  claim every size: Name {
+    result.surplus(size) == @shelves.values().sum(shelf => surplus(shelf, size))
   }
 
   var outcome = Outcome { findings: [], unsettled: [] }
@@ -192,6 +218,18 @@ pub fn Books.outcome(self) -> Outcome {
         == (names[..at].has(other)
           and @shelves.get(other) is some(shelf)
           and not is_accepted(shelf))
+    }
+
+    invariant every finding in outcome.findings {
+      @shelves.get(finding.shelf) is some(shelf) and shows(finding, shelf)
+    }
+
+    invariant every other in names[..at] {
+      outcome.unsettled.has(other) or any finding in outcome.findings { finding.shelf == other }
+    }
+
+    invariant every size: Name {
+      outcome.surplus(size) == names[..at].sum(other => @surplus_on(other, size))
     }
 
     if @shelves[name].count is some(count)

@@ -12,16 +12,50 @@ pub data Outcome { findings: List<Finding>, unsettled: List<Name> }
 
 pub data SizeTotal { size: Name, expected: Int, found: Int }
 
+// How many more diapers of a size were found than expected. A shortage is negative.
+pub spec fn Outcome.surplus(self, size: Name) -> Int {
+  @findings.sum(finding => finding.found.total(size) - finding.expected.total(size))
+}
+
 // Adds up the accepted counts. A case that's on the wrong shelf cancels out, so it's no shortage.
 pub fn Outcome.by_size(self) -> List<SizeTotal> {
+  claim every row in result {
+    row.expected == @findings.sum(finding => finding.expected.total(row.size))
+      and row.found == @findings.sum(finding => finding.found.total(row.size))
+      and row.found - row.expected == @surplus(row.size)
+  }
+
+  // No size is listed twice, and none that's short or over is left out.
+  claim every j in 0..result.size {
+    every i in 0..j { result[i].size != result[j].size }
+  }
+
+  claim every size: Name {
+    @surplus(size) == 0 or any row in result { row.size == size }
+  }
+
   var all_expected = Tally.new(), all_found = Tally.new()
-  for finding in @findings {
+  for at, finding in @findings {
+    invariant every size: Name {
+      all_expected.total(size) == @findings[..at].sum(done => done.expected.total(size))
+        and all_found.total(size) == @findings[..at].sum(done => done.found.total(size))
+    }
+
     all_expected.add_all(finding.expected)
     all_found.add_all(finding.found)
   }
 
   (expected, found) = (all_expected.by_size(), all_found.by_size())
   sizes = Set.of(expected.keys() + found.keys()).keys().sorted()
+  prove every size: Name {
+    (found.get(size) else 0) - (expected.get(size) else 0) == @surplus(size)
+  }
+
+  prove every size: Name { sizes.has(size) == (expected.has(size) or found.has(size)) }
+  prove every j in 0..sizes.size {
+    every i in 0..j { sizes[i] != sizes[j] }
+  }
+
   sizes.map(size => SizeTotal {
     size,
     expected: expected.get(size) else 0,

@@ -6,7 +6,7 @@ import ./crash { Crash }
 import ./goods { Item }
 import ./movement { Movement }
 import ./names { Name }
-import ./promises { seen, settles }
+import ./promises { seen, settles, surplus }
 import ./refusal { Refusal }
 import ./tally { Tally }
 
@@ -124,6 +124,10 @@ pub fn Shelf.adjustment(self) -> Tally? {
 }
 
 pub fn Shelf.close(edit self) {
+  claim every size: Name {
+    @stock.total(size) == (old @stock).total(size) + surplus(old self, size)
+  }
+
   if @adjustment() is some(adjustment) { @stock.add_all(adjustment) }
   @count = none
 }

@@ -33,13 +33,29 @@ pub spec fn Tally.total(self, size: Name) -> Int {
 
 // Lists the items that aren't at zero, by size and then by pack.
 pub fn Tally.items(self) -> List<Item> {
+  claim every item: Item { result.has(item) == (@get(item) != 0) }
+  claim every size: Name {
+    result.sum(item => if item.size == size { @get(item) } else { 0 }) == @total(size)
+  }
+
   @diapers.filter_map((item, diapers) => if diapers != 0 { item } else { none }).sorted()
 }
 
 // The diapers of each size that has an item, in order.
 pub fn Tally.by_size(self) -> Map<Name, Int> {
+  claim every size: Name { (result.get(size) else 0) == @total(size) }
+
   var sizes = Map<Name, Int>()
-  for item in @items() { sizes.get_or_insert(item.size, 0) += @get(item) }
+  items = @items()
+  for at, item in items {
+    invariant every size: Name {
+      (sizes.get(size) else 0)
+        == items[..at].sum(done => if done.size == size { @get(done) } else { 0 })
+    }
+
+    sizes.get_or_insert(item.size, 0) += @get(item)
+  }
+
   sizes
 }
 
