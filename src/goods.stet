@@ -28,13 +28,22 @@ pub spec fn diapers_of(lots: [Lot], size: Name) -> Int {
 }
 
 pub Lot is Shown {
-  fn text(self) -> Text { @item.describe(@diapers()) }
+  fn text(self) -> Text {
+    claim result == written(self)
+
+    @item.describe(@diapers())
+  }
 }
 
 pub Lot is FromText {
   misfit = "must be like 4:3x120 (3 cases of 120 in size 4) or 4:37 (37 loose), with no zeros"
 
   fn read(text: Str) -> Lot? {
+    // The journal has lots as text, so each has to read back.
+    claim every lot: Lot {
+      if text == written(lot) { result == lot }
+    }
+
     (size, some(amount)) = text.cut(':') else return none
     lower = amount.lower_ascii()
     (units, per_case) = lower.cut('x')
@@ -44,4 +53,29 @@ pub Lot is FromText {
       units: try Units.of(try units.parse_digits(10)),
     }
   }
+}
+
+spec fn written(lot: Lot) -> [u8] { lot.item.size.text().bytes + [':'] + written_amount(lot) }
+
+spec fn written_amount(lot: Lot) -> [u8] {
+  if lot.item.pack > 1 {
+    decimal(lot.units) + ['x'] + decimal(lot.item.pack)
+  } else {
+    decimal(lot.units)
+  }
+}
+
+proof fn each_part_reads_back(lot: Lot) {
+  about written
+  claim written(lot).cut(':') == (lot.item.size.text().bytes, some(written_amount(lot)))
+  claim Name.read(lot.item.size.text()) == lot.item.size
+  claim written_amount(lot).lower_ascii() == written_amount(lot)
+  claim written_amount(lot).cut('x').0.parse_digits(10) == some(Int(lot.units))
+  claim match written_amount(lot).cut('x').1 {
+    some(digits) => digits.parse_digits(10) == some(Int(lot.item.pack))
+    none => lot.item.pack == 1
+  }
+
+  number_reads_back(lot.units, 0)
+  number_reads_back(lot.item.pack, 0)
 }

@@ -35,23 +35,102 @@ const torn_mark = "!\n"
 const checksum_size = 9
 const digits = ascii_set("0123456789")
 
-fn checksum(body: [u8]) -> Text { "{crc.crc32c(0, body).hex(8)} " }
+fn label(sum: u32) -> Text {
+  claim never panics
+  claim result.size == checksum_size and not result.has('\n')
+
+  "{sum.hex(8)} "
+}
+
+fn checksum(body: [u8]) -> Text { label(crc.crc32c(0, body)) }
+
+// Whether a whole line of the journal is this entry.
+pub spec fn has_entry(contents: [u8], entry: Entry) -> Bool {
+  any at in 0..contents.size { is_entry_at(contents, at, entry) }
+}
+
+spec fn is_entry_at(contents: [u8], at: Int, entry: Entry) -> Bool {
+  0 <= at < contents.size
+    and (at == 0 or contents[at - 1] == '\n')
+    and contents[at..].cut('\n') is (line, some(_))
+    and is_line_of(line, entry)
+}
+
+spec fn is_line_of(line: [u8], entry: Entry) -> Bool {
+  line.size >= checksum_size
+    and line[..checksum_size] == label(crc.crc32c_of(0, line[checksum_size..])).bytes
+    and json.spells(line[checksum_size..], entry)
+}
+
+// Whether a writer that goes by `end` will begin its entry on a new line.
+pub spec fn End.fits(self, contents: [u8]) -> Bool {
+  @is_torn or contents.size == 0 or contents[contents.size - 1] == '\n'
+}
+
+// Nothing that's added later, whole or torn, takes an entry away.
+pub proof fn entries_stay(contents: [u8], added: [u8], entry: Entry) {
+  claim if has_entry(contents, entry) { has_entry(contents + added, entry) }
+
+  prove every at in 0..contents.size {
+    if is_entry_at(contents, at, entry) { is_entry_at(contents + added, at, entry) }
+  }
+}
 
 // The bytes to add to a journal that ends so.
 pub fn addition(end: End, entry: Entry) -> List<u8> {
+  claim every contents: List<u8> {
+    if end.fits(contents) { has_entry(contents + result, entry) }
+  }
+
   body = json.encode(entry)
-  concat([if end.is_torn { torn_mark } else { "" }, checksum(body), body, "\n"])
+  bytes = concat([if end.is_torn { torn_mark } else { "" }, checksum(body), body, "\n"])
+  spec start = if end.is_torn { torn_mark.size } else { 0 }
+  spec line = checksum(body).bytes + body.bytes
+  prove not line.has('\n')
+  prove is_line_of(line, entry)
+  prove bytes[start..] == line + ['\n']
+  prove every contents: List<u8> {
+    if end.fits(contents) { is_entry_at(contents + bytes, contents.size + start, entry) }
+  } by {
+    prove (contents + bytes)[contents.size + start..] == line + ['\n']
+  }
+
+  bytes
 }
 
 // Passes each whole entry to `visit`, in order.
 pub fn parse<E>(contents: [u8], visit: fn(Entry) fails E | Damaged) -> End {
+  // Each entry that's in the journal is read back as it was written, or else this fails.
+  claim every entry: Entry {
+    if succeeds and has_entry(contents, entry) {
+      any pass_on(passed, _) returned _ { passed == entry }
+    }
+  }
+
+  // None is skipped or read twice.
+  claim before pass_on(entry, _) { entry.number == pass_on.calls.size + 1 }
+  claim if succeeds {
+    result.next_number == pass_on.calls.size + 1 and result.fits(contents)
+  }
+
   var next_number = 1, rest = contents, tail = contents
   while rest.cut('\n') is (line, some(after)) {
+    spec done = contents.size - rest.size
+
+    invariant 0 <= done and rest == contents[done..] and (done == 0 or contents[done - 1] == '\n')
+    invariant rest.size <= tail.size
+    invariant every entry: Entry {
+      every at in 0..done {
+        if is_entry_at(contents, at, entry) {
+          any pass_on(passed, _) returned _ { passed == entry }
+        }
+      }
+    }
+
     rest = after
-    body = checked_body(line) else continue
-    entry = json.decode_saved<Entry>(body) catch _ { fail Damaged { entry: next_number } }
+    entry = (read_line(line) catch _ { fail Damaged { entry: next_number } }) else continue
     if entry.number != next_number { fail Damaged { entry: next_number } }
-    visit(entry)
+    pass_on(entry, visit)
     next_number += 1
     tail = rest
   }
@@ -60,9 +139,17 @@ pub fn parse<E>(contents: [u8], visit: fn(Entry) fails E | Damaged) -> End {
   End { next_number, is_torn: not tail.is_empty() }
 }
 
-fn checked_body(line: [u8]) -> [u8]? {
+// A claim can name the calls of this, but not those of `visit`.
+fn pass_on<E>(entry: Entry, visit: fn(Entry) fails E) { visit(entry) }
+
+// This is none if the line's checksum doesn't fit.
+fn read_line(line: [u8]) -> Entry? {
+  claim every entry: Entry {
+    if is_line_of(line, entry) { succeeds and result == entry }
+  }
+
   body = try line.slice(checksum_size, line.size)
-  if line.starts_with(checksum(body)) { body } else { none }
+  if line.starts_with(checksum(body)) { json.decode_saved<Entry>(body) } else { none }
 }
 
 // Whether the bytes after the last whole entry could be what's left of tries at the entry with this

@@ -1,9 +1,13 @@
-import ./movement { Movement }
+import ./movement { Action, Movement }
+import ./names { Name }
 import ./samples { lots, name }
 
+fn moved(action: Action, is_late: Bool = false, slip: Name? = none) -> Event {
+  :moved(Movement { action, shelf: name("A"), lots: lots("4:2x120 N:7"), is_late, slip })
+}
+
 fn entry(number: Int) -> Entry {
-  movement = Movement { action: :move(name("B")), shelf: name("A"), lots: lots("4:2x120 N:7") }
-  Entry { number, at: Moment.epoch(), boot: "first", events: [:moved(movement)] }
+  Entry { number, at: Moment.epoch(), boot: "first", events: [moved(:move(name("B")))] }
 }
 
 fn line(number: Int) -> List<u8> {
@@ -20,6 +24,41 @@ test "entries read back in order" {
   expect entries_in([]) == ([], End { next_number: 1, is_torn: false })
   expect entries_in(line(1) + line(2))
     == ([entry(1), entry(2)], End { next_number: 3, is_torn: false })
+}
+
+test "any events read back as they were written" (events: List<Event>, at: Moment, boot: Text) {
+  written = Entry { number: 1, at, boot, events }
+  expect entries_in(addition(End { next_number: 1, is_torn: false }, written)).0 == [written]
+}
+
+// Journals are kept for years, so these spellings have to go on meaning the same.
+const spellings: List<(Text, Event)> = [
+  (`{"shelves_added":["A","B"]}`, :shelves_added([name("A"), name("B")])),
+  (`{"moved":{"action":"deliver","shelf":"A","lots":["4:2x120","N:7"]}}`, moved(:deliver)),
+  (`{"moved":{"action":"handout","shelf":"A","lots":["4:2x120","N:7"]}}`, moved(:handout)),
+  (`{"moved":{"action":"open","shelf":"A","lots":["4:2x120","N:7"]}}`, moved(:open)),
+  (
+    `{"moved":{"action":{"move":"B"},"shelf":"A","lots":["4:2x120","N:7"],"is_late":true,"slip":"7"}}`,
+    moved(:move(name("B")), is_late: true, slip: name("7")),
+  ),
+  (`"begun"`, :begun),
+  (`{"started":["A",true,false]}`, :started(name("A"), true, false)),
+  (`{"finished":["A",4,["4:9"]]}`, :finished(name("A"), 4, lots("4:9"))),
+  (`{"confirmed":["A",4,[5],[6,7]]}`, :confirmed(name("A"), 4, [5], [6, 7])),
+  (`{"crashed":"restart"}`, :crashed(:restart)),
+  (`{"crashed":"torn_write"}`, :crashed(:torn_write)),
+  (`{"counter_gone":"A"}`, :counter_gone(name("A"))),
+  (`{"closed":true}`, :closed(true)),
+]
+
+test "each kind of event is written and read as it is in old journals" {
+  (text, event) = spellings[each(0..spellings.size)]
+  body =
+    concat([`{"number":1,"at":"1970-01-01T00:00:00.000Z","boot":"first","events":[`, text, "]}"])
+  old_line = concat([checksum(body), body, "\n"])
+  written = Entry { ..entry(1), events: [event] }
+  expect entries_in(old_line).0 == [written]
+  expect addition(End { next_number: 1, is_torn: false }, written) == old_line
 }
 
 test "a write that's torn at any byte is left out, and the journal carries on" {
