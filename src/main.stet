@@ -15,6 +15,11 @@ import ./store
 import ./terminal_count
 import ./views
 
+// Nobody is given a receipt for anything but what has just been recorded.
+claim before views.receipt(number, event, _) {
+  last store.record(_, recorded) returned saved and recorded == event and saved.0 == number
+}
+
 fn record(folder: Path, event: Event) -> Text {
   (number, books) = store.record(folder, event)
   views.receipt(number, event, books)

@@ -51,6 +51,12 @@ data Present { books: Books, end: journal.End, next: Entry }
 
 // The caller has to hold the journal's lock.
 fn catch_up(folder: Path, file: io.File, visit: fn(Entry)) -> Present {
+  claim if succeeds {
+    last io.File.read_all(_, _) returned found and result.end.fits(found)
+  }
+
+  claim if succeeds { result.next.number == result.end.next_number }
+
   var books = Books.new(), last_boot: Text? = none
   end = journal.parse(file.read_all(), entry => {
     for event in entry.events {
@@ -102,11 +108,15 @@ pub fn watch(folder: Path) -> file_watch.TreeWatch {
 
 // Adds the event to the journal, unless the books refuse it. Returns its number and the new books.
 pub fn record(folder: Path, event: Event) -> (Int, Books) {
+  claim if succeeds { is_saved(result.0, event) }
+
   record_with(folder, event, () => {})
 }
 
 // Starts a count that's interrupted unless it's finished before the lock is released.
 pub fn start_at_terminal(folder: Path, shelf: Name, again: Bool) -> (Int, io.Lock) {
+  claim if succeeds { is_saved(result.0, :started(shelf, again, true)) }
+
   var presence: io.Lock? = none
   (number, _) = record_with(folder, :started(shelf, again, true), () => {
     io.make_folders(presence_path(folder, shelf), durable: false)
@@ -118,9 +128,27 @@ pub fn start_at_terminal(folder: Path, shelf: Name, again: Bool) -> (Int, io.Loc
   (number, take presence else panic("the lock is taken before the count is recorded"))
 }
 
+// Whether the journal that was last read, with the bytes that were then added and synced, has an
+// entry with this number that ends in this event.
+spec fn is_saved(number: Int, event: Event) -> Bool {
+  last io.File.read_all(_, _) returned found
+    and last append(_, added) returned _
+    and any entry: Entry {
+      journal.has_entry(found + added, entry)
+        and entry.number == number
+        and entry.events.last() == event
+    }
+}
+
 // Calls `prepare` once the books have taken the event, before anyone else can see it.
 fn record_with<E>(folder: Path, event: Event, prepare: fn() fails E) -> (Int, Books) {
-  claim if succeeds { append returned _ }
+  // What's saved reads back as the event that the books took, under the number that's returned.
+  claim if succeeds {
+    last Books.apply(_, number, taken) returned _ and number == result.0 and taken == event
+  }
+
+  claim if succeeds { is_saved(result.0, event) }
+  claim append.calls.size <= 1
 
   check_exists(folder)
   var log = io.open_appender(journal_path(folder))
