@@ -4,6 +4,7 @@ import server/scenarios {
   main_host, HostProcess, becomes_true, start_command, CommandResult, check_all_or_nothing,
   check_concurrent, read_file, run_command, write_file,
 }
+import ./building { Cue, Happening, busy_day, cues_for, squeezed }
 
 // Runs a command that has to succeed, and returns what it printed.
 fn ok(arguments: Str) -> Text {
@@ -405,3 +406,111 @@ test "whatever fails, an entry that the log has shown is never lost" with scenar
     expect run_command("log").stdout == shown
   })
 }
+
+fn goods_words(lots: [Lot]) -> Text { lots.map(lot => "{lot}").join(" ") }
+
+// The command by which a volunteer records the event.
+fn command_for(event: Event) -> Text {
+  match event {
+    :shelves_added(shelves) => "add-shelf {names.join(shelves)}"
+    :moved(movement) => {
+      command = match movement.action {
+        :deliver => "deliver {movement.shelf}"
+        :handout => "handout {movement.shelf}"
+        :open => "open {movement.shelf}"
+        :move(to) => "move {movement.shelf} {to}"
+      }
+
+      "{command} {goods_words(movement.lots)}{if movement.is_late { " --late" } else { "" }}"
+    }
+    :begun => "begin"
+    :started(shelf, again, at_terminal) =>
+      "{if at_terminal { "count" } else { "start" }} {shelf}{if again { " --again" } else { "" }}"
+    :finished(shelf, count, []) => "finish {shelf} {count} --empty"
+    :finished(shelf, count, found) => "finish {shelf} {count} {goods_words(found)}"
+    :confirmed(shelf, count, before, after) => {
+      answers = before.map(entry => "--before {entry}") + after.map(entry => "--after {entry}")
+      "confirm {shelf} {count} {answers.join(" ")}"
+    }
+    :closed(is_partial) => if is_partial { "close --partial" } else { "close" }
+    :crashed(_) | :counter_gone(_) => panic("the program has to notice a crash by itself")
+  }
+}
+
+// Carries out the model's cues with commands, and with crashes that the program has to notice.
+type Office { counters: Map<Name, HostProcess> = Map(), restarts: Int = 0 }
+
+// Returns what the command printed.
+fn Office.record(edit self, event: Event) -> Text {
+  if event is :started(shelf, _, true) {
+    counter = start_command(command_for(event), has_terminal: true)
+    wait_for(counter, "Type what you find")
+    @counters[shelf] = counter
+    return counter.stdout()
+  }
+
+  if event is :finished(shelf, _, found) and @counters.swap_remove(shelf) is some(counter) {
+    counter.type_text(if found.is_empty() { "empty\r" } else { "{goods_words(found)}\rdone\r" })
+    expect counter.wait_for_exit(5s) == 0
+    return counter.stdout()
+  }
+
+  result = run_command(command_for(event))
+  expect result.exit_code == 0
+  if event is :started(shelf, _, _) { @see_off(shelf) }
+  if event is :closed(_) { @see_off_all() }
+  result.stdout
+}
+
+// A terminal stops by itself once its count can't be finished.
+fn Office.see_off(edit self, shelf: Name) {
+  if @counters.swap_remove(shelf) is some(counter) { expect counter.wait_for_exit(5s) == 1 }
+}
+
+fn Office.see_off_all(edit self) {
+  for shelf in @counters.keys() { @see_off(shelf) }
+}
+
+fn Office.follow(edit self, cue: Cue) {
+  match cue {
+    :record(entry, event) => expect @record(event).contains("#{entry} ")
+    :refuse(event) => expect run_command(command_for(event)).exit_code == 1
+    :tear(event) => {
+      _ = @record(event)
+      whole = read_file("books/journal") else ""
+      write_file("books/journal", whole[..whole.size - 20])
+      @see_off_all()
+    }
+    :restart => {
+      main_host().power_loss()
+      @counters.clear()
+      @restarts += 1
+      write_file(boot_id, "restart {@restarts}\n")
+    }
+    :stop_counter(shelf) => {
+      counter = @counters.swap_remove(shelf) else panic("only a terminal's count is stopped")
+      counter.signal(:kill)
+      expect counter.wait_for_exit(5s) is not none
+    }
+    :see(stock, findings) => {
+      expect squeezed(run_command("stock").stdout) == stock
+      expect squeezed(run_command("report").stdout) == findings
+    }
+  }
+}
+
+fn play(day: [Happening]) {
+  scenarios.run(main, autostart: false, files: [(boot_id, "first\n")], () => {
+    var office = Office {}
+    for cue in cues_for(day) { office.follow(cue) }
+  })
+}
+
+type Day = List<Happening> where it.size <= 20
+
+test "the program agrees with the model of the building" (day: Day) with scenarios {
+  set_time_limit(120s)
+  play(day)
+}
+
+test "even on a busy day" with scenarios { play(busy_day) }
