@@ -107,13 +107,7 @@ fn Books.add_shelves(edit self, names: [Name]) {
     if @shelves.has(name) { fail Refusal.shelf_exists(name) }
   }
 
-  for name in names {
-    invariant every other, was in old @shelves {
-      @shelves.get(other) is some(now) and identical(now, was)
-    }
-
-    @shelves[name] = Shelf.new()
-  }
+  for name in names { @shelves[name] = Shelf.new() }
 }
 
 // A shelf may go below zero. The books are what's in doubt, and the diapers have left either way.

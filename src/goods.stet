@@ -75,7 +75,4 @@ proof fn each_part_reads_back(lot: Lot) {
     some(digits) => digits.parse_digits(10) == some(Int(lot.item.pack))
     none => lot.item.pack == 1
   }
-
-  number_reads_back(lot.units, 0)
-  number_reads_back(lot.item.pack, 0)
 }

@@ -70,10 +70,6 @@ pub spec fn End.fits(self, contents: [u8]) -> Bool {
 // Nothing that's added later, whole or torn, takes an entry away.
 pub proof fn entries_stay(contents: [u8], added: [u8], entry: Entry) {
   claim if has_entry(contents, entry) { has_entry(contents + added, entry) }
-
-  prove every at in 0..contents.size {
-    if is_entry_at(contents, at, entry) { is_entry_at(contents + added, at, entry) }
-  }
 }
 
 // The bytes to add to a journal that ends so.
@@ -85,14 +81,8 @@ pub fn addition(end: End, entry: Entry) -> List<u8> {
   body = json.encode(entry)
   bytes = concat([if end.is_torn { torn_mark } else { "" }, checksum(body), body, "\n"])
   spec start = if end.is_torn { torn_mark.size } else { 0 }
-  spec line = checksum(body).bytes + body.bytes
-  prove not line.has('\n')
-  prove is_line_of(line, entry)
-  prove bytes[start..] == line + ['\n']
   prove every contents: List<u8> {
     if end.fits(contents) { is_entry_at(contents + bytes, contents.size + start, entry) }
-  } by {
-    prove (contents + bytes)[contents.size + start..] == line + ['\n']
   }
 
   bytes
@@ -118,7 +108,6 @@ pub fn parse<E>(contents: [u8], visit: fn(Entry) fails E | Damaged) -> End {
     spec done = contents.size - rest.size
 
     invariant 0 <= done and rest == contents[done..] and (done == 0 or contents[done - 1] == '\n')
-    invariant rest.size <= tail.size
     invariant every entry: Entry {
       every at in 0..done {
         if is_entry_at(contents, at, entry) {
