@@ -27,6 +27,7 @@
 5. Opening a case or moving it never changes the total number of diapers.
 6. Closing the stocktake adjusts all of its shelves or none, whenever the power fails.
 7. Once we're told that something is recorded, it's never lost.
+8. The shortage that's reported for a size is what the close takes off the stock of that size.
 
 ## Other rules
 - Shelves, sizes and slips are named by 1 to 40 letters, digits, hyphens or underscores, in either
