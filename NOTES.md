@@ -1,11 +1,6 @@
 # Notes
 
 ## Open questions
-- **Must rule 7 hold on a disk that fails twice in a row?** If a sync fails, its entry is cut back out.
-  If that cut fails too, or the command is killed just before it, the entry reads back but isn't on the
-  disk. A power cut can then lose it, and entries that were recorded right after it, perhaps with no
-  warning. Mending that means rewriting the whole journal after any unfinished write, and for now it's
-  only ever added to.
 - **When did a movement happen?** The program only knows when it was entered, and takes that as the
   moment unless it's marked `--late`. A handout that's made during a count, but entered after its
   finish without that mark, is taken off twice. Should one that's entered within a few minutes of a
@@ -53,4 +48,6 @@
 - At a terminal, `count` asks again for a line that it can't read. From a pipe, it gives the count up.
 - Damage to the journal stops every command, and so do line endings that were changed to CR LF. Damage
   to its last entry alone is left out with a warning, if a torn write could have left the same bytes.
+- After a write that may not have reached the disk, the next command first saves the journal afresh,
+  even if it only reads. It stops if it has no room for a copy, or may not write there.
 - Only `add-shelf` makes a new journal.

@@ -401,37 +401,21 @@ test "whatever fails, a count is accepted only if no handout is recorded during 
 test "whatever fails, an entry that the log has shown is never lost" with scenarios {
   with_bank(() => {
     _ = simulate(() => run_command("handout A 3:10"))
-
-    // A sync failed, and its entry wasn't cut back out. That's left open (NOTES.md), and the next
-    // two tests say what happens.
-    if main_host().edit_disk(disk => disk.has_lost_writes()) { return }
-
     shown = run_command("log").stdout
     main_host().power_loss()
     expect run_command("log").stdout == shown
   })
 }
 
-const failed_sync = "error(Disk.sync_yielding, 3, failed(other))"
-
 test "an entry whose sync fails is cut back out" with scenarios {
   with_bank(() => {
     before = ok("log")
-    expect simulate(replay: failed_sync, () => run_command("handout A 3:10")).exit_code == 3
+    fault = "error(Disk.sync_yielding, 1, failed(other))"
+    expect simulate(replay: fault, () => run_command("handout A 3:10")).exit_code == 3
     expect ok("log") == before
     _ = ok("deliver B 4:1")
     main_host().power_loss()
     expect ok("log").ends_with(" #3 delivered 4:1 to B\n")
-  })
-}
-
-test "if that fails too, there's no receipt, and a power cut takes the entry away" with scenarios {
-  with_bank(() => {
-    before = ok("log")
-    faults = "{failed_sync}, error(Disk.truncate_and_reopen, 1, failed(other))"
-    expect simulate(replay: faults, () => run_command("handout A 3:10")).exit_code == 3
-    main_host().power_loss()
-    expect run_command("log").stdout == before
   })
 }
 

@@ -1,6 +1,6 @@
 // The journal on disk. Any number of commands may run at once: each takes the kernel's lock on the
-// file, replays it, and holds the lock until its own entry is synced. So the journal's order is the
-// only clock that the books need.
+// journal's folder, replays it, and holds the lock until its own entry is synced. So the journal's
+// order is the only clock that the books need.
 import file_watch
 import io
 import ./books { Books, Event }
@@ -28,6 +28,29 @@ pub fn create(folder: Path) {
 fn check_exists(folder: Path) {
   path = journal_path(folder)
   if not io.exists(path) { fail NoJournal { path: path.display() } }
+}
+
+// This file is there while an entry may be in the journal but not on the disk. It needn't survive a
+// power cut, since all that's read after one comes from the disk.
+fn unsynced_path(folder: Path) -> Path { "{folder}/unsynced" }
+
+// Takes the journal's lock, and makes sure that all that can be read in it is on the disk.
+fn lock_journal(folder: Path, is_shared: Bool) -> io.Lock {
+  // The journal is only ever replaced by what it holds.
+  claim before io.save(_, saved, _) { last io.read(_, _) returned found and saved == found }
+
+  check_exists(folder)
+  var lock = io.lock("{folder}/", shared: is_shared)
+  if not io.exists(unsynced_path(folder)) { return lock }
+  if is_shared {
+    _ = take lock
+    lock = io.lock("{folder}/")
+  }
+
+  // Syncing again wouldn't do. After a sync has failed, the next succeeds and saves nothing.
+  io.save(journal_path(folder), io.read(journal_path(folder)))
+  io.remove(unsynced_path(folder), durable: false)
+  lock
 }
 
 // A terminal that's counting a shelf holds a lock on this folder. Unlike a process id, that can't
@@ -90,14 +113,8 @@ fn catch_up(folder: Path, file: io.File, visit: fn(Entry)) -> Present {
 
 // Returns the books as they stand, and passes `visit` each entry that led to them.
 pub fn load(folder: Path, visit: fn(Entry)) -> Books {
-  check_exists(folder)
-  file = io.open(journal_path(folder))
-  file.lock(shared: true)
-
-  // A command that was killed may have left its entry unsynced, and whoever sees it won't enter it
-  // again. A backup on a disk that can't be synced can still be read.
-  file.sync() catch io.Error { reason: :read_only | :unsupported | :invalid, .. } {}
-  catch_up(folder, file, visit).books
+  _lock = lock_journal(folder, is_shared: true)
+  catch_up(folder, io.open(journal_path(folder)), visit).books
 }
 
 // Has the kernel say when the journal changes.
@@ -132,7 +149,7 @@ pub fn start_at_terminal(folder: Path, shelf: Name, again: Bool) -> (Int, io.Loc
 // entry with this number that ends in this event.
 spec fn is_saved(number: Int, event: Event) -> Bool {
   last io.File.read_all(_, _) returned found
-    and last append(_, added) returned _
+    and last append(_, _, added) returned _
     and any entry: Entry {
       journal.has_entry(found + added, entry)
         and entry.number == number
@@ -150,25 +167,38 @@ fn record_with<E>(folder: Path, event: Event, prepare: fn() fails E) -> (Int, Bo
   claim if succeeds { is_saved(result.0, event) }
   claim append.calls.size <= 1
 
-  check_exists(folder)
+  _lock = lock_journal(folder, is_shared: false)
   var log = io.open_appender(journal_path(folder))
-
-  // A command that was killed may have left its entry unsynced. Ours mustn't reach the disk first.
-  log.sync()
   var present = catch_up(folder, log.file, _ => {})
   present.books.apply(present.next.number, event)
   present.next.events.push(event)
   prepare()
-  append(edit log, journal.addition(present.end, present.next))
+  append(folder, edit log, journal.addition(present.end, present.next))
   (present.next.number, take present.books)
 }
 
-fn append(edit log: io.Appender, line: [u8]) {
+fn append(folder: Path, edit log: io.Appender, line: [u8]) {
   // Nothing is reported as recorded until it's on the disk.
   claim if succeeds {
     log.added == old log.added + line and log.synced_size == log.size
   }
 
-  log.add(line)
-  log.sync()
+  size = log.size
+  _ = io.open_to_write(unsynced_path(folder), durable: false)
+  {
+    log.add(line)
+    log.sync()
+  } catch e {
+    // If the entry was cut back out there's nothing to save, and a full disk has no room for a
+    // copy.
+    if io.stat(journal_path(folder))?.size == size { clear_unsynced(folder) }
+    fail e
+  }
+
+  clear_unsynced(folder)
+}
+
+// If this fails, the next command only makes a copy that wasn't needed.
+fn clear_unsynced(folder: Path) {
+  io.remove(unsynced_path(folder), durable: false) catch _ {}
 }

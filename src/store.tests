@@ -9,12 +9,33 @@ fn new_disk() -> FakeDisk {
 
 with Fs, Disk, FileInfo, FileControl = new_disk()
 
-test "the books can be read from a disk that has no sync, but not from one whose sync fails" {
-  create("books")
-  _ = record("books", :shelves_added([name("A")]))
-  Disk.sync_yielding.answer_next(:failed(each(:read_only, :unsupported, :invalid)))
-  expect load("books", _ => {}).names() == [name("A")]
+fn add_shelf(shelf: Str) { _ = record("books", :shelves_added([name(shelf)])) }
 
-  Disk.sync_yielding.answer_next(:failed(:other))
-  expect load("books", _ => {}) fails io.Error { reason: :other, .. }
+fn shelves() -> Text {
+  names.join(load("books", _ => {}).names())
+}
+
+test "reading the books changes nothing, even after a write to a full disk" {
+  create("books")
+  add_shelf("A")
+  Fs.free_bytes = each(0, 20)
+  expect add_shelf("B") fails io.Error { reason: :full, .. }
+
+  changes = Fs.changes_tried
+  expect shelves() == "A" and Fs.changes_tried == changes
+}
+
+test "an entry that a failed sync left in the journal is saved before it's shown or built on" {
+  create("books")
+  add_shelf("A")
+  Fs.failing_syncs = 1
+  Disk.truncate_and_reopen.answer_next(:failed(:other))
+  expect add_shelf("B") fails io.Error { reason: :other, .. }
+  expect Fs.has_lost_writes()
+
+  is_built_on = each(false, true)
+  if is_built_on { add_shelf("C") } else { expect shelves() == "A B" }
+  Disk.restart(each(0..4))
+  expect shelves() == if is_built_on { "A B C" } else { "A B" }
+  expect not Fs.files.has("books/unsynced")
 }
