@@ -89,6 +89,18 @@ test "nor is one whose last few entries are damaged, or whose lines end in CR LF
   })
 }
 
+test "nor is one whose last entry alone has been changed" with scenarios {
+  with_bank(() => {
+    _ = ok("handout A 3:10")
+    damaged = (read_file("books/journal") else "").replace(`"3:10"`, `"3:11"`)
+    write_file("books/journal", damaged)
+    result = run_command(each("stock", "deliver B 4:1"))
+    expect result.exit_code == 3 and result.stdout == ""
+    expect result.stderr.contains("entry 3 is damaged")
+    expect read_file("books/journal") == damaged
+  })
+}
+
 // The journal has three entries when the scene begins.
 fn with_stocktake(scene: fn()) {
   with_bank(() => {
