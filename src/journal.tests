@@ -131,6 +131,30 @@ test "nor are other line endings" {
   expect entries_in(line(1).replace("\n", "\r\n")) fails Damaged { entry: 1 }
 }
 
+// A crash can leave zeros, or the mark that ends a torn line, but it makes up no other byte.
+type Stray = u8 where it != 0 and it != '!'
+
+// Some bytes of a line are replaced by others.
+data Splice { position: u16, removed: u8, inserted: List<Stray> }
+
+test "the last entry is never left out for a change that no crash could have made" (
+  splice: Splice,
+  is_after_tear: Bool,
+) {
+  earlier = if is_after_tear { concat([line(1), line(2)[..20], torn_mark]) } else { line(1) }
+  last = line(2)
+  from = Int(splice.position) % last.size
+  to = min(from + Int(splice.removed), last.size - 1)
+  changed = concat([earlier, last[..from], splice.inserted, last[to..]])
+  (entries, _) = entries_in(changed) catch Damaged(_) { return }
+  expect entries == [entry(1), entry(2)]
+}
+
+test "nor for a change to its line break" (byte: Stray) {
+  if byte == '\n' { return }
+  expect entries_in(line(1) + line(2).replace("\n", [byte])) fails Damaged { entry: 2 }
+}
+
 // What a crash does to a write. It's cut short, or a stretch of it never reaches the disk, or both.
 data Tear { lost_at_end: u8, zeros_from: u8, zeros: u8 }
 
