@@ -46,8 +46,9 @@
 - A slip number belongs to one movement, for good. An order from two shelves needs two numbers.
 - Nothing is taken out of the journal. Correct a wrong movement with its opposite, or by a count.
 - At a terminal, `count` asks again for a line that it can't read. From a pipe, it gives the count up.
-- Damage to the journal stops every command, and so do line endings that were changed to CR LF. Damage
-  to its last entry alone is left out with a warning, if a torn write could have left the same bytes.
+- Damage to the journal stops every command, and so do line endings that were changed to CR LF. Its
+  last entry is only left out, with a warning, if it looks as a torn write would: cut short, or with
+  zeros in it. Any other change to that line is damage, and so is a blank line after it.
 - After a write that may not have reached the disk, the next command first saves the journal afresh,
   even if it only reads. It stops if it has no room for a copy, or may not write there.
 - Only `add-shelf` makes a new journal.

@@ -137,26 +137,34 @@ fn read_line(line: [u8]) -> Entry? {
     if is_line_of(line, entry) { succeeds and result == entry }
   }
 
-  body = try line.slice(checksum_size, line.size)
-  if line.starts_with(checksum(body)) { json.decode_saved<Entry>(body) } else { none }
+  if fits_checksum(line) { json.decode_saved<Entry>(line[checksum_size..]) } else { none }
+}
+
+fn fits_checksum(line: [u8]) -> Bool {
+  line.size >= checksum_size and line.starts_with(checksum(line[checksum_size..]))
 }
 
 // Whether the bytes after the last whole entry could be what's left of tries at the entry with this
 // number. There may have been several, if one crash followed another.
 fn could_be_torn(tail: [u8], number: Int) -> Bool {
-  for at, byte in tail {
-    if byte == '\n' and not is_break_between_tries(tail, at) { return false }
+  for at in 0..tail.size {
     if number_at(tail[at..]) is some(shown) and shown > number { return false }
   }
 
-  // Something has converted the line endings, since a carriage return is never written.
-  not tail.ends_with("\r\n")
+  var rest = tail
+  while rest.cut('\n') is (line, some(after)) {
+    // A try that reached its own line break would be whole, unless it has a hole.
+    is_holed_try = line.has(0) and (after.is_empty() or is_mark(after.first()))
+    if not is_holed_try and not is_mark(line.last()) { return false }
+    rest = after
+  }
+
+  // A crash puts no other byte in place of a whole entry's line break.
+  rest.is_empty() or is_mark(rest.last()) or not fits_checksum(rest[..rest.size - 1])
 }
 
 // Each try after the first begins with the mark, though a power cut may leave zeros in its place.
-fn is_break_between_tries(tail: [u8], at: Int) -> Bool {
-  tail.get(at - 1) is some('!' | 0) or tail.get(at + 1) is none | some('!' | 0)
-}
+fn is_mark(byte: u8?) -> Bool { byte is some('!' | 0) }
 
 // The number of the entry whose JSON begins here, if that much of it is left.
 fn number_at(bytes: [u8]) -> Int? {
