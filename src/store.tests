@@ -39,3 +39,13 @@ test "an entry that a failed sync left in the journal is saved before it's shown
   expect shelves() == if is_built_on { "A B C" } else { "A B" }
   expect not Fs.files.has("books/unsynced")
 }
+
+test "an entry that was cut back out doesn't come back, even if the cut's own sync failed" {
+  create("books")
+  add_shelf("A")
+  Fs.failing_syncs = 2
+  expect add_shelf("B") fails io.Error { reason: :other, .. }
+  expect shelves() == "A"
+  Disk.restart(each(0..50))
+  expect shelves() == "A"
+}
