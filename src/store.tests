@@ -49,3 +49,27 @@ test "an entry that was cut back out doesn't come back, even if the cut's own sy
   Disk.restart(each(0..50))
   expect shelves() == "A"
 }
+
+type Few = Int where 0 <= it <= 3
+
+// How the disk treats one command. Each of `changes` lets that many through, and then fails one.
+data Faults { syncs: Few, changes: List<Few> }
+
+test "however the disk fails, a power cut doesn't change the books that were last shown" (
+  commands: List<Faults>,
+  seed: u8,
+) {
+  create("books")
+  var confirmed = List<Name>()
+  for at, faults in commands {
+    (Fs.failing_syncs, Fs.failing_changes) = (faults.syncs, faults.changes.map(count => Int(count)))
+    add_shelf("S{at}") catch io.Error(_) { continue }
+    confirmed.push(name("S{at}"))
+  }
+
+  (Fs.failing_syncs, Fs.failing_changes) = (0, [])
+  shown = load("books", _ => {})
+  expect confirmed.all(shelf => shown.shelves.has(shelf))
+  Disk.restart(Int(seed))
+  expect load("books", _ => {}) == shown
+}
