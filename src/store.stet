@@ -30,8 +30,8 @@ fn check_exists(folder: Path) {
   if not io.exists(path) { fail NoJournal { path: path.display() } }
 }
 
-// This file is there while an entry may be in the journal but not on the disk. It needn't survive a
-// power cut, since all that's read after one comes from the disk.
+// This file is there while the journal may read differently from what's on the disk. It needn't
+// survive a power cut, since all that's read after one comes from the disk.
 fn unsynced_path(folder: Path) -> Path { "{folder}/unsynced" }
 
 // Takes the journal's lock, and makes sure that all that can be read in it is on the disk.
@@ -189,13 +189,24 @@ fn append(folder: Path, edit log: io.Appender, line: [u8]) {
     log.add(line)
     log.sync()
   } catch e {
-    // If the entry was cut back out there's nothing to save, and a full disk has no room for a
+    // Once the entry is gone for good there's nothing to save, and a full disk has no room for a
     // copy.
-    if io.stat(journal_path(folder))?.size == size { clear_unsynced(folder) }
+    if is_cut_back(folder, size) { clear_unsynced(folder) }
     fail e
   }
 
   clear_unsynced(folder)
+}
+
+// Whether the journal has this size on the disk too. Until then a power cut could undo the cut.
+fn is_cut_back(folder: Path, size: Int) -> Bool {
+  path = journal_path(folder)
+  {
+    io.sync(path)
+    io.stat(path)?.size == size
+  } catch _ {
+    false
+  }
 }
 
 // If this fails, the next command only makes a copy that wasn't needed.
