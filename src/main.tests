@@ -218,6 +218,16 @@ test "a slip that's entered after the count isn't taken off twice" with scenario
   })
 }
 
+test "a slip that turns up after the close gets its warning, whatever has begun since"
+    with scenarios {
+  with_counts(() => {
+    _ = ok("close")
+    _ = ok("begin")
+    _ = ok(each("close --partial", "start A"))
+    expect ok("handout A 3:5 --late").contains("it's now in the books twice")
+  })
+}
+
 test "a slip is recorded once, however often it's tried" with scenarios {
   with_bank(() => {
     expect ok("handout A 3:5 --slip t-17") == "#3 handed out 3:5 from A, slip T-17\n"
