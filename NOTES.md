@@ -5,8 +5,9 @@
   moment unless it's marked `--late`. A handout that's made during a count, but entered after its
   finish without that mark, is taken off twice. Should one that's entered within a few minutes of a
   finish need confirming too? For now it doesn't.
-- **What about a slip that turns up after the close?** It's recorded. If the last stocktake adjusted
-  that shelf, a warning says that it may be in the books twice, and only a new count mends that.
+- **What about a slip that turns up after the close?** It's recorded. If any closed stocktake has
+  counted that shelf, a warning names the last one. A movement from before that count is then in the
+  books twice, and only a new count mends that.
 - **Which crashes make a count unclear?** The spec doesn't say. Here there are three: the machine
   restarted during the count, a write to the journal was cut short during it, or the program that
   was taking it died. The first two may hide a movement, so nobody can confirm such a count, and the

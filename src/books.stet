@@ -238,11 +238,15 @@ pub fn Books.outcome(self) -> Outcome {
   outcome
 }
 
-// What the last stocktake changed on this shelf, if anything.
-pub fn Books.last_adjustment(self, name: Name) -> Tally? {
-  outcome = @closed[try @closed.keys().last()]
-  adjustment = (try outcome.findings.first_where(finding => finding.shelf == name)).adjustment()
-  if adjustment.items().is_empty() { none } else { adjustment }
+// The last close that used a count of this shelf, and what it changed there.
+pub fn Books.last_adjustment(self, name: Name) -> (Int, Tally)? {
+  for entry in @closed.keys().reversed() {
+    if @closed[entry].findings.first_where(finding => finding.shelf == name) is some(finding) {
+      return (entry, finding.adjustment())
+    }
+  }
+
+  none
 }
 
 pub fn Books.names(self) -> List<Name> {

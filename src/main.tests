@@ -214,7 +214,8 @@ test "a slip that's entered after the count isn't taken off twice" with scenario
     expect ok("confirm A 4 --before 8").ends_with("with an adjustment of 4:-1x120.\n")
     _ = ok("close")
     expect ok("stock").contains("A      3:45 4:2x120\n")
-    expect ok("move A B 4:1x120 --late").contains("The last stocktake adjusted B by 4:1x120.")
+    expect ok("move A B 4:1x120 --late")
+      .contains("The stocktake that #10 closed counted B, and adjusted it by 4:1x120.")
   })
 }
 
@@ -225,6 +226,20 @@ test "a slip that turns up after the close gets its warning, whatever has begun 
     _ = ok("begin")
     _ = ok(each("close --partial", "start A"))
     expect ok("handout A 3:5 --late").contains("it's now in the books twice")
+  })
+}
+
+test "the warning names the shelf's last count, even if that agreed with the books" with scenarios {
+  with_counts(() => {
+    for command in ["close", "begin", "start B", "finish B 10 4:1x120", "close --partial"] {
+      _ = ok(command)
+    }
+
+    expect ok("deliver B 4:5 --late") == """
+      #13 delivered 4:5 to B, entered late
+      The stocktake that #12 closed counted B, and adjusted it by nothing. If this movement came before that count, it's now in the books twice, and B needs another.
+
+      """
   })
 }
 

@@ -50,16 +50,20 @@ fn movement_warnings(books: Books, movement: Movement) -> Text {
   change = movement.change()
   var text = ""
   for name in movement.shelves() {
+    // A count in the open stocktake would mend this, but only if the close gets to use it.
+    if movement.is_late and books.last_adjustment(name) is some((close, adjustment)) {
+      text.add(
+        "The stocktake that #{close} closed counted {name}, and adjusted it by {adjustment}. "
+      )
+      text.add("If this movement came before that count, ")
+      text.add("it's now in the books twice, and {name} needs another.\n")
+    }
+
     shelf = books.shelves[name]
     if shelf.count is some(count) and count.stage is :counting {
       text.add("{name} is being counted. Tell the counter about this.\n")
     } else if movement.is_late and shelf.count is not none {
       text.add(verdict(name, shelf))
-    } else if movement.is_late and books.last_adjustment(name) is some(adjustment) {
-      text.add(
-        "The last stocktake adjusted {name} by {adjustment}. If that was for this movement, "
-      )
-      text.add("it's now in the books twice, and {name} needs another count.\n")
     }
   }
 
