@@ -167,6 +167,11 @@ fn record_with<E>(folder: Path, event: Event, prepare: fn() fails E) -> (Int, Bo
   claim if succeeds { is_saved(result.0, event) }
   claim append.calls.size <= 1
 
+  // The crashes that were noticed are saved with it, or the next command would trust their counts.
+  claim before journal.addition(_, entry) {
+    last catch_up(_, _, _) returned noticed and entry.events == noticed.next.events + [event]
+  }
+
   _lock = lock_journal(folder, is_shared: false)
   var log = io.open_appender(journal_path(folder))
   var present = catch_up(folder, log.file, _ => {})
