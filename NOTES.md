@@ -45,7 +45,7 @@
 - A shortage is the net of all accepted counts for a size. Only sealed cases of the same size and pack
   are called misplaced, and shelves whose gaps are equal are paired first.
 - A slip number belongs to one movement, for good. An order from two shelves needs two numbers.
-- Nothing is taken out of the journal. Correct a wrong movement with its opposite, or by a count.
+- Nothing is taken out of the journal. A wrong movement is corrected by a late opposite, or by a count.
 - At a terminal, `count` asks again for a line that it can't read. From a pipe, it gives the count up.
 - Damage to the journal stops every command, and so do line endings that were changed to CR LF. Its
   last entry is only left out, with a warning, if it looks as a torn write would: cut short, or with

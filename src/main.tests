@@ -243,6 +243,17 @@ test "the warning names the shelf's last count, even if that agreed with the boo
   })
 }
 
+test "a mistake that a count has seen is corrected once, by a late opposite" with scenarios {
+  with_stocktake(() => {
+    // Only four were handed out.
+    for command in ["handout A 3:40", "start A", "finish A 5 4:3x120 3:46"] { _ = ok(command) }
+    expect ok("deliver A 3:36 --late").contains("A: needs a recount")
+    expect ok("confirm A 5 --before 7").ends_with("agrees with the books.\n")
+    _ = ok("close --partial")
+    expect ok("stock").contains("A      3:46 4:3x120\n")
+  })
+}
+
 test "a slip is recorded once, however often it's tried" with scenarios {
   with_bank(() => {
     expect ok("handout A 3:5 --slip t-17") == "#3 handed out 3:5 from A, slip T-17\n"
