@@ -11,14 +11,21 @@
 - **Which crashes make a count unclear?** The spec doesn't say. Here there are three: the machine
   restarted during the count, a write to the journal was cut short during it, or the program that
   was taking it died. The first two may hide a movement, so nobody can confirm such a count, and the
-  shelf has to be counted again.
+  shelf has to be counted again. Should a movement's command that fails, or is killed before it writes
+  a byte, spoil a count too? For now it doesn't, so it has to be entered again with `--late`.
+- **When was a count made?** Between its start and its finish, which for `count` from a pipe is an
+  instant. Should such a count always need confirming? For now it doesn't.
 - **What does a confirmation confirm?** Here, for each movement that overlaps the count, whether the
   counter's figures already show it. A bare "yes" wouldn't say what the shelf should have held.
 - **What if more is handed out than the books show?** It's recorded with a warning, and the books go
   below zero. The books are what's in doubt, and a refused handout would still leave the building.
+- **Should warnings allow for counts that the close hasn't used yet?** For now they don't. So carrying
+  a misplaced case back before the close is recorded rightly, but its receipt asks if a movement is
+  missing, and the report still calls the case misplaced.
 - **Should the last entry's number be kept outside the journal too?** For now it isn't, so that a
   backup is one file. So whole entries that something cuts off the end aren't missed, and last entries
   that are wiped of both their numbers and their line breaks pass for one torn write, with its warning.
+  So does a confirmed last entry that's later cut short, or has zeros put in it.
 
 ## Rules that must always hold
 1. Each accepted count adjusts stock exactly once, and no other count adjusts it at all.
