@@ -1,24 +1,6 @@
 # Notes
 
 ## Open questions
-- **When did a movement happen?** The program only knows when it was entered, and takes that as the
-  moment unless it's marked `--late`. A handout that's made during a count, but entered after its
-  finish without that mark, is taken off twice. Should one that's entered within a few minutes of a
-  finish need confirming too? For now it doesn't.
-- **What about a slip that turns up after the close?** It's recorded. If any closed stocktake has
-  counted that shelf, a warning names the last one. A movement from before that count is then in the
-  books twice, and only a new count mends that.
-- **Which crashes make a count unclear?** The spec doesn't say. Here there are three: the machine
-  restarted during the count, a write to the journal was cut short during it, or the program that
-  was taking it died. The first two may hide a movement, so nobody can confirm such a count, and the
-  shelf has to be counted again. Should a movement's command that fails, or is killed before it writes
-  a byte, spoil a count too? For now it doesn't, so it has to be entered again with `--late`.
-- **When was a count made?** Between its start and its finish, which for `count` from a pipe is an
-  instant. Should such a count always need confirming? For now it doesn't.
-- **What does a confirmation confirm?** Here, for each movement that overlaps the count, whether the
-  counter's figures already show it. A bare "yes" wouldn't say what the shelf should have held.
-- **What if more is handed out than the books show?** It's recorded with a warning, and the books go
-  below zero. The books are what's in doubt, and a refused handout would still leave the building.
 - **Should warnings allow for counts that the close hasn't used yet?** For now they don't. So carrying
   a misplaced case back before the close is recorded rightly, but its receipt asks if a movement is
   missing, and the report still calls the case misplaced.
@@ -38,6 +20,19 @@
 8. The shortage that's reported for a size is what the close takes off the stock of that size.
 
 ## Other rules
+- A movement happened when it was entered, unless it's marked `--late`. So a handout that the counter
+  saw, but that's entered after the finish without that mark, is taken off twice.
+- A count was made between its start and its finish, which for `count` from a pipe is an instant. Such
+  a count needs no confirming.
+- A slip that turns up after the close is recorded. If any closed stocktake has counted that shelf, a
+  warning names the last one. A movement from before that count is then in the books twice, and only a
+  new count mends that.
+- Three crashes spoil a count that's under way: the machine restarts, a write to the journal is cut
+  short, or the program that's taking the count dies. Nobody can confirm such a count. A movement's
+  command that fails and leaves nothing in the journal, or is killed before it writes, spoils none.
+- A confirmation says, for each movement that overlaps the count, whether the counter's figures
+  already show it.
+- A movement of more than the books show is recorded, and the books go below zero.
 - Shelves, sizes and slips are named by 1 to 40 letters, digits, hyphens or underscores, in either
   case. A shelf has to be added before it's used, but any size is taken.
 - A lot has 1 to 1,000,000 cases or loose diapers, and a case holds up to 10,000, so that sums can't
