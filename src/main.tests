@@ -207,6 +207,32 @@ test "the report shows shortages and misplaced cases, before the close and after
   })
 }
 
+// Two of A's three cases have been found on B, whose books are empty. There are seven entries.
+fn with_misplaced_cases(scene: fn()) {
+  with_stocktake(() => {
+    for command in ["start A", "finish A 4 4:1x120 3:50", "start B", "finish B 6 4:2x120"] {
+      _ = ok(command)
+    }
+
+    scene()
+  })
+}
+
+test "the warning of stock below zero goes by the shelf's accepted count" with scenarios {
+  with_misplaced_cases(() => {
+    expect ok("move B A 4:1x120") == "#8 moved 4:1x120 from B to A\n"
+    expect ok("handout A 4:3x120") == """
+      #9 handed out 4:3x120 from A
+      With its count, A would hold 4:-1x120. Is a delivery, a move or an opened case missing?
+
+      """
+    expect ok("stock").contains("A      3:50 4:1x120\nB      4:-1x120\n")
+
+    // A late movement puts the count back in doubt, so it's judged by the books.
+    expect ok("handout B 4:1x120 --late").contains("The books now show 4:-2x120 on B.")
+  })
+}
+
 test "a slip that's entered after the count isn't taken off twice" with scenarios {
   with_counts(() => {
     expect ok("handout A 3:5 --late").contains("A: needs a recount")
