@@ -10,6 +10,7 @@ import ./samples { lots, name }
 
 pub type Cue =
   | record(entry: Int, event: Event)
+  | hear(warnings: List<Text>)  // What that receipt says, as `below_zero` leaves it.
   | refuse(Event)
   | tear(Event)  // Its write is cut short.
   | restart
@@ -19,6 +20,11 @@ pub type Cue =
 // Drops the blank lines, and the spaces that line up columns.
 pub fn squeezed(text: Str) -> Text {
   text.lines().filter(line => line != "").map(line => line.words().list().join(" ") + "\n").join("")
+}
+
+// Keeps just the warnings of stock below zero.
+pub fn below_zero(receipt: Str) -> List<Text> {
+  receipt.lines().filter(line => line.ends_with("missing?")).map(line => copy line)
 }
 
 pub type Place = left | right
@@ -169,10 +175,43 @@ fn Building.enter(edit self, work: Work, done_at: Int) {
     edit shelf = @shelves[Int(place)]
     if is_late or shelf.is_being_counted() { shelf.unclear.push((@entries, done_at)) }
   }
+
+  @cues.push(:hear(@warnings(work)))
+}
+
+// What's really on a shelf, but for the changes that no entry or accepted count has told of.
+fn Building.known(self, place: Place) -> Pile {
+  shelf = @on(place)
+  var untold = shelf.astray
+  if shelf.is_settled() { untold = untold.plus(shelf.astray_by_then, times: -1) }
+  for (work, done_at) in @paper {
+    if not shelf.is_settled() or done_at > shelf.looked_at {
+      untold = untold.plus(work.effect(place))
+    }
+  }
+
+  shelf.holds.plus(untold, times: -1)
+}
+
+fn Building.warnings(self, work: Work) -> List<Text> {
+  (known, shelf) = (@known(work.place), label(work.place))
+  Kind.all.filter(kind => work.effect(work.place).of(kind) < 0 and known.of(kind) < 0).map(kind => {
+    goods = written(kind, known.of(kind))
+    fact = if @on(work.place).is_settled() {
+      "With its count, {shelf} would hold {goods}"
+    } else {
+      "The books now show {goods} on {shelf}"
+    }
+
+    "{fact}. Is a delivery, a move or an opened case missing?"
+  })
 }
 
 fn Building.enter_paper(edit self) {
-  for (work, done_at) in replace(edit @paper, []) { @enter(work, done_at) }
+  while not @paper.is_empty() {
+    (work, done_at) = @paper.remove(0)
+    @enter(work, done_at)
+  }
 }
 
 fn Building.start(edit self, place: Place, again: Bool, at_terminal: Bool) {
@@ -387,4 +426,7 @@ pub const busy_day: List<Happening> = [
   :enter_paper,
   :count_both,
   :work(Work { place: :left, job: :handout, kind: :loose_3, units: 4 }),
+  :work(Work { place: :right, job: :move, kind: :case_4, units: 1, second_kind: :big_case_4 }),
+  :astray(Work { place: :left, job: :deliver, kind: :case_3, units: 1 }),
+  :work(Work { place: :left, job: :open, kind: :case_3, units: 3 }),
 ]

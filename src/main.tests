@@ -4,7 +4,7 @@ import server/scenarios {
   main_host, HostProcess, becomes_true, start_command, CommandResult, check_all_or_nothing,
   check_concurrent, read_file, run_command, write_file,
 }
-import ./building { Cue, Happening, busy_day, cues_for, squeezed }
+import ./building { Cue, Happening, below_zero, busy_day, cues_for, squeezed }
 
 // Runs a command that has to succeed, and returns what it printed.
 fn ok(arguments: Str) -> Text {
@@ -524,7 +524,7 @@ fn command_for(event: Event) -> Text {
 }
 
 // Carries out the model's cues with commands, and with crashes that the program has to notice.
-type Office { counters: Map<Name, HostProcess> = Map(), restarts: Int = 0 }
+type Office { counters: Map<Name, HostProcess> = Map(), restarts: Int = 0, receipt: Text = "" }
 
 // Returns what the command printed.
 fn Office.record(edit self, event: Event) -> Text {
@@ -559,7 +559,11 @@ fn Office.see_off_all(edit self) {
 
 fn Office.follow(edit self, cue: Cue) {
   match cue {
-    :record(entry, event) => expect @record(event).contains("#{entry} ")
+    :record(entry, event) => {
+      @receipt = @record(event)
+      expect @receipt.contains("#{entry} ")
+    }
+    :hear(warnings) => expect below_zero(@receipt) == warnings
     :refuse(event) => expect run_command(command_for(event)).exit_code == 1
     :tear(event) => {
       _ = @record(event)

@@ -1,13 +1,17 @@
 // Plays the model of the building against the books.
-import ./building { Happening, busy_day, cues_for, squeezed }
+import ./building { Happening, below_zero, busy_day, cues_for, squeezed }
 import ./report
 import ./views
 
 fn play(day: [Happening]) {
-  var books = Books.new()
+  var books = Books.new(), receipt = ""
   for cue in cues_for(day) {
     match cue {
-      :record(entry, event) => books.apply(entry, event)
+      :record(entry, event) => {
+        books.apply(entry, event)
+        receipt = views.receipt(entry, event, books)
+      }
+      :hear(warnings) => expect below_zero(receipt) == warnings
       :refuse(event) => expect books.apply(0, event) fails _
       :tear(_) => books.apply(0, :crashed(:torn_write))
       :restart => books.apply(0, :crashed(:restart))
