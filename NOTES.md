@@ -32,7 +32,10 @@
   command that fails and leaves nothing in the journal, or is killed before it writes, spoils none.
 - A confirmation says, for each movement that overlaps the count, whether the counter's figures
   already show it.
-- A movement of more than the books show is recorded, and the books go below zero.
+- A movement of more than the books show is recorded, and the books go below zero. There's a warning
+  for each item that it lowers and leaves below zero. If the shelf has an accepted count once the
+  movement is recorded, that goes by what the close would leave there. A `--late` movement puts the
+  count in doubt, so it's always judged by the books.
 - Shelves, sizes and slips are named by 1 to 40 letters, digits, hyphens or underscores, in either
   case. A shelf has to be added before it's used, but any size is taken.
 - A lot has 1 to 1,000,000 cases or loose diapers, and a case holds up to 10,000, so that sums can't

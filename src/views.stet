@@ -31,7 +31,7 @@ fn describe(event: Event) -> Text {
 pub fn receipt(number: Int, event: Event, books: Books) -> Text {
   advice = match event {
     :shelves_added(_) | :begun | :crashed(_) | :counter_gone(_) => ""
-    :moved(movement) => movement_warnings(books, movement)
+    :moved(movement) => count_warnings(books, movement) + below_zero_warnings(books, movement)
     :started(name, _, _) => "When you've counted it: finish {name} {number} GOODS...\n"
     :finished(name, _, _) | :confirmed(name, _, _, _) => verdict(name, books.shelves[name])
     :closed(_) => report.render(books.closed[number])
@@ -45,9 +45,7 @@ pub fn log_lines(entry: Entry, local: Zone) -> Text {
   entry.events.map(event => "{time} #{entry.number} {describe(event)}\n").join("")
 }
 
-fn movement_warnings(books: Books, movement: Movement) -> Text {
-  held = books.shelves[movement.shelf].stock
-  change = movement.change()
+fn count_warnings(books: Books, movement: Movement) -> Text {
   var text = ""
   for name in movement.shelves() {
     // A count in the open stocktake would mend this, but only if the close gets to use it.
@@ -67,9 +65,26 @@ fn movement_warnings(books: Books, movement: Movement) -> Text {
     }
   }
 
+  text
+}
+
+// A shelf that has an accepted count is judged by what the close would leave there.
+fn below_zero_warnings(books: Books, movement: Movement) -> Text {
+  shelf = books.shelves[movement.shelf]
+  adjustment = shelf.adjustment()
+  change = movement.change()
+  var text = ""
   for item in change.items() {
-    if change.get(item) < 0 and held.get(item) < 0 {
-      text.add("The books now show {item.describe(held.get(item))} on {movement.shelf}. ")
+    left = shelf.stock.get(item) + (adjustment?.get(item) else 0)
+    if change.get(item) < 0 and left < 0 {
+      text.add(
+        if adjustment is none {
+          "The books now show {item.describe(left)} on {movement.shelf}. "
+        } else {
+          "With its count, {movement.shelf} would hold {item.describe(left)}. "
+        }
+      )
+
       text.add("Is a delivery, a move or an opened case missing?\n")
     }
   }
