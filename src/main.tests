@@ -233,6 +233,57 @@ test "the warning of stock below zero goes by the shelf's accepted count" with s
   })
 }
 
+const columns = "Cases    Missing from  Found on\n"
+const still_misplaced = "\nLikely misplaced (if you carry them back, record a move):\n{columns}"
+const carried_back = "\nLikely misplaced, and carried back since:\n{columns}"
+const one_case = "4:1x120  A             B\n"
+
+test "a case that's been carried back is reported apart, until the close" with scenarios {
+  findings = """
+
+    Diapers by size:
+    Size  Expected  Found  Result
+    3           50     50  even
+    4          360    360  even
+
+    Shelves that differ from the books:
+    Shelf  Adjustment
+    A      4:-2x120
+    B      4:2x120
+    {still_misplaced}{one_case}{carried_back}{one_case}
+    """
+  with_misplaced_cases(() => {
+    _ = ok("move B A 4:1x120")
+    expect ok("report")
+      == "The stocktake is still open, so nothing has been adjusted yet.\n{findings}"
+    expect ok("close") == "#9 closed the stocktake\n{findings}"
+    _ = ok("move B A 4:1x120")
+    expect ok("report") == "The stocktake that #9 closed.\n{findings}"
+  })
+}
+
+test "even if it was carried back before its own shelf was counted" with scenarios {
+  with_stocktake(() => {
+    for command in ["start B", "finish B 4 4:1x120", "move B A 4:1x120"] { _ = ok(command) }
+    for command in ["start A", "finish A 7 4:3x120 3:50"] { _ = ok(command) }
+    expect ok("close").ends_with("A      4:-1x120\nB      4:1x120\n{carried_back}{one_case}")
+  })
+}
+
+test "but not by a move that the count which found it had seen" with scenarios {
+  with_stocktake(() => {
+    for command in ["deliver B 4:1x120", "start B", "move B A 4:1x120", "finish B 5 4:1x120"] {
+      _ = ok(command)
+    }
+
+    for command in ["confirm B 5 --before 6", "start A", "finish A 9 4:3x120 3:50"] {
+      _ = ok(command)
+    }
+
+    expect ok("close").ends_with("A      4:-1x120\nB      4:1x120\n{still_misplaced}{one_case}")
+  })
+}
+
 test "a slip that's entered after the count isn't taken off twice" with scenarios {
   with_counts(() => {
     expect ok("handout A 3:5 --late").contains("A: needs a recount")
