@@ -136,6 +136,7 @@ data RealShelf {
   saw: Pile = Pile {},
   astray_by_then: Pile = Pile {},
   unclear: List<(Int, Int)> = [],  // Each overlap's entry, and when it really happened.
+  sent_since: Pile = Pile {},  // What it has lost by the recorded moves since the counter looked.
 }
 
 fn RealShelf.is_being_counted(self) -> Bool { @progress is :started | :looked }
@@ -174,6 +175,9 @@ fn Building.enter(edit self, work: Work, done_at: Int) {
   for place in Place.all.filter(touched => touched == work.place or work.job == :move) {
     edit shelf = @shelves[Int(place)]
     if is_late or shelf.is_being_counted() { shelf.unclear.push((@entries, done_at)) }
+    if work.job == :move and shelf.progress is :looked | :finished and done_at > shelf.looked_at {
+      shelf.sent_since = shelf.sent_since.plus(work.effect(place), times: -1)
+    }
   }
 
   @cues.push(:hear(@warnings(work)))
@@ -323,7 +327,7 @@ fn Building.report(self) -> Text {
     if gap != Pile {} { differences.add("{label(place)} {gap.text()}\n") }
   }
 
-  var sizes = "", misplaced = ""
+  var sizes = "", misplaced = "", carried_back = ""
   for size in [3, 4].filter(size => found.has_size(size) or expected.has_size(size)) {
     lost = -gaps.sum(gap => gap.total(size))
     result = if lost == 0 {
@@ -342,9 +346,10 @@ fn Building.report(self) -> Text {
   for kind in Kind.all.filter(kind => kind.pack > 1) {
     for from in Place.all {
       diapers = min(-gaps[Int(from)].of(kind), gaps[Int(other(from))].of(kind))
-      if diapers > 0 {
-        misplaced.add("{written(kind, diapers)} {label(from)} {label(other(from))}\n")
-      }
+      back = max(min(diapers, @on(other(from)).sent_since.of(kind)), 0)
+      shelves = "{label(from)} {label(other(from))}"
+      if diapers > back { misplaced.add("{written(kind, diapers - back)} {shelves}\n") }
+      if back > 0 { carried_back.add("{written(kind, back)} {shelves}\n") }
     }
   }
 
@@ -354,6 +359,10 @@ fn Building.report(self) -> Text {
     + section(
       "Likely misplaced (if you carry them back, record a move):\nCases Missing from Found on",
       misplaced,
+    )
+    + section(
+      "Likely misplaced, and carried back since:\nCases Missing from Found on",
+      carried_back,
     )
     + if left_out.is_empty() {
       ""
