@@ -1,9 +1,6 @@
 # Notes
 
 ## Open questions
-- **Should warnings allow for counts that the close hasn't used yet?** For now they don't. So carrying
-  a misplaced case back before the close is recorded rightly, but its receipt asks if a movement is
-  missing, and the report still calls the case misplaced.
 - **Should the last entry's number be kept outside the journal too?** For now it isn't, so that a
   backup is one file. So whole entries that something cuts off the end aren't missed, and last entries
   that are wiped of both their numbers and their line breaks pass for one torn write, with its warning.
@@ -18,6 +15,8 @@
 6. Closing the stocktake adjusts all of its shelves or none, whenever the power fails.
 7. Once we're told that something is recorded, it's never lost.
 8. The shortage that's reported for a size is what the close takes off the stock of that size.
+9. Warnings and the misplaced tables never change stock, adjustments or shortages.
+10. The two misplaced tables together hold exactly the cases that were paired.
 
 ## Other rules
 - A movement happened when it was entered, unless it's marked `--late`. So a handout that the counter
@@ -49,6 +48,9 @@
 - `stock` doesn't include a count's adjustment until the close.
 - A shortage is the net of all accepted counts for a size. Only sealed cases of the same size and pack
   are called misplaced, and shelves whose gaps are equal are paired first.
+- A pair's cases are called carried back if they were moved straight from "Found on" to "Missing from",
+  less any moved the other way, up to the whole pair. That goes by the moves entered between the start
+  of the "Found on" shelf's accepted count and the close, unless they were confirmed `--before` it.
 - A slip number belongs to one movement, for good. An order from two shelves needs two numbers.
 - Nothing is taken out of the journal. A wrong movement is corrected by a late opposite, or by a count.
 - At a terminal, `count` asks again for a line that it can't read. From a pipe, it gives the count up.

@@ -132,10 +132,21 @@ fn Books.record(edit self, entry: Int, movement: Movement) {
   if movement.destination() is some(to) {
     @check_shelf(to)
     if to == movement.shelf { fail Refusal.same_shelf }
-    @shelves[to].record(Change { entry, movement, amount: Tally.of(movement.lots) })
+    @shelves[to].record(Change {
+      entry,
+      movement,
+      amount: Tally.of(movement.lots),
+      other_shelf: movement.shelf,
+    })
   }
 
-  @shelves[movement.shelf].record(Change { entry, movement, amount: movement.change() })
+  @shelves[movement.shelf].record(Change {
+    entry,
+    movement,
+    amount: movement.change(),
+    other_shelf: movement.destination(),
+  })
+
   if movement.slip is some(slip) { @slips[slip] = entry }
 }
 
@@ -229,7 +240,12 @@ pub fn Books.outcome(self) -> Outcome {
     if @shelves[name].count is some(count)
         and count.is_accepted()
         and count.stage is :finished(found) {
-      outcome.findings.push(Finding { shelf: name, expected: count.expected, found })
+      outcome.findings.push(Finding {
+        shelf: name,
+        expected: count.expected,
+        found,
+        moved_in: count.moved_in,
+      })
     } else {
       outcome.unsettled.push(name)
     }

@@ -4,7 +4,13 @@ import ./names { Name }
 import ./tally { Tally }
 
 // An accepted count.
-pub data Finding { shelf: Name, expected: Tally, found: Tally }
+pub data Finding {
+  shelf: Name,
+  expected: Tally,
+  found: Tally,
+  // The net gain from each other shelf, by the moves that the counter didn't see.
+  moved_in: Map<Name, Tally> = Map(),
+}
 
 pub fn Finding.adjustment(self) -> Tally { @found.minus(@expected) }
 
@@ -64,6 +70,7 @@ pub fn Outcome.by_size(self) -> List<SizeTotal> {
 }
 
 pub data Misplaced { item: Item, diapers: Int, missing_from: Name, found_on: Name }
+  where diapers > 0
 
 // How many diapers of an item a shelf has too few of, or too many.
 data Gap { shelf: Name, diapers: Int }
@@ -105,4 +112,48 @@ fn Gaps.pair_off(edit self, item: Item, only_equal: Bool) -> List<Misplaced> {
   }
 
   pairs
+}
+
+pub data Whereabouts { still_misplaced: List<Misplaced> = [], carried_back: List<Misplaced> = [] }
+
+spec fn listed(rows: [Misplaced], item: Item, missing_from: Name, found_on: Name) -> Int {
+  rows.sum(
+    row => if row.item == item and row.missing_from == missing_from and row.found_on == found_on {
+      row.diapers
+    } else {
+      0
+    }
+  )
+}
+
+// Sets apart the cases of these pairs that have been carried back since they were found.
+pub fn Outcome.whereabouts(self, pairs: [Misplaced]) -> Whereabouts {
+  // No case is dropped, made up or listed twice.
+  claim every item: Item {
+    every from: Name {
+      every on: Name {
+        listed(result.still_misplaced, item, from, on) + listed(result.carried_back, item, from, on)
+          == listed(pairs, item, from, on)
+      }
+    }
+  }
+
+  var cases = Whereabouts {}
+  for pair in pairs {
+    back = @moved_back(pair).clamp(0, pair.diapers)
+    if back < pair.diapers {
+      cases.still_misplaced.push(Misplaced { ..pair, diapers: pair.diapers - back })
+    }
+
+    if back > 0 { cases.carried_back.push(Misplaced { ..pair, diapers: back }) }
+  }
+
+  cases
+}
+
+// This is negative if more have gone the other way.
+fn Outcome.moved_back(self, pair: Misplaced) -> Int {
+  finder = @findings.first_where(finding => finding.shelf == pair.found_on)
+    else panic("only shelves with findings are paired")
+  if finder.moved_in.get(pair.missing_from) is some(gain) { -gain.get(pair.item) } else { 0 }
 }

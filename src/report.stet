@@ -2,7 +2,7 @@
 import unicode
 import ./books { Books }
 import ./names
-import ./outcome { Outcome, SizeTotal }
+import ./outcome { Misplaced, Outcome, SizeTotal }
 import ./refusal { Refusal }
 
 // Reports the stocktake that this entry closed, or else the open one, or else the last.
@@ -59,12 +59,18 @@ fn adjustments(outcome: Outcome) -> Text {
 }
 
 fn misplaced(outcome: Outcome) -> Text {
+  cases = outcome.whereabouts(outcome.misplaced())
+  pairs_section("Likely misplaced (if you carry them back, record a move)", cases.still_misplaced)
+    + pairs_section("Likely misplaced, and carried back since", cases.carried_back)
+}
+
+fn pairs_section(title: Str, pairs: [Misplaced]) -> Text {
   var rows: List<List<Text>> = [["Cases", "Missing from", "Found on"]]
-  for pair in outcome.misplaced() {
+  for pair in pairs {
     rows.push([pair.item.describe(pair.diapers), "{pair.missing_from}", "{pair.found_on}"])
   }
 
-  section("Likely misplaced (if you carry them back, record a move)", rows, [])
+  section(title, rows, [])
 }
 
 // The first row is the table's heading. With no others, the section is left out.

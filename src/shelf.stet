@@ -11,7 +11,12 @@ import ./refusal { Refusal }
 import ./tally { Tally }
 
 // What the movement in a journal entry did to this shelf.
-pub data Change { entry: Int, movement: Movement, amount: Tally }
+pub data Change {
+  entry: Int,
+  movement: Movement,
+  amount: Tally,
+  other_shelf: Name?,  // The other end of a move.
+}
 
 pub type Stage = counting | interrupted(Crash) | finished(found: Tally)
 
@@ -21,6 +26,8 @@ pub data Count {
   at_terminal: Bool,       // A process has to stay alive until it's finished.
   expected: Tally,         // What the shelf should have held, leaving out the overlaps.
   overlaps: List<Change>,  // The movements that the counter may or may not have seen.
+  // The net gain from each other shelf, by the moves that the counter didn't see.
+  moved_in: Map<Name, Tally> = Map(),
 }
 
 pub fn Count.is_accepted(self) -> Bool { @stage is :finished(_) and @overlaps.is_empty() }
@@ -30,6 +37,12 @@ pub fn Count.check_under_way(self) {
     :counting => {}
     :interrupted(crash) => fail Refusal.interrupted(@number, crash)
     :finished(_) => fail Refusal.already_finished(@number)
+  }
+}
+
+fn Count.note_unseen(edit self, change: Change) {
+  if change.other_shelf is some(other) {
+    @moved_in.get_or_insert(other, Tally.new()).add_all(change.amount)
   }
 }
 
@@ -49,8 +62,11 @@ pub fn Shelf.record(edit self, change: Change) {
   @stock.add_all(change.amount)
 
   // A late entry may have happened at any time, so it puts even an accepted count in doubt.
-  if edit @count is some(count) and (count.stage is :counting or change.movement.is_late) {
+  edit count = @count else return
+  if count.stage is :counting or change.movement.is_late {
     count.overlaps.push(change)
+  } else {
+    count.note_unseen(change)
   }
 }
 
@@ -109,11 +125,13 @@ pub fn Shelf.confirm(edit self, number: Int, before: [Int], after: [Int]) {
     fail Refusal.wrong_overlaps(entries)
   }
 
-  for change in count.overlaps {
-    if before.has(change.entry) { count.expected.add_all(change.amount) }
+  for change in replace(edit count.overlaps, []) {
+    if before.has(change.entry) {
+      count.expected.add_all(change.amount)
+    } else {
+      count.note_unseen(change)
+    }
   }
-
-  count.overlaps.clear()
 }
 
 // What closing will add to the stock. It's none unless the shelf has an accepted count.
