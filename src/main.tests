@@ -2,7 +2,7 @@
 import tasks
 import server/scenarios {
   main_host, HostProcess, becomes_true, start_command, CommandResult, check_all_or_nothing,
-  check_concurrent, read_file, run_command, write_file,
+  check_concurrent, read_file, remove_file, run_command, write_file,
 }
 import ./building { Cue, Happening, below_zero, busy_day, cues_for, squeezed }
 
@@ -380,6 +380,59 @@ test "so does a torn write, which may have been a movement" with scenarios {
     expect run_command("finish A 4 3:40")
       == refused("a write to the journal was cut short during count 4, so start a recount")
     expect ok("stock").contains("3:50")
+  })
+}
+
+fn shortened(whole: Int, recorded: Int) -> Text {
+  "stocktake: the journal's whole entries stop at {whole}, but last-entry says that it reached "
+    + "{recorded}. Restore a newer journal, or else remove last-entry and enter the lost movements "
+    + "again with --late\n"
+}
+
+test "an older copy of the journal stops every command, until it's put right" with scenarios {
+  with_stocktake(() => {
+    _ = ok("start A")
+    older = read_file("books/journal") else ""
+    _ = ok("handout A 3:10")
+    newer = read_file("books/journal") else ""
+    write_file("books/journal", older)
+    for command in [
+      "finish A 4 3:40", "add-shelf C", "deliver A 4:1", "handout A 3:1", "open A 4:1x120",
+      "move A B 3:1", "begin", "start B", "count B", "confirm A 4", "status", "close --partial",
+      "report", "stock", "log",
+    ] {
+      result = run_command(command)
+      expect result.exit_code == 3 and result.stdout == ""
+      expect result.stderr.starts_with(shortened(4, 5))
+    }
+
+    expect read_file("books/journal") == older and read_file("books/last-entry") == "5\n"
+    if each(true, false) {
+      write_file("books/journal", newer)
+    } else {
+      remove_file("books/last-entry")
+      _ = ok("handout A 3:10 --late")
+    }
+
+    expect ok("finish A 4 3:40").contains("A: needs a recount")
+    expect read_file("books/last-entry") == "6\n"
+  })
+}
+
+test "so does a recorded entry that now looks torn" with scenarios {
+  with_bank(() => {
+    whole = read_file("books/journal") else ""
+    write_file("books/journal", whole[..whole.size - each(1, 2, 60)])
+    expect run_command("begin") == CommandResult { exit_code: 3, stderr: shortened(1, 2) }
+  })
+}
+
+test "and a journal that's gone altogether isn't begun again" with scenarios {
+  with_bank(() => {
+    remove_file("books/journal")
+    expect run_command(each("stock", "count A", "add-shelf A"))
+      == CommandResult { exit_code: 3, stderr: shortened(0, 2) }
+    expect read_file("books/journal") is none
   })
 }
 
