@@ -73,3 +73,47 @@ test "however the disk fails, a power cut doesn't change the books that were las
   Disk.restart(Int(seed))
   expect load("books", _ => {}) == shown
 }
+
+// The journal loses some whole lines and then some bytes from its end, which is cut off or wiped.
+data Loss { lines: Few, bytes: u8, is_wiped: Bool }
+
+fn lose(loss: Loss) {
+  whole = io.read("books/journal")
+  lines = whole.split('\n').map(line => line.size + 1)
+  size = lines.first_items(max(lines.size - 1 - loss.lines, 0)).sum()
+  var left = copy whole[..max(size - Int(loss.bytes), 0)]
+  if loss.is_wiped { left.grow_to(whole.size, 0) }
+  io.save("books/journal", left)
+}
+
+type Incident = entry | torn_write | power_cut(seed: u8)
+
+test "the books never open without an entry that was recorded, whatever the journal loses" (
+  history: List<Incident>,
+  loss: Loss,
+) {
+  create("books")
+  var recorded_size = 0
+  for at, incident in history {
+    match incident {
+      :entry => {
+        add_shelf("S{at}")
+        recorded_size = io.read("books/journal").size
+      }
+      :torn_write => io.save("books/journal", concat([io.read("books/journal"), "0bad"]))
+      :power_cut(seed) => Disk.restart(Int(seed))
+    }
+  }
+
+  before = shelves()
+  whole = io.read("books/journal")
+  lose(loss)
+  left = io.read("books/journal")
+  if left.starts_with(whole[..recorded_size]) {
+    expect shelves() == before
+  } else {
+    expect shelves() fails _
+    expect add_shelf("A") fails _
+    expect io.read("books/journal") == left
+  }
+}
