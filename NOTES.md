@@ -1,10 +1,7 @@
 # Notes
 
 ## Open questions
-- **Should the last entry's number be kept outside the journal too?** For now it isn't, so that a
-  backup is one file. So whole entries that something cuts off the end aren't missed, and last entries
-  that are wiped of both their numbers and their line breaks pass for one torn write, with its warning.
-  So does a confirmed last entry that's later cut short, or has zeros put in it.
+None.
 
 ## Rules that must always hold
 1. Each accepted count adjusts stock exactly once, and no other count adjusts it at all.
@@ -17,6 +14,9 @@
 8. The shortage that's reported for a size is what the close takes off the stock of that size.
 9. Warnings and the misplaced tables never change stock, adjustments or shortages.
 10. The two misplaced tables together hold exactly the cases that were paired.
+11. While `last-entry` is intact, no entry up to its number goes missing unnoticed.
+12. No crash or full disk makes a sound journal look short, and trouble with `last-entry` alone never
+    makes a recorded entry be reported as failed.
 
 ## Other rules
 - A movement happened when it was entered, unless it's marked `--late`. So a handout that the counter
@@ -55,8 +55,12 @@
 - Nothing is taken out of the journal. A wrong movement is corrected by a late opposite, or by a count.
 - At a terminal, `count` asks again for a line that it can't read. From a pipe, it gives the count up.
 - Damage to the journal stops every command, and so do line endings that were changed to CR LF. Its
-  last entry is only left out, with a warning, if it looks as a torn write would: cut short, or with
-  zeros in it. Any other change to that line is damage, and so is a blank line after it.
+  last entry is only left out, with a warning, if it looks as a torn write would (cut short, or with
+  zeros in it) and `last-entry` doesn't say that it was recorded. Any other change to that line is
+  damage, and so is a blank line after it.
+- `last-entry` is garbled unless it's a file with just a decimal number in it. If it's there but can't
+  be read, commands stop before they record anything, since it may be intact. If it can't be renewed,
+  the command warns of that and succeeds.
 - After a write that may not have reached the disk, the next command first saves the journal afresh,
   even if it only reads. It stops if it has no room for a copy, or may not write there.
-- Only `add-shelf` makes a new journal.
+- Only `add-shelf` makes a new journal, and not while `last-entry` says that there were entries.

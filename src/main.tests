@@ -340,9 +340,13 @@ test "a slip is recorded once, however often it's tried" with scenarios {
   })
 }
 
+// After a fault the journal may have a torn line, and last-entry may be behind. If that were ahead,
+// the commands that read the books would fail.
+const raw_files: List<Text> = ["books/journal", "books/last-entry"]
+
 test "whatever fails, a close adjusts every shelf once or none" with scenarios {
   with_counts(() => {
-    check_all_or_nothing("close", reads: ["stock", "status"], ignored_files: ["books/journal"])
+    check_all_or_nothing("close", reads: ["stock", "status"], ignored_files: raw_files)
   })
 }
 
@@ -366,12 +370,19 @@ test "a restart spoils the count that was under way, and no other" with scenario
   })
 }
 
+// Leaves the files as if the last command had crashed that many bytes short of writing its entry.
+fn tear_last_write(bytes: Int) {
+  whole = read_file("books/journal") else ""
+  write_file("books/journal", whole[..whole.size - bytes])
+  number = (read_file("books/last-entry") else "").trim().to_int() else panic("nothing is recorded")
+  write_file("books/last-entry", "{number - 1}\n")
+}
+
 test "so does a torn write, which may have been a movement" with scenarios {
   with_stocktake(() => {
     _ = ok("start A")
     _ = ok("handout A 3:10")
-    whole = read_file("books/journal") else ""
-    write_file("books/journal", whole[..whole.size - each(1, 2, 60)])
+    tear_last_write(each(1, 2, 60))
     expect run_command("deliver B 4:1") == CommandResult {
       stdout: "#5 delivered 4:1 to B\n",
       stderr: "stocktake: the last write was cut short. If it was a movement, redo it with --late\n",
@@ -433,6 +444,32 @@ test "and a journal that's gone altogether isn't begun again" with scenarios {
     expect run_command(each("stock", "count A", "add-shelf A"))
       == CommandResult { exit_code: 3, stderr: shortened(0, 2) }
     expect read_file("books/journal") is none
+  })
+}
+
+test "a last-entry that's missing, garbled or behind is renewed by the next entry" with scenarios {
+  with_bank(() => {
+    texts: List<Text?> = [none, "", "\0\0", "9x\n", "-9\n", "9".repeat(30), "1\n"]
+    text = texts[each(0..texts.size)]
+    if text is some(left) {
+      write_file("books/last-entry", left)
+    } else {
+      remove_file("books/last-entry")
+    }
+
+    expect ok("stock").contains("3:50") and read_file("books/last-entry") == text
+    expect ok("begin") == "#3 began a stocktake\n" and read_file("books/last-entry") == "3\n"
+  })
+}
+
+test "one that can't be renewed doesn't make the entry fail" with scenarios {
+  with_bank(() => {
+    remove_file("books/last-entry")
+    write_file("books/last-entry/in-the-way", "")
+    result = run_command("handout A 3:1")
+    expect result.exit_code == 0 and result.stdout == "#3 handed out 3:1 from A\n"
+    expect result.stderr.starts_with("stocktake: #3 is recorded, but last-entry may be behind")
+    expect ok("stock").contains("3:49")
   })
 }
 
@@ -532,7 +569,7 @@ test "two commands at once act as if one ran after the other" (
 
 test "whatever fails, a move changes both shelves or neither" with scenarios {
   with_bank(() => {
-    check_all_or_nothing("move A B 4:1x120", reads: ["stock"], ignored_files: ["books/journal"])
+    check_all_or_nothing("move A B 4:1x120", reads: ["stock"], ignored_files: raw_files)
   })
 }
 
@@ -671,8 +708,7 @@ fn Office.follow(edit self, cue: Cue) {
     :refuse(event) => expect run_command(command_for(event)).exit_code == 1
     :tear(event) => {
       _ = @record(event)
-      whole = read_file("books/journal") else ""
-      write_file("books/journal", whole[..whole.size - 20])
+      tear_last_write(20)
       @see_off_all()
     }
     :restart => {

@@ -16,18 +16,59 @@ pub NoJournal is Shown {
   }
 }
 
+pub data Shortened { whole_entries: Int, last_entry: Int }
+
+pub Shortened is Shown {
+  fn text(self) -> Text {
+    "the journal's whole entries stop at {@whole_entries}, but last-entry says that it reached "
+      + "{@last_entry}. Restore a newer journal, or else remove last-entry and enter the lost "
+      + "movements again with --late"
+  }
+}
+
 fn journal_path(folder: Path) -> Path { "{folder}/journal" }
+
+// This file has the number of the last entry that was recorded. It may be behind the journal, but
+// it's only ever ahead if the journal has lost entries.
+fn last_entry_path(folder: Path) -> Path { "{folder}/last-entry" }
+
+// This is 0 if the file is missing or garbled. One that can't be read may be intact, so that fails.
+fn read_last_entry(folder: Path) -> Int {
+  path = last_entry_path(folder)
+  if io.stat(path)?.kind != :file { return 0 }
+  io.read(path).trim().parse_digits(10) else 0
+}
+
+// The entry has been recorded, so this mustn't fail.
+fn renew_last_entry(folder: Path, number: Int) {
+  claim succeeds
+
+  io.save(last_entry_path(folder), "{number}\n") catch e {
+    Log.line("stocktake: #{number} is recorded, but last-entry may be behind: {e}")
+  }
+}
 
 // Makes an empty journal if there's none. Only this does, so a mistyped folder can't start new
 // books.
 pub fn create(folder: Path) {
   io.make_folders(folder)
+  check_not_lost(folder)
   _ = io.open_to_write(journal_path(folder))
 }
 
 fn check_exists(folder: Path) {
   path = journal_path(folder)
-  if not io.exists(path) { fail NoJournal { path: path.display() } }
+  if io.exists(path) { return }
+  check_not_lost(folder)
+  fail NoJournal { path: path.display() }
+}
+
+// No lock is held, so the number is read first. Another command may be making the first entry.
+fn check_not_lost(folder: Path) {
+  last_entry = read_last_entry(folder)
+  if last_entry > 0 and not io.exists(journal_path(folder)) {
+    fail Shortened { whole_entries: 0, last_entry }
+  }
 }
 
 // This file is there while the journal may read differently from what's on the disk. It needn't
@@ -80,6 +121,11 @@ fn catch_up(folder: Path, file: io.File, visit: fn(Entry)) -> Present {
 
   claim if succeeds { result.next.number == result.end.next_number }
 
+  // The books are never used without every entry up to the last that was recorded.
+  claim if succeeds {
+    last read_last_entry(_) returned last_entry and last_entry < result.end.next_number
+  }
+
   var books = Books.new(), last_boot: Text? = none
   end = journal.parse(file.read_all(), entry => {
     for event in entry.events {
@@ -89,6 +135,9 @@ fn catch_up(folder: Path, file: io.File, visit: fn(Entry)) -> Present {
     last_boot = entry.boot
     visit(entry)
   })
+
+  (whole_entries, last_entry) = (end.next_number - 1, read_last_entry(folder))
+  if whole_entries < last_entry { fail Shortened { whole_entries, last_entry } }
 
   boot = copy io.read_text("/proc/sys/kernel/random/boot_id").trim()
   var events = List<Event>()
@@ -167,6 +216,11 @@ fn record_with<E>(folder: Path, event: Event, prepare: fn() fails E) -> (Int, Bo
   claim if succeeds { is_saved(result.0, event) }
   claim append.calls.size <= 1
 
+  // The number never gets ahead of what's on the disk, or a crash could make the journal look
+  // short.
+  claim before renew_last_entry(_, number) { is_saved(number, event) }
+  claim if succeeds { renew_last_entry(_, result.0) called }
+
   // The crashes that were noticed are saved with it, or the next command would trust their counts.
   claim before journal.addition(_, entry) {
     last catch_up(_, _, _) returned noticed and entry.events == noticed.next.events + [event]
@@ -179,6 +233,7 @@ fn record_with<E>(folder: Path, event: Event, prepare: fn() fails E) -> (Int, Bo
   present.next.events.push(event)
   prepare()
   append(folder, edit log, journal.addition(present.end, present.next))
+  renew_last_entry(folder, present.next.number)
   (present.next.number, take present.books)
 }
 

@@ -112,8 +112,33 @@ test "the books never open without an entry that was recorded, whatever the jour
   if left.starts_with(whole[..recorded_size]) {
     expect shelves() == before
   } else {
-    expect shelves() fails _
-    expect add_shelf("A") fails _
+    expect shelves() fails Shortened(_)
+    expect add_shelf("A") fails Shortened(_)
     expect io.read("books/journal") == left
   }
+}
+
+test "wherever the disk fills up, the books open, with just the entries that were confirmed" {
+  create("books")
+  for at in 1..=9 { add_shelf("S{at}") }  // The next number is a digit longer.
+  Fs.free_bytes = each(0..130)
+  var is_confirmed = true
+  add_shelf("A") catch io.Error { reason: :full, .. } { is_confirmed = false }
+  expect shelves().starts_with("A ") == is_confirmed
+
+  // A power cut can bring the unsynced file back, and then there has to be room for a copy.
+  Disk.restart(each(0..3))
+  Fs.free_bytes = 100_000
+  expect shelves().starts_with("A ") == is_confirmed
+}
+
+test "a last-entry that can't be read isn't passed over, or written over" {
+  create("books")
+  add_shelf("A")
+  add_shelf("B")
+  io.save("books/journal", "")
+  Fs.denied = ["books/last-entry"]
+  expect add_shelf("C") fails io.Error { reason: :denied, .. }
+  Fs.denied = []
+  expect shelves() fails Shortened { whole_entries: 0, last_entry: 2 }
 }
