@@ -340,6 +340,17 @@ test "a slip is recorded once, however often it's tried" with scenarios {
   })
 }
 
+test "a second --slip is refused" with scenarios {
+  with_bank(() => {
+    result = run_command("handout A 3:5 --slip 1 --slip 2")
+    expect result.exit_code == 2 and result.stdout == "" and result.stderr.contains("--slip")
+    expect ok("handout A 3:5 --slip 2") == "#3 handed out 3:5 from A, slip 2\n"
+
+    // Other options may still be repeated.
+    _ = ok("--dir elsewhere --dir books handout A 3:5 --late --late")
+  })
+}
+
 // After a fault the journal may have a torn line, and last-entry may be behind. If that were ahead,
 // the commands that read the books would fail.
 const raw_files: List<Text> = ["books/journal", "books/last-entry"]
