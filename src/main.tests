@@ -4,7 +4,7 @@ import server/scenarios {
   main_host, HostProcess, becomes_true, start_command, CommandResult, check_all_or_nothing,
   check_concurrent, read_file, remove_file, run_command, write_file,
 }
-import ./building { Cue, Happening, below_zero, busy_day, cues_for, squeezed }
+import ./building { Cue, Few, Happening, below_zero, busy_day, cues_for, squeezed }
 
 // Runs a command that has to succeed, and returns what it printed.
 fn ok(arguments: Str) -> Text {
@@ -348,6 +348,36 @@ test "a second --slip is refused" with scenarios {
 
     // Other options may still be repeated.
     _ = ok("--dir elsewhere --dir books handout A 3:5 --late --late")
+  })
+}
+
+table Errand | arguments: Str {
+  deliver    | "deliver A 3:5"
+  handout    | "handout A 3:5"
+  open       | "open A 4:1x120"
+  move       | "move A B 3:5"
+}
+
+data Slip { number: Few, is_joined: Bool }
+
+test "a movement records every slip that it names, or else nothing" (
+  errand: Errand,
+  slips: List<Slip>,
+) with scenarios {
+  with_bank(() => {
+    before = read_file("books/journal")
+    words = slips.map(slip => "--slip{if slip.is_joined { "=" } else { " " }}{slip.number}")
+    result = run_command("{errand.arguments} {words.join(" ")}")
+    if result.exit_code == 0 {
+      for slip in slips {
+        expect run_command("deliver B 3:1 --slip {slip.number}")
+          == refused("slip {slip.number} is already recorded, as #3")
+      }
+    } else {
+      expect read_file("books/journal") == before
+    }
+
+    expect result.exit_code == if slips.size <= 1 { 0 } else { 2 }
   })
 }
 
