@@ -52,6 +52,7 @@ None.
   less any moved the other way, up to the whole pair. That goes by the moves entered between the start
   of the "Found on" shelf's accepted count and the close, unless they were confirmed `--before` it.
 - A slip number belongs to one movement, for good. An order from two shelves needs two numbers.
+  A movement has one at most, so a repeated `--slip` is a bad command line, even with the same number.
 - Nothing is taken out of the journal. A wrong movement is corrected by a late opposite, or by a count.
 - At a terminal, `count` asks again for a line that it can't read. From a pipe, it gives the count up.
 - Damage to the journal stops every command, and so do line endings that were changed to CR LF. Its

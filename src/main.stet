@@ -67,7 +67,7 @@ fn report_error(exit_code: u8, message: Str) -> u8 {
 }
 
 fn main() -> u8 {
-  options = cli.read<Options>("stocktake") catch e { return cli.report(e) }
+  options = Options.read() catch e { return cli.report(e) }
   folder = options.dir?.path() else settings.path("STOCKTAKE_DIR") else "books"
   output = run(folder, options.command) catch e {
     return match e {

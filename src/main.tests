@@ -346,8 +346,10 @@ test "a second --slip is refused" with scenarios {
     expect result.exit_code == 2 and result.stdout == "" and result.stderr.contains("--slip")
     expect ok("handout A 3:5 --slip 2") == "#3 handed out 3:5 from A, slip 2\n"
 
-    // Other options may still be repeated.
+    // Other options may be repeated, and a shelf's name isn't an option.
     _ = ok("--dir elsewhere --dir books handout A 3:5 --late --late")
+    _ = ok("add-shelf -- --slip")
+    _ = ok("deliver --slip 3 -- --slip 3:5")
   })
 }
 

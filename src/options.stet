@@ -56,3 +56,17 @@ pub type Goods = List<Lot> where it.size > 0
 pub Options is cli.Cli { dir as "--dir FOLDER", command as "COMMAND" }
 pub Finish is cli.Cli { found as "GOODS" }
 pub Confirm is cli.Cli { before as "--before ENTRY", after as "--after ENTRY" }
+
+pub fn Options.read() -> Options {
+  options = cli.read<Options>("stocktake")
+
+  // The parser keeps only the last --slip. It can refuse repeats, but only for all options at once,
+  // and with a List the help would say that --slip can be repeated.
+  args = Env.args()
+  before_dashes = args[..args.find_where(arg => arg == "--") else args.size]
+  if before_dashes.count(arg => arg == "--slip" or arg.starts_with("--slip=")) > 1 {
+    fail cli.invalid("stocktake", "--slip can only be given once")
+  }
+
+  options
+}
