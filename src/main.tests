@@ -383,6 +383,18 @@ test "a movement records every slip that it names, or else nothing" (
   })
 }
 
+const retry_advice =
+  "Once this is put right, look at log. If the movement isn't there, enter it again with --late."
+
+test "a movement that fails on a full disk says what to do" with scenarios {
+  with_bank(() => {
+    main_host().edit_disk(disk => { disk.free_bytes = 0 })
+    result = run_command("handout A 3:5")
+    expect result.exit_code == 3 and result.stdout == ""
+    expect result.stderr.lines() is [_, advice] and advice == retry_advice
+  })
+}
+
 // After a fault the journal may have a torn line, and last-entry may be behind. If that were ahead,
 // the commands that read the books would fail.
 const raw_files: List<Text> = ["books/journal", "books/last-entry"]
