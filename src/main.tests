@@ -395,6 +395,34 @@ test "a movement that fails on a full disk says what to do" with scenarios {
   })
 }
 
+type Trouble = full_disk | damaged | shortened | no_journal | no_shelves
+
+fn cause(trouble: Trouble) {
+  match trouble {
+    :full_disk => main_host().edit_disk(disk => { disk.free_bytes = 0 })
+    :damaged => write_file("books/journal", "damaged\n")
+    :shortened => write_file("books/journal", "")
+    :no_journal => for file in raw_files { remove_file(file) }
+    :no_shelves => for file in raw_files { write_file(file, "") }
+  }
+}
+
+test "so does every movement that exits with 3, and no other command" with scenarios {
+  with_bank(() => {
+    trouble = each(Trouble.all)
+    cause(trouble)
+    for errand in Errand.all {
+      result = run_command(errand.arguments)
+      expect result.exit_code == if trouble == :no_shelves { 1 } else { 3 }
+      expect result.stderr.ends_with("\n{retry_advice}\n") == (result.exit_code == 3)
+    }
+
+    for command in ["begin", "stock", "count A", "add-shelf C"] {
+      expect not run_command(command).stderr.contains(retry_advice)
+    }
+  })
+}
+
 // After a fault the journal may have a torn line, and last-entry may be behind. If that were ahead,
 // the commands that read the books would fail.
 const raw_files: List<Text> = ["books/journal", "books/last-entry"]
