@@ -29,6 +29,7 @@ None.
 - Three crashes spoil a count that's under way: the machine restarts, a write to the journal is cut
   short, or the program that's taking the count dies. Nobody can confirm such a count. A movement's
   command that fails and leaves nothing in the journal, or is killed before it writes, spoils none.
+  So a movement that exits with 3 ends by saying to look at `log`, and to enter it again with `--late`.
 - A confirmation says, for each movement that overlaps the count, whether the counter's figures
   already show it.
 - A movement of more than the books show is recorded, and the books go below zero. There's a warning

@@ -66,13 +66,24 @@ fn report_error(exit_code: u8, message: Str) -> u8 {
   io.report(exit_code, "stocktake: {system.unquoted_line(message)}")
 }
 
+fn report_trouble(command: Command, message: Str) -> u8 {
+  exit_code = report_error(3, message)
+  if command.is_movement() {
+    Log.line(
+      "Once this is put right, look at log. If the movement isn't there, enter it again with --late."
+    )
+  }
+
+  exit_code
+}
+
 fn main() -> u8 {
   options = Options.read() catch e { return cli.report(e) }
   folder = options.dir?.path() else settings.path("STOCKTAKE_DIR") else "books"
   output = run(folder, options.command) catch e {
     return match e {
       Refusal(refusal) => report_error(1, "{refusal}")
-      else => report_error(3, "{e}")
+      else => report_trouble(options.command, "{e}")
     }
   }
 

@@ -27,6 +27,10 @@ pub type Command =
   | stock  // show what the books have on each shelf
   | log  // show the journal
 
+pub fn Command.is_movement(self) -> Bool {
+  self is :deliver(_, _, _) | :handout(_, _, _) | :open(_, _, _) | :move(_, _, _, _)
+}
+
 pub data Paper {
   late: Bool,   // it happened earlier, perhaps before the shelf was counted
   slip: Name?,  // a number of your own, which is recorded only once, so that it's safe to retry
