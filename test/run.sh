@@ -55,3 +55,14 @@ printf '4:4770\ndone\n' | "$PROGRAM" count B > counter
 grep -q 'accepted, with an adjustment of 4:-5' counter
 "$PROGRAM" close --partial > report
 grep -q '5 short' report
+
+# An older copy of the journal is noticed.
+cp bank/journal backup
+"$PROGRAM" handout B 4:5 > /dev/null
+cp backup bank/journal
+"$PROGRAM" handout B 4:5 2> error || [ $? = 3 ]
+grep -q 'stop at 128, but last-entry says that it reached 129' error
+tail -n 1 error | grep -q '^Once this is put right, look at log'
+rm bank/last-entry
+"$PROGRAM" handout B 4:5 --late > /dev/null
+[ "$(cat bank/last-entry)" = 129 ]

@@ -39,6 +39,11 @@ for at, shelf in enumerate(SHELVES[2:]):
     events.append({"started": [shelf, False, False]})
     events.append({"finished": [shelf, len(events), [f"4:{ROUNDS + (1 if at % 2 else -1)}x120"]]})
 
+# A hundred of the misplaced cases have been carried back. Equal gaps are paired in order of name.
+# The first pair is left, since S0 has yet to be counted.
+for short, over in list(zip(sorted(SHELVES[::2]), sorted(SHELVES[3::2])))[1:101]:
+    events.append({"moved": {"action": {"move": short}, "shelf": over, "lots": ["4:1x120"]}})
+
 os.mkdir("books")
 with open("books/journal", "wb") as journal:
     for number, event in enumerate(events, 1):
@@ -65,7 +70,8 @@ assert "4:-1x120" in run(f"confirm S0 {count} --before {count + 1}")
 assert "agrees with the books" in run("count S1", f"4:{ROUNDS}x120\ndone\n")
 assert run("status").count("accepted") == 500
 assert "120 short" in run("close")
-assert len(run("report").split("Found on\n")[1].splitlines()) == 249
+tables = run("report").split("Likely misplaced")[1:]
+assert [table.count("4:1x120") for table in tables] == [149, 100]
 assert run("stock").split()[-1] == f"{(500 * ROUNDS - 2) * 120:,}"
 
 # The largest lot that can be written.
