@@ -8,7 +8,8 @@ None.
 2. What we deliver, hand out, open or move after a shelf was counted is never undone by its count.
 3. A count that overlaps a movement on its shelf is never accepted without confirmation.
 4. A count that a crash interrupted is never accepted.
-5. Opening a case or moving it never changes the total number of diapers.
+5. Opening a case or moving it never changes the total number of diapers. Voiding or correcting a move
+   can, but only where a close has put just one of its ends right.
 6. Closing the stocktake adjusts all of its shelves or none, whenever the power fails.
 7. Once we're told that something is recorded, it's never lost.
 8. The shortage that's reported for a size is what the close takes off the stock of that size.
@@ -17,6 +18,10 @@ None.
 11. While `last-entry` is intact, no entry up to its number goes missing unnoticed.
 12. No crash or full disk makes a sound journal look short, and trouble with `last-entry` alone never
     makes a recorded entry be reported as failed.
+13. Stock is always what it would be had every movement been entered right at first, given the same
+    counts used and the same answers in confirmations.
+14. Voiding or correcting never changes what a count found, or a closed report's own figures.
+15. Repeating the void or correction just made changes nothing.
 
 ## Other rules
 - A movement happened when it was entered, unless it's marked `--late`. So a handout that the counter
@@ -52,9 +57,29 @@ None.
 - A pair's cases are called carried back if they were moved straight from "Found on" to "Missing from",
   less any moved the other way, up to the whole pair. That goes by the moves entered between the start
   of the "Found on" shelf's accepted count and the close, unless they were confirmed `--before` it.
-- A slip number belongs to one movement, for good. An order from two shelves needs two numbers.
-  A movement has one at most, so a repeated `--slip` is a bad command line, even with the same number.
-- Nothing is taken out of the journal. A wrong movement is corrected by a late opposite, or by a count.
+  Moves count as they stood at the close, or as they stand now if the stocktake is open.
+- A slip number belongs to one movement, until that's voided. An order from two shelves needs two
+  numbers. A movement has one at most, so a repeated `--slip` is a bad command line, even with the same
+  number.
+- Nothing is taken out of the journal. A void or a correction is a new entry, and isn't a movement, so
+  it overlaps no count, and gives no advice about `--late` if it exits with 3.
+- Both are refused for an entry that isn't a movement, or one that's been voided. So is a correction to
+  the goods that the movement has now, item by item, or of an opening to loose diapers.
+- A count saw a movement that was entered before its start, or confirmed `--before` it. A void or a
+  correction judges each of the movement's shelves alone. If a close has used a count of it that saw the
+  movement, the difference only goes to what the first such count should have expected. Otherwise it
+  goes to the stock, and to what the open count expects if that saw the movement.
+- A voided movement stops overlapping. A corrected one still overlaps, and an open count's answer for it
+  is withdrawn, whichever it was. Its other answers stand, and so do those of a count that a close used.
+  Overlaps are listed in entry order, with their corrected goods.
+- The receipt for a void or a correction takes each shelf, a move's source first. It names the close that
+  put it right, or else says how its count stands, if that's finished. The warnings of stock below zero
+  come last, for each item whose stock it lowers, even where an accepted count makes up for that.
+- `log` marks a movement's line with its latest void or correction. A running `count` shows each void or
+  correction of a movement that overlaps it.
+- A closed report ends with `With corrections since the close:` while any of its counts should have
+  expected something else, so not once the corrections cancel out. Only the tables of sizes and of
+  shelves that differ are worked out again, and one with no rows is left out.
 - At a terminal, `count` asks again for a line that it can't read. From a pipe, it gives the count up.
 - Damage to the journal stops every command, and so do line endings that were changed to CR LF. Its
   last entry is only left out, with a warning, if it looks as a torn write would (cut short, or with
