@@ -201,7 +201,7 @@ fn Books.close(edit self, entry: Int, is_partial: Bool) {
         == (old self).total(size) + outcome.surplus(size)
     }
 
-    shelf.close()
+    shelf.close(entry)
   }
 
   @closed[entry] = outcome

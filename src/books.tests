@@ -127,3 +127,26 @@ test "a confirmation has to answer for each overlap once, and is taken only once
   books.apply(0, :closed(true))
   expect books.on("A") == "4:6 4:3x120"
 }
+
+test "a shelf knows the first close whose count saw each movement" {
+  var books = in_stocktake()
+  handout = Event.moved(Movement { action: :handout, shelf: name("A"), lots: lots("4:1") })
+  books.apply(1, handout)
+  books.start(2, "A")
+  books.start(3, "B")
+  for entry in [4, 5] { books.apply(entry, handout) }
+  books.finish(2, "A", "")
+  books.confirm(2, "A", [4], [5])
+  books.apply(8, handout)
+  books.apply(9, :closed(true))
+  closes = [1, 4, 5, 8].map(entry => books.shelves[name("A")].put_right_by(entry))
+  expect closes == [some(9), some(9), none, none]
+  expect books.shelves[name("B")].put_right_by(1) is none  // Its count was dropped.
+
+  books.apply(10, :begun)
+  books.start(11, "A")
+  books.finish(11, "A", "")
+  books.apply(13, :closed(true))
+  expect [1, 4, 5, 8].map(entry => books.shelves[name("A")].put_right_by(entry))
+    == [some(9), some(9), some(13), some(13)]
+}

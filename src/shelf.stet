@@ -1,4 +1,4 @@
-// One shelf's books, and its count in the open stocktake.
+// One shelf's books, its count in the open stocktake, and the counts that closes have used.
 //
 // A count doesn't replace the stock. It's compared with what the books had when it was made, and
 // the difference is added at the close, so whatever has moved since then stays moved.
@@ -28,7 +28,15 @@ pub data Count {
   overlaps: List<Change>,  // The movements that the counter may or may not have seen.
   // The net gain from each other shelf, by the moves that the counter didn't see.
   moved_in: Map<Name, Tally> = Map(),
+  // The entries of the overlaps that have been confirmed, by their answers.
+  came_before: Set<Int> = Set(),
+  came_after: Set<Int> = Set(),
 }
+
+// What's kept of a count once a close has used it.
+pub data UsedCount { close: Int, number: Int, came_before: Set<Int> }
+
+fn UsedCount.saw(self, entry: Int) -> Bool { entry < @number or @came_before.has(entry) }
 
 pub fn Count.is_accepted(self) -> Bool { @stage is :finished(_) and @overlaps.is_empty() }
 
@@ -46,9 +54,19 @@ fn Count.note_unseen(edit self, change: Change) {
   }
 }
 
-pub type Shelf { pub readonly stock: Tally, pub readonly count: Count? }
+pub type Shelf {
+  pub readonly stock: Tally,
+  pub readonly count: Count?,
+  pub readonly used_counts: List<UsedCount>,  // The oldest is first.
+}
 
-pub fn Shelf.new() -> Shelf { Shelf { stock: Tally.new(), count: none } }
+pub fn Shelf.new() -> Shelf { Shelf { stock: Tally.new(), count: none, used_counts: [] } }
+
+// The first close to use a count that saw the movement in this entry. From then on, the stock no
+// longer depends on what that entry says.
+pub fn Shelf.put_right_by(self, entry: Int) -> Int? {
+  @used_counts.first_where(used => used.saw(entry))?.close
+}
 
 pub fn Shelf.record(edit self, change: Change) {
   claim every item: Item {
@@ -132,6 +150,9 @@ pub fn Shelf.confirm(edit self, number: Int, before: [Int], after: [Int]) {
       count.note_unseen(change)
     }
   }
+
+  count.came_before.extend(before)
+  count.came_after.extend(after)
 }
 
 // What closing will add to the stock. It's none unless the shelf has an accepted count.
@@ -141,11 +162,19 @@ pub fn Shelf.adjustment(self) -> Tally? {
   if count.overlaps.is_empty() { found.minus(count.expected) } else { none }
 }
 
-pub fn Shelf.close(edit self) {
+pub fn Shelf.close(edit self, entry: Int) {
   claim every size: Name {
     @stock.total(size) == (old @stock).total(size) + surplus(old self, size)
   }
 
-  if @adjustment() is some(adjustment) { @stock.add_all(adjustment) }
+  if @adjustment() is some(adjustment) and @count is some(count) {
+    @stock.add_all(adjustment)
+    @used_counts.push(UsedCount {
+      close: entry,
+      number: count.number,
+      came_before: count.came_before,
+    })
+  }
+
   @count = none
 }
