@@ -30,7 +30,8 @@ pub type Books {
   pub readonly is_stocktake_open: Bool = false,
   // Past stocktakes, by the entry that closed each.
   pub readonly closed: Map<Int, Outcome> = Map(),
-  pub readonly slips: Map<Name, Int> = Map(),  // The entry that recorded each slip.
+  pub readonly slips: Map<Name, Int> = Map(),          // The entry that recorded each slip.
+  pub readonly movements: Map<Int, Movement> = Map(),  // By the entry that recorded each.
 }
 
 pub fn Books.new() -> Books { Books {} }
@@ -132,21 +133,11 @@ fn Books.record(edit self, entry: Int, movement: Movement) {
   if movement.destination() is some(to) {
     @check_shelf(to)
     if to == movement.shelf { fail Refusal.same_shelf }
-    @shelves[to].record(Change {
-      entry,
-      movement,
-      amount: Tally.of(movement.lots),
-      other_shelf: movement.shelf,
-    })
+    @shelves[to].record(Change(entry, movement, to))
   }
 
-  @shelves[movement.shelf].record(Change {
-    entry,
-    movement,
-    amount: movement.change(),
-    other_shelf: movement.destination(),
-  })
-
+  @shelves[movement.shelf].record(Change(entry, movement, movement.shelf))
+  @movements[entry] = movement
   if movement.slip is some(slip) { @slips[slip] = entry }
 }
 

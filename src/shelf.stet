@@ -13,9 +13,19 @@ import ./tally { Tally }
 // What the movement in a journal entry did to this shelf.
 pub data Change {
   entry: Int,
-  movement: Movement,
+  is_late: Bool,
   amount: Tally,
   other_shelf: Name?,  // The other end of a move.
+}
+
+// The shelf has to be one of the movement's.
+pub fn Change.new(entry: Int, movement: Movement, shelf: Name) -> Change {
+  is_late = movement.is_late
+  if shelf == movement.shelf {
+    Change { entry, is_late, amount: movement.change(), other_shelf: movement.destination() }
+  } else {
+    Change { entry, is_late, amount: Tally.of(movement.lots), other_shelf: movement.shelf }
+  }
 }
 
 pub type Stage = counting | interrupted(Crash) | finished(found: Tally)
@@ -81,7 +91,7 @@ pub fn Shelf.record(edit self, change: Change) {
 
   // A late entry may have happened at any time, so it puts even an accepted count in doubt.
   edit count = @count else return
-  if count.stage is :counting or change.movement.is_late {
+  if count.stage is :counting or change.is_late {
     count.overlaps.push(change)
   } else {
     count.note_unseen(change)

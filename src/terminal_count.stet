@@ -76,7 +76,8 @@ fn announce_overlaps(folder: Path, shelf: Name, number: Int, announced: Int) -> 
   count.check_under_way()
   for at, change in count.overlaps {
     if at < announced { continue }
-    io.write_stdout("#{change.entry} {change.movement}. Note whether you've counted those yet.\n")
+    movement = books.movements[change.entry]
+    io.write_stdout("#{change.entry} {movement}. Note whether you've counted those yet.\n")
   }
 
   count.overlaps.size

@@ -33,7 +33,7 @@ pub fn receipt(number: Int, event: Event, books: Books) -> Text {
     :shelves_added(_) | :begun | :crashed(_) | :counter_gone(_) => ""
     :moved(movement) => count_warnings(books, movement) + below_zero_warnings(books, movement)
     :started(name, _, _) => "When you've counted it: finish {name} {number} GOODS...\n"
-    :finished(name, _, _) | :confirmed(name, _, _, _) => verdict(name, books.shelves[name])
+    :finished(name, _, _) | :confirmed(name, _, _, _) => verdict(books, name)
     :closed(_) => report.render(books.closed[number])
   }
 
@@ -61,7 +61,7 @@ fn count_warnings(books: Books, movement: Movement) -> Text {
     if shelf.count is some(count) and count.stage is :counting {
       text.add("{name} is being counted. Tell the counter about this.\n")
     } else if movement.is_late and shelf.count is not none {
-      text.add(verdict(name, shelf))
+      text.add(verdict(books, name))
     }
   }
 
@@ -110,16 +110,19 @@ fn standing(shelf: Shelf) -> Text {
   }
 }
 
-fn verdict(name: Name, shelf: Shelf) -> Text {
-  "{name}: {standing(shelf)}.\n{next_steps(name, shelf)}"
+fn verdict(books: Books, name: Name) -> Text {
+  "{name}: {standing(books.shelves[name])}.\n{next_steps(books, name)}"
 }
 
 // What to do about a finished count that isn't accepted.
-fn next_steps(name: Name, shelf: Shelf) -> Text {
-  count = shelf.count else return ""
+fn next_steps(books: Books, name: Name) -> Text {
+  count = books.shelves[name].count else return ""
   if count.stage is not :finished(_) or count.is_accepted() { return "" }
   var text = ""
-  for change in count.overlaps { text.add("  #{change.entry} {change.movement}\n") }
+  for change in count.overlaps {
+    text.add("  #{change.entry} {books.movements[change.entry]}\n")
+  }
+
   text.add("To recount: start {name}\n")
   text.add("Or, if you're sure whether each came before or after you counted those diapers:\n")
   choices = count.overlaps.map(change => "--before/--after {change.entry}").join(" ")
@@ -133,7 +136,7 @@ pub fn status(books: Books) -> Text {
     shelf = books.shelves[name]
     number = shelf.count.map(count => "{count.number}") else "-"
     rows.push(["{name}", number, standing(shelf)])
-    steps = next_steps(name, shelf)
+    steps = next_steps(books, name)
     if not steps.is_empty() { doubts.add("\nThe count of {name} overlaps:\n{steps}") }
   }
 
