@@ -1,5 +1,6 @@
 // The books of the whole diaper bank. They're rebuilt by applying the journal's events in order, so
 // nothing here may read a clock or a file.
+import ./amendment { Amendment }
 import ./crash { Crash }
 import ./goods { Lot }
 import ./movement { Movement }
@@ -24,14 +25,18 @@ pub type Event =
   | counter_gone(shelf: Name)
   // This one event makes every adjustment, so a crash can't leave some of them made.
   | closed(is_partial: Bool)
+  | voided(entry: Int)
 
 pub type Books {
   pub readonly shelves: Map<Name, Shelf> = Map(),
   pub readonly is_stocktake_open: Bool = false,
   // Past stocktakes, by the entry that closed each.
   pub readonly closed: Map<Int, Outcome> = Map(),
-  pub readonly slips: Map<Name, Int> = Map(),          // The entry that recorded each slip.
-  pub readonly movements: Map<Int, Movement> = Map(),  // By the entry that recorded each.
+  pub readonly slips: Map<Name, Int> = Map(),  // The entry that recorded each slip.
+  // The movements as they stand now, by the entry that recorded each. A voided one isn't here.
+  pub readonly movements: Map<Int, Movement> = Map(),
+  // The latest void or correction of each movement that's had one, by the movement's entry.
+  pub readonly amendments: Map<Int, Amendment> = Map(),
 }
 
 pub fn Books.new() -> Books { Books {} }
@@ -93,6 +98,7 @@ pub fn Books.apply(edit self, entry: Int, event: Event) {
       @shelves[name].interrupt(:counter_gone)
     }
     :closed(is_partial) => @close(entry, is_partial)
+    :voided(original) => @void(entry, original)
   }
 }
 
@@ -139,6 +145,25 @@ fn Books.record(edit self, entry: Int, movement: Movement) {
   @shelves[movement.shelf].record(Change(entry, movement, movement.shelf))
   @movements[entry] = movement
   if movement.slip is some(slip) { @slips[slip] = entry }
+}
+
+fn Books.void(edit self, entry: Int, original: Int) {
+  was = @movement(original)
+  @amend(Amendment { entry: original, by: entry, was, now: none })
+  _ = @movements.swap_remove(original)
+  if was.slip is some(slip) { _ = @slips.swap_remove(slip) }
+}
+
+// The movement that this entry recorded, as it stands now.
+fn Books.movement(self, entry: Int) -> Movement {
+  if @movements.get(entry) is some(movement) { return movement }
+  if @amendments.get(entry) is some(amendment) { fail Refusal.already_voided(entry, amendment.by) }
+  fail Refusal.not_a_movement(entry)
+}
+
+fn Books.amend(edit self, amendment: Amendment) {
+  for name in amendment.was.shelves() { @shelves[name].amend(name, amendment) }
+  @amendments[amendment.entry] = amendment
 }
 
 fn Books.interrupt_all(edit self, entry: Int, crash: Crash) {

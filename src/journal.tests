@@ -49,6 +49,7 @@ const spellings: List<(Text, Event)> = [
   (`{"crashed":"torn_write"}`, :crashed(:torn_write)),
   (`{"counter_gone":"A"}`, :counter_gone(name("A"))),
   (`{"closed":true}`, :closed(true)),
+  (`{"voided":2}`, :voided(2)),
 ]
 
 test "each kind of event is written and read as it is in old journals" {

@@ -6,6 +6,7 @@ import system
 import zone
 import ./books { Event }
 import ./goods { Lot }
+import ./journal { Entry }
 import ./movement { Action, Movement }
 import ./names { Name }
 import ./options { Command, Options, Paper }
@@ -31,9 +32,9 @@ fn moved(action: Action, shelf: Name, lots: List<Lot>, paper: Paper) -> Event {
 
 fn show_log(folder: Path) -> Text {
   local = zone.local(system.time_zone())
-  var text = ""
-  _ = store.load(folder, entry => text.add(views.log_lines(entry, local)))
-  text
+  var entries = List<Entry>()
+  books = store.load(folder, entry => entries.push(entry))
+  views.log(entries, books, local)
 }
 
 // Returns what to print. That's done afterward, so that a slow reader can't hold the journal's
@@ -48,6 +49,7 @@ fn run(folder: Path, command: Command) -> Text {
     :handout(shelf, lots, paper) => record(folder, moved(:handout, shelf, lots, paper))
     :open(shelf, lots, paper) => record(folder, moved(:open, shelf, lots, paper))
     :move(shelf, to, lots, paper) => record(folder, moved(:move(to), shelf, lots, paper))
+    :void(entry) => record(folder, :voided(entry))
     :begin => record(folder, :begun)
     :start(shelf, options) => record(folder, :started(shelf, options.again, false))
     :finish(shelf, count, options) => record(folder, :finished(shelf, count, options.found))

@@ -340,6 +340,93 @@ test "a slip is recorded once, however often it's tried" with scenarios {
   })
 }
 
+fn run_all(commands: [Str]) {
+  for command in commands { _ = ok(command) }
+}
+
+// Nothing has been recorded when the scene begins.
+fn with_no_books(scene: fn()) {
+  scenarios.run(main, autostart: false, files: [(boot_id, "first\n")], scene)
+}
+
+test "a voided movement never happened, and its slip can be used again" with scenarios {
+  with_bank(() => {
+    before = ok("stock")
+    _ = ok("open A 4:1x120 --slip 7 --late")
+    expect ok("void 3") == "#4 voided #3: opened 4:1x120 on A, slip 7, entered late\n"
+    expect ok("stock") == before
+    _ = ok("handout A 3:1 --slip 7")
+
+    // Voiding it again doesn't free the slip from its new movement.
+    expect run_command("void 3") == refused("#3 has already been voided, by #4")
+    expect run_command("handout A 3:1 --slip 7") == refused("slip 7 is already recorded, as #5")
+  })
+}
+
+fn not_a_movement(entry: Int) -> CommandResult {
+  refused("#{entry} isn't a movement. Give the number of the original, from log")
+}
+
+test "only a movement can be voided" with scenarios {
+  with_stocktake(() => {
+    _ = ok("void 2")
+    before = read_file("books/journal")
+    for entry in [-1, 0, 1, 3, 4, 5] { expect run_command("void {entry}") == not_a_movement(entry) }
+    for command in ["void", "void two", "void 2 4:1"] { expect run_command(command).exit_code == 2 }
+    expect read_file("books/journal") == before
+  })
+}
+
+test "voiding a move leaves alone the end that a close has put right" with scenarios {
+  with_no_books(() => {
+    run_all(["add-shelf A1 B2", "deliver A1 4:10x120", "move A1 B2 4:2x120", "handout B2 4:1x120"])
+    run_all(["begin", "start A1", "finish A1 6 4:10x120", "close --partial"])
+    expect ok("void 3") == """
+      #9 voided #3: moved 4:2x120 from A1 to B2
+      The stocktake that #8 closed has already put A1 right.
+      The books now show 4:-1x120 on B2. Is a delivery, a move or an opened case missing?
+
+      """
+    expect ok("stock") == """
+      Shelf  Holds
+      A1     4:10x120
+      B2     4:-1x120
+
+      Size  Diapers
+      4       1,080
+
+      """
+  })
+}
+
+// Count 4 of A1 is finished, and the opening in #5 overlaps it.
+fn with_overlapping_opening(scene: fn()) {
+  with_no_books(() => {
+    run_all(["add-shelf A1", "deliver A1 4:3x120", "begin", "start A1"])
+    run_all(["open A1 4:1x120 --slip 31", "finish A1 4 4:3x120"])
+    scene()
+  })
+}
+
+test "a count is accepted once its only overlap is voided" with scenarios {
+  with_overlapping_opening(() => {
+    expect ok("void 5") == """
+      #7 voided #5: opened 4:1x120 on A1, slip 31
+      A1: accepted, and agrees with the books.
+
+      """
+  })
+}
+
+test "but not if a crash has interrupted it" with scenarios {
+  with_stocktake(() => {
+    run_all(["start A", "handout A 3:1"])
+    write_file(boot_id, "second\n")
+    expect ok("void 5") == "#6 voided #5: handed out 3:1 from A\n"
+    expect ok("status").contains("A      4      needs a recount, since the machine restarted")
+  })
+}
+
 test "a second --slip is refused" with scenarios {
   with_bank(() => {
     result = run_command("handout A 3:5 --slip 1 --slip 2")
@@ -743,6 +830,7 @@ fn command_for(event: Event) -> Text {
       "confirm {shelf} {count} {answers.join(" ")}"
     }
     :closed(is_partial) => if is_partial { "close --partial" } else { "close" }
+    :voided(entry) => "void {entry}"
     :crashed(_) | :counter_gone(_) => panic("the program has to notice a crash by itself")
   }
 }

@@ -41,6 +41,16 @@ pub fn Movement.change(self) -> Tally {
   }
 }
 
+// What the movement does to this shelf, which has to be one of its own.
+pub fn Movement.change_on(self, shelf: Name) -> Tally {
+  if shelf == @shelf { @change() } else { Tally.of(@lots) }
+}
+
+// The other end of a move that this shelf is one end of.
+pub fn Movement.other_end(self, shelf: Name) -> Name? {
+  if shelf == @shelf { @destination() } else { @shelf }
+}
+
 fn unpacked(lots: [Lot]) -> Tally {
   claim every item: Item {
     result.get(item) == if item.pack == 1 { diapers_of(lots, item.size) } else { 0 }

@@ -35,6 +35,7 @@ pub spec fn is_valid(books: Books, event: Event) -> Bool {
     :counter_gone(name) => is_open and books.shelves.has(name)
     :closed(is_partial) =>
       is_open and (is_partial or every _, shelf in books.shelves { is_accepted(shelf) })
+    :voided(original) => books.movements.has(original)
   }
 }
 

@@ -21,6 +21,8 @@ pub type Refusal =
   | wrong_overlaps(List<Int>)
   | unsettled(List<Name>)
   | not_a_close(Int)
+  | not_a_movement(Int)
+  | already_voided(entry: Int, by: Int)
 
 pub Refusal is Shown {
   fn text(self) -> Text {
@@ -47,6 +49,9 @@ pub Refusal is Shown {
       :unsettled(shelves) =>
         "no count is accepted for {names.join(shelves)}. To close without them, add --partial"
       :not_a_close(entry) => "#{entry} didn't close a stocktake. See log"
+      :not_a_movement(entry) =>
+        "#{entry} isn't a movement. Give the number of the original, from log"
+      :already_voided(entry, by) => "#{entry} has already been voided, by #{by}"
     }
   }
 }

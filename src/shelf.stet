@@ -2,6 +2,7 @@
 //
 // A count doesn't replace the stock. It's compared with what the books had when it was made, and
 // the difference is added at the close, so whatever has moved since then stays moved.
+import ./amendment { Amendment }
 import ./crash { Crash }
 import ./goods { Item }
 import ./movement { Movement }
@@ -20,11 +21,11 @@ pub data Change {
 
 // The shelf has to be one of the movement's.
 pub fn Change.new(entry: Int, movement: Movement, shelf: Name) -> Change {
-  is_late = movement.is_late
-  if shelf == movement.shelf {
-    Change { entry, is_late, amount: movement.change(), other_shelf: movement.destination() }
-  } else {
-    Change { entry, is_late, amount: Tally.of(movement.lots), other_shelf: movement.shelf }
+  Change {
+    entry,
+    is_late: movement.is_late,
+    amount: movement.change_on(shelf),
+    other_shelf: movement.other_end(shelf),
   }
 }
 
@@ -58,10 +59,29 @@ pub fn Count.check_under_way(self) {
   }
 }
 
-fn Count.note_unseen(edit self, change: Change) {
-  if change.other_shelf is some(other) {
-    @moved_in.get_or_insert(other, Tally.new()).add_all(change.amount)
+fn Count.note_unseen(edit self, other_shelf: Name?, amount: Tally) {
+  if other_shelf is some(other) { @moved_in.get_or_insert(other, Tally.new()).add_all(amount) }
+}
+
+fn Count.amend(edit self, shelf: Name, amendment: Amendment) {
+  was = Change(amendment.entry, amendment.was, shelf)
+  if @came_before.has(was.entry)
+      or @came_after.has(was.entry)
+      or @overlaps.any(change => change.entry == was.entry) {
+    @forget_overlap(was)
+  } else if was.entry < @number {
+    @expected.add_all(amendment.difference(shelf))
+  } else {
+    @note_unseen(was.other_shelf, amendment.difference(shelf))
   }
+}
+
+// Takes an overlap off the count, along with any answer that was given for it.
+fn Count.forget_overlap(edit self, overlap: Change) {
+  opposite = Tally.new().minus(overlap.amount)
+  if @came_before.swap_remove(overlap.entry) { @expected.add_all(opposite) }
+  if @came_after.swap_remove(overlap.entry) { @note_unseen(overlap.other_shelf, opposite) }
+  @overlaps.retain(change => change.entry != overlap.entry)
 }
 
 pub type Shelf {
@@ -94,8 +114,15 @@ pub fn Shelf.record(edit self, change: Change) {
   if count.stage is :counting or change.is_late {
     count.overlaps.push(change)
   } else {
-    count.note_unseen(change)
+    count.note_unseen(change.other_shelf, change.amount)
   }
+}
+
+// The name is this shelf's own.
+pub fn Shelf.amend(edit self, name: Name, amendment: Amendment) {
+  if @put_right_by(amendment.entry) is not none { return }
+  @stock.add_all(amendment.difference(name))
+  if edit @count is some(count) { count.amend(name, amendment) }
 }
 
 // It takes `again` to throw away a count that's accepted, or that someone may still be making.
@@ -157,7 +184,7 @@ pub fn Shelf.confirm(edit self, number: Int, before: [Int], after: [Int]) {
     if before.has(change.entry) {
       count.expected.add_all(change.amount)
     } else {
-      count.note_unseen(change)
+      count.note_unseen(change.other_shelf, change.amount)
     }
   }
 

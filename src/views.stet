@@ -1,6 +1,7 @@
 // What the commands print.
 import unicode
 import zone { Zone }
+import ./amendment { Amendment }
 import ./books { Books, Event }
 import ./journal { Entry }
 import ./movement { Movement }
@@ -9,7 +10,8 @@ import ./report
 import ./shelf { Shelf }
 import ./tally { Tally }
 
-fn describe(event: Event) -> Text {
+// The books have to have taken the event.
+fn describe(event: Event, books: Books) -> Text {
   match event {
     :shelves_added(shelves) => "added {names.join(shelves)}"
     :moved(movement) => "{movement}"
@@ -24,6 +26,7 @@ fn describe(event: Event) -> Text {
     :crashed(crash) => "noticed that {crash.cause}"
     :counter_gone(shelf) => "noticed that the terminal counting {shelf} had stopped"
     :closed(_) => "closed the stocktake"
+    :voided(original) => "voided #{original}: {books.amendments[original].was}"
   }
 }
 
@@ -31,18 +34,44 @@ fn describe(event: Event) -> Text {
 pub fn receipt(number: Int, event: Event, books: Books) -> Text {
   advice = match event {
     :shelves_added(_) | :begun | :crashed(_) | :counter_gone(_) => ""
-    :moved(movement) => count_warnings(books, movement) + below_zero_warnings(books, movement)
+    :moved(movement) => count_warnings(books, movement)
+      + below_zero_warnings(books, movement.shelf, movement.change())
     :started(name, _, _) => "When you've counted it: finish {name} {number} GOODS...\n"
     :finished(name, _, _) | :confirmed(name, _, _, _) => verdict(books, name)
     :closed(_) => report.render(books.closed[number])
+    :voided(original) => consequences(books, books.amendments[original])
   }
 
-  "#{number} {describe(event)}\n{advice}"
+  "#{number} {describe(event, books)}\n{advice}"
 }
 
-pub fn log_lines(entry: Entry, local: Zone) -> Text {
-  time = local.format("%Y-%m-%d %H:%M", entry.at)
-  entry.events.map(event => "{time} #{entry.number} {describe(event)}\n").join("")
+pub fn log(entries: [Entry], books: Books, local: Zone) -> Text {
+  var text = ""
+  for entry in entries {
+    time = local.format("%Y-%m-%d %H:%M", entry.at)
+    for event in entry.events {
+      text.add("{time} #{entry.number} {describe(event, books)}\n")
+    }
+  }
+
+  text
+}
+
+// What a void or a correction has done to each of the movement's shelves.
+fn consequences(books: Books, amendment: Amendment) -> Text {
+  var text = "", warnings = ""
+  for name in amendment.was.shelves() {
+    shelf = books.shelves[name]
+    if shelf.put_right_by(amendment.entry) is some(close) {
+      text.add("The stocktake that #{close} closed has already put {name} right.\n")
+      continue
+    }
+
+    if shelf.count is some(count) and count.stage is :finished(_) { text.add(verdict(books, name)) }
+    warnings.add(below_zero_warnings(books, name, amendment.difference(name)))
+  }
+
+  text + warnings
 }
 
 fn count_warnings(books: Books, movement: Movement) -> Text {
@@ -69,19 +98,18 @@ fn count_warnings(books: Books, movement: Movement) -> Text {
 }
 
 // A shelf that has an accepted count is judged by what the close would leave there.
-fn below_zero_warnings(books: Books, movement: Movement) -> Text {
-  shelf = books.shelves[movement.shelf]
+fn below_zero_warnings(books: Books, name: Name, change: Tally) -> Text {
+  shelf = books.shelves[name]
   adjustment = shelf.adjustment()
-  change = movement.change()
   var text = ""
   for item in change.items() {
     left = shelf.stock.get(item) + (adjustment?.get(item) else 0)
     if change.get(item) < 0 and left < 0 {
       text.add(
         if adjustment is none {
-          "The books now show {item.describe(left)} on {movement.shelf}. "
+          "The books now show {item.describe(left)} on {name}. "
         } else {
-          "With its count, {movement.shelf} would hold {item.describe(left)}. "
+          "With its count, {name} would hold {item.describe(left)}. "
         }
       )
 
