@@ -26,6 +26,7 @@ pub type Event =
   // This one event makes every adjustment, so a crash can't leave some of them made.
   | closed(is_partial: Bool)
   | voided(entry: Int)
+  | corrected(entry: Int, lots: List<Lot>)
 
 pub type Books {
   pub readonly shelves: Map<Name, Shelf> = Map(),
@@ -99,6 +100,7 @@ pub fn Books.apply(edit self, entry: Int, event: Event) {
     }
     :closed(is_partial) => @close(entry, is_partial)
     :voided(original) => @void(entry, original)
+    :corrected(original, lots) => @correct(entry, original, lots)
   }
 }
 
@@ -132,10 +134,7 @@ fn Books.record(edit self, entry: Int, movement: Movement) {
     fail Refusal.slip_recorded(slip, earlier)
   }
 
-  if movement.action is :open and not movement.lots.all(lot => lot.item.is_case()) {
-    fail Refusal.not_a_case
-  }
-
+  if movement.opens_loose_diapers() { fail Refusal.not_a_case }
   if movement.destination() is some(to) {
     @check_shelf(to)
     if to == movement.shelf { fail Refusal.same_shelf }
@@ -152,6 +151,18 @@ fn Books.void(edit self, entry: Int, original: Int) {
   @amend(Amendment { entry: original, by: entry, was, now: none })
   _ = @movements.swap_remove(original)
   if was.slip is some(slip) { _ = @slips.swap_remove(slip) }
+}
+
+fn Books.correct(edit self, entry: Int, original: Int, lots: List<Lot>) {
+  was = @movement(original)
+  now = Movement { ..was, lots }
+  if now.opens_loose_diapers() { fail Refusal.not_a_case }
+  if Tally.of(lots).minus(Tally.of(was.lots)).items().is_empty() {
+    fail Refusal.same_goods(original)
+  }
+
+  @amend(Amendment { entry: original, by: entry, was, now })
+  @movements[original] = now
 }
 
 // The movement that this entry recorded, as it stands now.

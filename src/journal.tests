@@ -50,6 +50,7 @@ const spellings: List<(Text, Event)> = [
   (`{"counter_gone":"A"}`, :counter_gone(name("A"))),
   (`{"closed":true}`, :closed(true)),
   (`{"voided":2}`, :voided(2)),
+  (`{"corrected":[2,["4:2x120","N:7"]]}`, :corrected(2, lots("4:2x120 N:7"))),
 ]
 
 test "each kind of event is written and read as it is in old journals" {

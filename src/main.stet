@@ -50,6 +50,7 @@ fn run(folder: Path, command: Command) -> Text {
     :open(shelf, lots, paper) => record(folder, moved(:open, shelf, lots, paper))
     :move(shelf, to, lots, paper) => record(folder, moved(:move(to), shelf, lots, paper))
     :void(entry) => record(folder, :voided(entry))
+    :correct(entry, lots) => record(folder, :corrected(entry, lots))
     :begin => record(folder, :begun)
     :start(shelf, options) => record(folder, :started(shelf, options.again, false))
     :finish(shelf, count, options) => record(folder, :finished(shelf, count, options.found))

@@ -427,6 +427,116 @@ test "but not if a crash has interrupted it" with scenarios {
   })
 }
 
+test "a corrected movement keeps all but its goods, and can be corrected again or voided"
+    with scenarios {
+  with_bank(() => {
+    _ = ok("move A B 4:1x120 --slip 7 --late")
+    expect ok("correct 3 3:5")
+      == "#4 corrected #3 to: moved 3:5 from A to B, slip 7, entered late\n"
+    expect ok("stock").contains("A      3:45 4:3x120\nB      3:5\n")
+    expect run_command("handout A 3:1 --slip 7") == refused("slip 7 is already recorded, as #3")
+    _ = ok("correct 3 3:6 4:2x120")
+    expect ok("stock").contains("A      3:44 4:1x120\nB      3:6 4:2x120\n")
+    expect ok("void 3") == "#6 voided #3: moved 3:6 4:2x120 from A to B, slip 7, entered late\n"
+    expect ok("stock").contains("A      3:50 4:3x120\nB      nothing\n")
+  })
+}
+
+test "a correction that changes nothing, or makes no sense, records nothing" with scenarios {
+  with_bank(() => {
+    run_all(["open A 4:1x120", "correct 3 4:2x120", "handout A 3:1", "void 5"])
+    before = read_file("books/journal")
+    for entry in [0, 1, 4, 6, 7] {
+      expect run_command("correct {entry} 4:1x120") == not_a_movement(entry)
+    }
+
+    expect run_command("correct 5 3:2") == refused("#5 has already been voided, by #6")
+    expect run_command("correct 3 4:2x120") == refused("#3 already has those goods")
+    expect run_command("correct 2 3:50x1 4:1x120 4:2x120") == refused("#2 already has those goods")
+    expect run_command("correct 3 4:1x120 4:5")
+      == refused("only cases can be opened, such as 4:1x120")
+    for command in ["correct 3", "correct 3 4:0"] { expect run_command(command).exit_code == 2 }
+    expect read_file("books/journal") == before
+
+    // As many diapers in other packs are other goods.
+    _ = ok("correct 2 3:50 4:3x60 4:2x90")
+  })
+}
+
+test "a count that saw a movement expects its corrected goods" with scenarios {
+  with_overlapping_opening(() => {
+    _ = ok("void 5")
+    expect ok("correct 2 4:4x120") == """
+      #8 corrected #2 to: delivered 4:4x120 to A1
+      A1: accepted, with an adjustment of 4:-1x120.
+
+      """
+  })
+}
+
+test "correcting a confirmed overlap withdraws its answer" with scenarios {
+  with_no_books(() => {
+    run_all(["add-shelf A1", "deliver A1 3:50 4:50", "begin", "start A1", "handout A1 3:10"])
+    run_all(["finish A1 4 3:50 4:40", "confirm A1 4 {each("--before", "--after")} 5"])
+    expect ok("correct 5 4:10") == """
+      #8 corrected #5 to: handed out 4:10 from A1
+      A1: needs a recount, since a movement overlaps it.
+        #5 handed out 4:10 from A1
+      To recount: start A1
+      Or, if you're sure whether each came before or after you counted those diapers:
+        confirm A1 4 --before/--after 5
+
+      """
+    expect ok("confirm A1 4 --before 5") == """
+      #9 confirmed count 4 of A1: #5 came before it
+      A1: accepted, and agrees with the books.
+
+      """
+  })
+}
+
+test "but no other answer, and the overlaps stay in entry order" with scenarios {
+  with_stocktake(() => {
+    run_all([
+      "start A",
+      "handout A 3:1",
+      "handout A 3:2",
+      "handout A 3:3",
+      "finish A 4 4:3x120 3:23",
+    ])
+    run_all(["confirm A 4 --before 5 --before 6 --after 7", "handout A 3:4 --late"])
+    run_all(["correct 7 3:30", "correct 10 3:15"])
+    expect ok("correct 5 3:10").contains("""
+      A: needs a recount, since a movement overlaps it.
+        #5 handed out 3:10 from A
+        #7 handed out 3:30 from A
+        #10 handed out 3:15 from A, entered late
+      To recount
+      """)
+    expect ok("confirm A 4 --before 5 --after 7 --before 10").ends_with("agrees with the books.\n")
+  })
+}
+
+test "a correction tells of each shelf, source first, and then of what it took below zero"
+    with scenarios {
+  with_stocktake(() => {
+    run_all(["move A B 3:10", "handout B 3:10 4:5", "start A", "finish A 6 3:40 4:2x120"])
+    run_all(["start B", "finish B 8 --empty", "handout B 3:1 --late"])
+    expect ok("correct 4 4:1x120 5:1").starts_with("""
+      #11 corrected #4 to: moved 4:1x120 5:1 from A to B
+      A: accepted, with an adjustment of 3:-10 5:1.
+      B: needs a recount, since a movement overlaps it.
+      """)
+    run_all(["handout A 3:45 4:1x120", "handout B 4:1x120"])
+    expect ok("correct 4 3:20").ends_with("""
+        confirm B 8 --before/--after 10
+      With its count, A would hold 3:-5. Is a delivery, a move or an opened case missing?
+      The books now show 4:-1x120 on B. Is a delivery, a move or an opened case missing?
+
+      """)
+  })
+}
+
 test "a second --slip is refused" with scenarios {
   with_bank(() => {
     result = run_command("handout A 3:5 --slip 1 --slip 2")
@@ -831,6 +941,7 @@ fn command_for(event: Event) -> Text {
     }
     :closed(is_partial) => if is_partial { "close --partial" } else { "close" }
     :voided(entry) => "void {entry}"
+    :corrected(entry, lots) => "correct {entry} {goods_words(lots)}"
     :crashed(_) | :counter_gone(_) => panic("the program has to notice a crash by itself")
   }
 }

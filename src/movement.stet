@@ -26,6 +26,10 @@ pub fn Movement.shelves(self) -> List<Name> {
   if @destination() is some(to) { [@shelf, to] } else { [@shelf] }
 }
 
+pub fn Movement.opens_loose_diapers(self) -> Bool {
+  @action is :open and not @lots.all(lot => lot.item.is_case())
+}
+
 // What the movement does to its own shelf. A move's destination gains the lots.
 pub fn Movement.change(self) -> Tally {
   claim every item: Item { result.get(item) == effect(self, @shelf, item) }

@@ -17,6 +17,7 @@ pub type Command =
   | open(shelf: Name, cases: Goods, Paper)  // record that cases were opened
   | move(from: Name, to: Name, goods: Goods, Paper)  // record a move between shelves
   | void(entry: Int)  // say that a movement never happened
+  | correct(entry: Int, goods: Goods)  // say that a movement had these goods instead
   | begin  // open a stocktake
   | start(shelf: Name, Start)  // start counting a shelf, and get the count's number
   | finish(shelf: Name, count: Int, Finish)  // record all that the count found

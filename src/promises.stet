@@ -36,6 +36,9 @@ pub spec fn is_valid(books: Books, event: Event) -> Bool {
     :closed(is_partial) =>
       is_open and (is_partial or every _, shelf in books.shelves { is_accepted(shelf) })
     :voided(original) => books.movements.has(original)
+    :corrected(original, lots) => books.movements.get(original) is some(was)
+      and (any item: Item { amount(lots, item) != amount(was.lots, item) })
+      and (was.action is not :open or every lot in lots { lot.item.pack > 1 })
   }
 }
 

@@ -23,6 +23,7 @@ pub type Refusal =
   | not_a_close(Int)
   | not_a_movement(Int)
   | already_voided(entry: Int, by: Int)
+  | same_goods(Int)
 
 pub Refusal is Shown {
   fn text(self) -> Text {
@@ -52,6 +53,7 @@ pub Refusal is Shown {
       :not_a_movement(entry) =>
         "#{entry} isn't a movement. Give the number of the original, from log"
       :already_voided(entry, by) => "#{entry} has already been voided, by #{by}"
+      :same_goods(entry) => "#{entry} already has those goods"
     }
   }
 }

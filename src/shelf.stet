@@ -68,7 +68,12 @@ fn Count.amend(edit self, shelf: Name, amendment: Amendment) {
   if @came_before.has(was.entry)
       or @came_after.has(was.entry)
       or @overlaps.any(change => change.entry == was.entry) {
+    // Any answer was about other diapers, so a corrected overlap has to be confirmed afresh.
     @forget_overlap(was)
+    if amendment.now is some(now) {
+      at = @overlaps.find_where(change => change.entry > was.entry) else @overlaps.size
+      @overlaps.insert(at, Change(was.entry, now, shelf))
+    }
   } else if was.entry < @number {
     @expected.add_all(amendment.difference(shelf))
   } else {

@@ -27,6 +27,10 @@ fn describe(event: Event, books: Books) -> Text {
     :counter_gone(shelf) => "noticed that the terminal counting {shelf} had stopped"
     :closed(_) => "closed the stocktake"
     :voided(original) => "voided #{original}: {books.amendments[original].was}"
+    :corrected(original, lots) => {
+      movement = Movement { ..books.amendments[original].was, lots }
+      "corrected #{original} to: {movement}"
+    }
   }
 }
 
@@ -39,7 +43,7 @@ pub fn receipt(number: Int, event: Event, books: Books) -> Text {
     :started(name, _, _) => "When you've counted it: finish {name} {number} GOODS...\n"
     :finished(name, _, _) | :confirmed(name, _, _, _) => verdict(books, name)
     :closed(_) => report.render(books.closed[number])
-    :voided(original) => consequences(books, books.amendments[original])
+    :voided(original) | :corrected(original, _) => consequences(books, books.amendments[original])
   }
 
   "#{number} {describe(event, books)}\n{advice}"
