@@ -537,6 +537,23 @@ test "a correction tells of each shelf, source first, and then of what it took b
   })
 }
 
+test "the log keeps a movement's line, and names its latest void or correction" with scenarios {
+  with_bank(() => {
+    write_file(boot_id, "second\n")
+    run_all(["handout A 3:1 --slip 7", "correct 2 4:1", "correct 3 3:2", "correct 2 4:2", "void 3"])
+    expect ok("log").lines().map(line => copy line[line.find_or_end('#')..]) == [
+      "#1 added A B",
+      "#2 delivered 4:3x120 3:50 to A (corrected by #6)",
+      "#3 noticed that the machine restarted",
+      "#3 handed out 3:1 from A, slip 7 (voided by #7)",
+      "#4 corrected #2 to: delivered 4:1 to A",
+      "#5 corrected #3 to: handed out 3:2 from A, slip 7",
+      "#6 corrected #2 to: delivered 4:2 to A",
+      "#7 voided #3: handed out 3:2 from A, slip 7",
+    ]
+  })
+}
+
 test "a second --slip is refused" with scenarios {
   with_bank(() => {
     result = run_command("handout A 3:5 --slip 1 --slip 2")

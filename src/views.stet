@@ -54,11 +54,17 @@ pub fn log(entries: [Entry], books: Books, local: Zone) -> Text {
   for entry in entries {
     time = local.format("%Y-%m-%d %H:%M", entry.at)
     for event in entry.events {
-      text.add("{time} #{entry.number} {describe(event, books)}\n")
+      mark = if event is :moved(_) { amendment_mark(books, entry.number) } else { "" }
+      text.add("{time} #{entry.number} {describe(event, books)}{mark}\n")
     }
   }
 
   text
+}
+
+fn amendment_mark(books: Books, entry: Int) -> Text {
+  amendment = books.amendments.get(entry) else return ""
+  " ({if amendment.now is none { "voided" } else { "corrected" }} by #{amendment.by})"
 }
 
 // What a void or a correction has done to each of the movement's shelves.
