@@ -828,6 +828,32 @@ test "the counter hears at once of a movement on the shelf" with scenarios {
   })
 }
 
+test "and of each void or correction of one, and of every movement after that" with scenarios {
+  with_stocktake(() => {
+    _ = ok("deliver B 3:9")
+    counter = count_at_terminal("B")
+    run_all(["handout A 3:1", "move A B 3:2", "correct 7 3:3"])
+    wait_for(counter, "#8 corrected")
+
+    // Neither #4 nor #6 overlaps the count.
+    run_all(["correct 4 3:8", "void 6", "void 7", "handout B 3:1", "void 12", "handout B 3:2"])
+    wait_for(counter, "#14 handed out")
+    expect counter.stdout().lines()[2..] == [
+      "#7 moved 3:2 from A to B. Note whether you've counted those yet.",
+      "#8 corrected #7 to: moved 3:3 from A to B",
+      "#11 voided #7: moved 3:3 from A to B",
+      "#12 handed out 3:1 from B. Note whether you've counted those yet.",
+      "#13 voided #12: handed out 3:1 from B",
+      "#14 handed out 3:2 from B. Note whether you've counted those yet.",
+    ]
+
+    _ = ok("void 14")
+    counter.type_text("3:8\rdone\r")
+    expect counter.wait_for_exit(5s) == 0
+    expect counter.stdout().contains("B: accepted, and agrees with the books.")
+  })
+}
+
 test "and is stopped if someone takes the count over, or closes the stocktake" with scenarios {
   with_stocktake(() => {
     counter = count_at_terminal("A")

@@ -8,6 +8,7 @@ import tasks
 import unix
 import ./books { Event }
 import ./goods { Lot }
+import ./journal { Entry }
 import ./names { Name }
 import ./refusal { Refusal }
 import ./store
@@ -64,23 +65,27 @@ fn Sheet.feed(edit self, input: [u8]) -> Bool {
   false
 }
 
-// Tells the counter of new movements on the shelf, while it's still easy to remember what had been
-// counted by then. Fails if the count can't be finished any more. Returns how many there have been.
+// Tells the counter what has happened on the shelf since the entry `announced`, while it's still
+// easy to remember what had been counted by then. Fails if the count can't be finished any more.
+// Returns the last entry's number.
 fn announce_overlaps(folder: Path, shelf: Name, number: Int, announced: Int) -> Int {
-  books = store.load(folder, _ => {})
+  var news = List<Entry>()
+  books = store.load(folder, entry => if entry.number > announced { news.push(entry) })
   count = books.shelves.get(shelf)?.count else fail Refusal.abandoned("the stocktake was closed")
   if count.number != number {
     fail Refusal.abandoned("count {count.number} has taken over")
   }
 
   count.check_under_way()
-  for at, change in count.overlaps {
-    if at < announced { continue }
-    movement = books.movements[change.entry]
-    io.write_stdout("#{change.entry} {movement}. Note whether you've counted those yet.\n")
+  for entry in news {
+    for event in entry.events {
+      if views.announcement(entry.number, event, books, shelf, number) is some(line) {
+        io.write_stdout(line)
+      }
+    }
   }
 
-  count.overlaps.size
+  news.last()?.number else announced
 }
 
 // A side of a race can't fail, so this returns its failure.
@@ -97,7 +102,7 @@ pub fn run(folder: Path, shelf: Name, again: Bool) -> Text {
   (number, _presence) = store.start_at_terminal(folder, shelf, again)
   io.write_stdout("#{number} started counting {shelf}\n{instructions}")
 
-  var sheet = Sheet {}, announced = 0
+  var sheet = Sheet {}, announced = number
   loop {
     (wake, input) = tasks.race(() => next_change(edit watch), () => Stdin.read(4096))
     match wake {

@@ -49,6 +49,18 @@ pub fn receipt(number: Int, event: Event, books: Books) -> Text {
   "#{number} {describe(event, books)}\n{advice}"
 }
 
+// What to say of an event to someone who's still making the count of this shelf.
+pub fn announcement(number: Int, event: Event, books: Books, shelf: Name, count: Int) -> Text? {
+  match event {
+    :moved(movement) if movement.shelves().has(shelf) =>
+      "#{number} {movement}. Note whether you've counted those yet.\n"
+    :voided(original) | :corrected(original, _)
+      if original > count and books.amendments[original].was.shelves().has(shelf) =>
+        "#{number} {describe(event, books)}\n"
+    else => none
+  }
+}
+
 pub fn log(entries: [Entry], books: Books, local: Zone) -> Text {
   var text = ""
   for entry in entries {
