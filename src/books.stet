@@ -281,6 +281,20 @@ pub fn Books.outcome(self) -> Outcome {
   outcome
 }
 
+// What this close would have found with the movements as they stand now. It's none if each of its
+// counts should still have expected just what it did.
+pub fn Books.corrected_outcome(self, close: Int) -> Outcome? {
+  var outcome = @closed[close], has_changed = false
+  for edit finding in outcome.findings {
+    used = @shelves[finding.shelf].used_counts.first_where(count => count.close == close)
+      else panic("a close keeps each count that it uses")
+    finding.expected.add_all(used.correction)
+    if not used.correction.items().is_empty() { has_changed = true }
+  }
+
+  if has_changed { outcome } else { none }
+}
+
 // The last close that used a count of this shelf, and what it changed there.
 pub fn Books.last_adjustment(self, name: Name) -> (Int, Tally)? {
   for entry in @closed.keys().reversed() {

@@ -537,6 +537,83 @@ test "a correction tells of each shelf, source first, and then of what it took b
   })
 }
 
+test "a mistake that a close has put right only changes the end of its report" with scenarios {
+  with_no_books(() => {
+    run_all(["add-shelf A1", "deliver A1 4:20x120 --slip D7", "begin", "start A1"])
+    run_all(["finish A1 4 4:2x120", "close", "handout A1 4:1x120"])
+    stock = ok("stock")
+    expect ok("correct 2 4:3x120") == """
+      #8 corrected #2 to: delivered 4:3x120 to A1, slip D7
+      The stocktake that #6 closed has already put A1 right.
+
+      """
+    expect ok("stock") == stock
+    expect ok("report") == """
+      The stocktake that #6 closed.
+
+      Diapers by size:
+      Size  Expected  Found  Result
+      4        2,400    240  2,160 short
+
+      Shelves that differ from the books:
+      Shelf  Adjustment
+      A1     4:-18x120
+
+      With corrections since the close:
+
+      Diapers by size:
+      Size  Expected  Found  Result
+      4          360    240  120 short
+
+      Shelves that differ from the books:
+      Shelf  Adjustment
+      A1     4:-1x120
+
+      """
+  })
+}
+
+test "only the first close's report changes, and not once the corrections cancel out"
+    with scenarios {
+  with_counts(() => {
+    run_all([
+      "add-shelf C", "close --partial", "begin", "start A", "finish A 11 3:45", "close --partial",
+    ])
+    (first, second) = (ok("report 9"), ok("report 13"))
+    expect ok("correct 2 4:3x120 3:45").ends_with("that #9 closed has already put A right.\n")
+    expect ok("report 13") == second
+    expect ok("report 9") == first + """
+
+      With corrections since the close:
+
+      Diapers by size:
+      Size  Expected  Found  Result
+      3           45     45  even
+      4          360    360  even
+
+      Shelves that differ from the books:
+      Shelf  Adjustment
+      A      4:-1x120
+      B      4:1x120
+
+      """
+    _ = ok("correct 2 4:3x120 3:50")
+    expect ok("report 9") == first
+  })
+}
+
+test "the carried-back table follows corrections and voids, but only until the close"
+    with scenarios {
+  with_misplaced_cases(() => {
+    run_all(["move B A 4:2x120", "correct 8 4:1x120", "move B A 4:1x120", "void 10"])
+    expect ok("report").ends_with("{still_misplaced}{one_case}{carried_back}{one_case}")
+    _ = ok("close")
+    report = ok("report")
+    expect ok("void 8") == "#13 voided #8: moved 4:1x120 from B to A\n"
+    expect ok("report") == report and ok("stock").contains("B      4:2x120\n")
+  })
+}
+
 test "the log keeps a movement's line, and names its latest void or correction" with scenarios {
   with_bank(() => {
     write_file(boot_id, "second\n")

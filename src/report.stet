@@ -13,7 +13,12 @@ pub fn choose(books: Books, closed_by: Int?) -> Text {
 
   entry = closed_by else books.closed.keys().last() else fail Refusal.no_stocktake
   outcome = books.closed.get(entry) else fail Refusal.not_a_close(entry)
-  "The stocktake that #{entry} closed.\n{render(outcome)}"
+  "The stocktake that #{entry} closed.\n{render(outcome)}{corrections(books, entry)}"
+}
+
+fn corrections(books: Books, close: Int) -> Text {
+  outcome = books.corrected_outcome(close) else return ""
+  "\nWith corrections since the close:\n{sizes(outcome)}{adjustments(outcome)}"
 }
 
 pub fn render(outcome: Outcome) -> Text {

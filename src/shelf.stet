@@ -45,7 +45,13 @@ pub data Count {
 }
 
 // What's kept of a count once a close has used it.
-pub data UsedCount { close: Int, number: Int, came_before: Set<Int> }
+pub data UsedCount {
+  close: Int,
+  number: Int,
+  came_before: Set<Int>,
+  // How much more it should have expected, by the voids and corrections since the close.
+  correction: Tally = Tally.new(),
+}
 
 fn UsedCount.saw(self, entry: Int) -> Bool { entry < @number or @came_before.has(entry) }
 
@@ -125,8 +131,13 @@ pub fn Shelf.record(edit self, change: Change) {
 
 // The name is this shelf's own.
 pub fn Shelf.amend(edit self, name: Name, amendment: Amendment) {
-  if @put_right_by(amendment.entry) is not none { return }
-  @stock.add_all(amendment.difference(name))
+  difference = amendment.difference(name)
+  if edit @used_counts.first_where(used => used.saw(amendment.entry)) is some(first) {
+    first.correction.add_all(difference)
+    return
+  }
+
+  @stock.add_all(difference)
   if edit @count is some(count) { count.amend(name, amendment) }
 }
 
