@@ -1,5 +1,6 @@
 // A model of the building, which has real diapers on its shelves. Some of them vanish, and some are
-// moved or unpacked without a record. Its volunteers tell the truth, though not always at once.
+// moved or unpacked without a record. Its volunteers tell the truth, though not always at once, and
+// a void or a correction may as well make a record wrong as right.
 //
 // The model never sees the books. It keeps no anchors, and only knows that a count reveals what had
 // gone astray before the counter looked. It turns a day into cues, for a test to carry out.
@@ -47,6 +48,8 @@ pub type Happening =
   | work_on_paper(Work)  // It's entered later.
   | enter_paper
   | astray(Work)  // It's never entered, so goods turn up, vanish, come unpacked or are misplaced.
+  | void(back: Few)  // 1 is the latest movement to be entered.
+  | correct(back: Few, Kind, units: Few)
   | count(Place, steps: Few, at_terminal: Bool)  // Start, look, finish and confirm, in that order.
   | count_both
   | recount(Place)
@@ -112,6 +115,14 @@ fn Work.effect(self, place: Place) -> Pile {
   change
 }
 
+fn Work.places(self) -> List<Place> {
+  if @job == :move { [@place, other(@place)] } else { [@place] }
+}
+
+fn Work.goods(self) -> Text {
+  @kinds().map(kind => written(kind, @units * kind.pack)).join(" ")
+}
+
 fn Work.event(self, is_late: Bool) -> Event {
   action: Action = match @job {
     :deliver => :deliver
@@ -120,8 +131,7 @@ fn Work.event(self, is_late: Bool) -> Event {
     :move => :move(label(other(@place)))
   }
 
-  goods = @kinds().map(kind => written(kind, @units * kind.pack)).join(" ")
-  :moved(Movement { action, shelf: label(@place), lots: lots(goods), is_late })
+  :moved(Movement { action, shelf: label(@place), lots: lots(@goods()), is_late })
 }
 
 type Progress = idle | started | looked | finished | spoiled
@@ -136,13 +146,19 @@ data RealShelf {
   saw: Pile = Pile {},
   astray_by_then: Pile = Pile {},
   unclear: List<(Int, Int)> = [],  // Each overlap's entry, and when it really happened.
+  overlapped: List<Int> = [],  // Their entries, even once they've been confirmed.
+  put_right_at: Int = -1,  // When the last counter looked whose count a close has used.
   sent_since: Pile = Pile {},  // What it has lost by the recorded moves since the counter looked.
 }
 
 fn RealShelf.is_being_counted(self) -> Bool { @progress is :started | :looked }
 fn RealShelf.is_settled(self) -> Bool { @progress == :finished and @unclear.is_empty() }
 
+// What the journal says was done, which is none once it's been voided.
+data Record { entry: Int, work: Work?, done_at: Int }
+
 type Building {
+  records: List<Record> = [],
   shelves: [RealShelf; 2] = [RealShelf {}, RealShelf {}],
   paper: List<(Work, Int)> = [],
   time: Int = 0,
@@ -172,15 +188,62 @@ fn Building.carry_out(edit self, work: Work) -> Bool {
 fn Building.enter(edit self, work: Work, done_at: Int) {
   is_late = done_at < @time
   @tell(work.event(is_late))
-  for place in Place.all.filter(touched => touched == work.place or work.job == :move) {
+  @records.push(Record { entry: @entries, work, done_at })
+  for place in work.places() {
     edit shelf = @shelves[Int(place)]
-    if is_late or shelf.is_being_counted() { shelf.unclear.push((@entries, done_at)) }
+    if is_late or shelf.is_being_counted() {
+      shelf.unclear.push((@entries, done_at))
+      shelf.overlapped.push(@entries)
+    }
+
     if work.job == :move and shelf.progress is :looked | :finished and done_at > shelf.looked_at {
       shelf.sent_since = shelf.sent_since.plus(work.effect(place), times: -1)
     }
   }
 
-  @cues.push(:hear(@warnings(work)))
+  @cues.push(:hear(@warnings(work.place, work.effect(work.place))))
+}
+
+// With no goods, it's a void.
+fn Building.amend(edit self, back: Few, goods: (Kind, Few)?) {
+  at = @records.size - back
+  Record { entry, work, done_at } = copy @records[at]
+  event: Event = match goods {
+    some((kind, units)) => :corrected(entry, lots(written(kind, units * kind.pack)))
+    none => :voided(entry)
+  }
+
+  was = work else return @cues.push(:refuse(event))
+  now = goods.map(((kind, units)) => Work { ..was, kind, units, second_kind: none })
+  if now is some(right)
+      and (right.effect(was.place) == was.effect(was.place)
+        or (was.job == :open and right.kind.pack == 1)) {
+    return @cues.push(:refuse(event))
+  }
+
+  @tell(event)
+  @records[at].work = now
+  var warnings = List<Text>()
+  for place in was.places().filter(place => @on(place).put_right_at < done_at) {
+    difference = (now?.effect(place) else Pile {}).plus(was.effect(place), times: -1)
+    edit shelf = @shelves[Int(place)]
+
+    // No diaper has moved, so whatever the record now leaves out has gone astray.
+    shelf.astray = shelf.astray.plus(difference, times: -1)
+    if shelf.progress is :looked | :finished {
+      if done_at < shelf.looked_at {
+        shelf.astray_by_then = shelf.astray_by_then.plus(difference, times: -1)
+      } else if was.job == :move {
+        shelf.sent_since = shelf.sent_since.plus(difference, times: -1)
+      }
+    }
+
+    shelf.unclear.retain(((overlap, _)) => overlap != entry)
+    if now is not none and shelf.overlapped.has(entry) { shelf.unclear.push((entry, done_at)) }
+    warnings.append(@warnings(place, difference))
+  }
+
+  @cues.push(:hear(warnings))
 }
 
 // What's really on a shelf, but for the changes that no entry or accepted count has told of.
@@ -197,11 +260,11 @@ fn Building.known(self, place: Place) -> Pile {
   shelf.holds.plus(untold, times: -1)
 }
 
-fn Building.warnings(self, work: Work) -> List<Text> {
-  (known, shelf) = (@known(work.place), label(work.place))
-  Kind.all.filter(kind => work.effect(work.place).of(kind) < 0 and known.of(kind) < 0).map(kind => {
+fn Building.warnings(self, place: Place, change: Pile) -> List<Text> {
+  (known, shelf) = (@known(place), label(place))
+  Kind.all.filter(kind => change.of(kind) < 0 and known.of(kind) < 0).map(kind => {
     goods = written(kind, known.of(kind))
-    fact = if @on(work.place).is_settled() {
+    fact = if @on(place).is_settled() {
       "With its count, {shelf} would hold {goods}"
     } else {
       "The books now show {goods} on {shelf}"
@@ -224,6 +287,7 @@ fn Building.start(edit self, place: Place, again: Bool, at_terminal: Bool) {
   shelf = RealShelf {
     holds: shelf.holds,
     astray: shelf.astray,
+    put_right_at: shelf.put_right_at,
     progress: :started,
     number: @entries,
     at_terminal,
@@ -288,6 +352,7 @@ fn Building.close(edit self) {
   for edit shelf in @shelves {
     if shelf.is_settled() {
       shelf.astray = shelf.astray.plus(shelf.astray_by_then, times: -1)
+      shelf.put_right_at = shelf.looked_at
     }
 
     shelf.progress = :idle
@@ -382,6 +447,8 @@ fn Building.play(edit self, happening: Happening) {
         @shelves[Int(place)].astray = @on(place).astray.plus(work.effect(place))
       }
     }
+    :void(back) => @amend(back, none)
+    :correct(back, kind, units) => @amend(back, (kind, units))
     :count(place, steps, at_terminal) => for _ in 0..steps { @count(place, at_terminal) }
     :count_both => for place in Place.all {
       while not @on(place).is_settled() { @count(place, false) }
@@ -438,4 +505,12 @@ pub const busy_day: List<Happening> = [
   :work(Work { place: :right, job: :move, kind: :case_4, units: 1, second_kind: :big_case_4 }),
   :astray(Work { place: :left, job: :deliver, kind: :case_3, units: 1 }),
   :work(Work { place: :left, job: :open, kind: :case_3, units: 3 }),
+  :correct(2, :case_4, 2),
+  :correct(4, :loose_4, 1),
+  :void(3),
+  :void(3),
+  :count_both,
+  :close,
+  :void(4),
+  :correct(1, :big_case_4, 4),
 ]

@@ -29,7 +29,13 @@ data Carry {
   came_before: List<Place>,
 }
 
-type Deed = carry(Carry) | start(Place) | settle(Place) | close
+type Deed =
+  | carry(Carry)
+  | void(back: Few)  // 1 is the latest move that's left.
+  | correct(back: Few, Case, units: Few)
+  | start(Place)
+  | settle(Place)
+  | close
 
 type Bank {
   books: Books = Books.new(),
@@ -57,6 +63,20 @@ fn Bank.carry(edit self, carry: Carry) {
   }))
 
   @carries[@entries] = carry
+}
+
+fn Bank.void(edit self, back: Few) {
+  entry = @carries.keys().get(@carries.size - back) else return
+  @record(:voided(entry))
+  @carries.retain((other, _) => other != entry)
+}
+
+fn Bank.correct(edit self, back: Few, case: Case, units: Few) {
+  entry = @carries.keys().get(@carries.size - back) else return
+  carry = Carry { ..@carries[entry], case, units }
+  if carry == @carries[entry] { return }
+  @record(:corrected(entry, lots(carry.goods())))
+  @carries[entry] = carry
 }
 
 fn Bank.start(edit self, place: Place) {
@@ -138,6 +158,8 @@ test "each misplaced case is in one table, by the moves that its finder didn't s
   for deed in deeds + [:close] {
     match deed {
       :carry(carry) => bank.carry(carry)
+      :void(back) => bank.void(back)
+      :correct(back, case, units) => bank.correct(back, case, units)
       :start(place) => bank.start(place)
       :settle(place) => bank.settle(place)
       :close => {
