@@ -708,7 +708,7 @@ test "so does every movement that exits with 3, and no other command" with scena
       expect result.stderr.ends_with("\n{retry_advice}\n") == (result.exit_code == 3)
     }
 
-    for command in ["begin", "stock", "count A", "add-shelf C"] {
+    for command in ["begin", "stock", "count A", "add-shelf C", "void 2", "correct 2 4:1"] {
       expect not run_command(command).stderr.contains(retry_advice)
     }
   })
@@ -951,6 +951,8 @@ table Concurrent | arguments: Str {
   add_shelf      | "add-shelf C"
   handout        | "handout A 3:30"
   move           | "move A B 4:1x120"
+  void           | "void 2"
+  correct        | "correct 2 3:45"
   recount        | "start A --again"
   finish         | "finish A 8 3:7"
   close          | "close --partial"
@@ -970,6 +972,14 @@ test "two commands at once act as if one ran after the other" (
 test "whatever fails, a move changes both shelves or neither" with scenarios {
   with_bank(() => {
     check_all_or_nothing("move A B 4:1x120", reads: ["stock"], ignored_files: raw_files)
+  })
+}
+
+test "and so does its void or its correction" with scenarios {
+  with_bank(() => {
+    _ = ok("move A B 4:1x120")
+    command = each("void 3", "correct 3 3:5")
+    check_all_or_nothing(command, reads: ["stock"], ignored_files: raw_files)
   })
 }
 

@@ -46,6 +46,18 @@ exec 3> keys
 wait_for counter 'started counting B'
 "$PROGRAM" handout B 4:25 > /dev/null
 wait_for counter 'handed out 4:25 from B'
+"$PROGRAM" handout B 4:99 > /dev/null
+
+# Several people spot that mistake at once, and just one of them gets to void it.
+for volunteer in 1 2 3 4; do
+  { "$PROGRAM" void 126 2>&1 || [ $? = 1 ]; } > "void.$volunteer" &
+  voiders="${voiders:-} $!"
+done
+for voider in $voiders; do wait "$voider"; done
+[ "$(cat void.* | grep -c '^#127 voided #126')" = 1 ]
+[ "$(cat void.* | grep -c 'already been voided, by #127')" = 3 ]
+wait_for counter '#127 voided #126: handed out 4:99 from B'
+
 "$PROGRAM" status | grep -q 'B .* being counted'
 kill -9 "$counter"
 wait "$counter" || [ $? = 137 ]
@@ -61,8 +73,8 @@ cp bank/journal backup
 "$PROGRAM" handout B 4:5 > /dev/null
 cp backup bank/journal
 "$PROGRAM" handout B 4:5 2> error || [ $? = 3 ]
-grep -q 'stop at 128, but last-entry says that it reached 129' error
+grep -q 'stop at 130, but last-entry says that it reached 131' error
 tail -n 1 error | grep -q '^Once this is put right, look at log'
 rm bank/last-entry
 "$PROGRAM" handout B 4:5 --late > /dev/null
-[ "$(cat bank/last-entry)" = 129 ]
+[ "$(cat bank/last-entry)" = 131 ]

@@ -33,6 +33,10 @@ for _ in range(ROUNDS):
             slip = str(len(events))
             events.append({"moved": {"action": action, "shelf": shelf, "lots": lots, "slip": slip}})
 
+# A tenth of the handouts were corrected, and then corrected back.
+for handout in range(3, len(events) + 1, 20):
+    events += [{"corrected": [handout, [lot]]} for lot in ["3:5", "3:50"]]
+
 # Every shelf but the first two has been counted. Half lack a case, and half have an extra one.
 events.append("begun")
 for at, shelf in enumerate(SHELVES[2:]):
@@ -79,4 +83,13 @@ run("deliver S0 5:1000000x10000")
 run("move S0 S1 5:1000000x10000")
 run("open S1 5:1000000x10000")
 assert run("stock").split()[-1] == "10,000,000,000"
-assert len(run("log").splitlines()) == len(events) + 11
+largest = len(events) + 8
+assert "5:-1000000x10000 on S0" in run(f"correct {largest} 6:1000000x10000 6:1000000x10000")
+assert run("stock").split()[-1] == "20,000,000,000"
+run(f"void {largest}")
+
+# The very first delivery was put right by the close.
+assert "already put S0 right" in run("void 2")
+assert "With corrections since the close:" in run("report")
+log = run("log").splitlines()
+assert len(log) == len(events) + 14 and log[1].endswith(f"(voided by #{len(log) - 1})")
