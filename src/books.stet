@@ -7,8 +7,8 @@ import ./movement { Movement }
 import ./names { Name }
 import ./outcome { Finding, Outcome }
 import ./promises {
-  Step, adds_only_empty_shelves, is_accepted, is_new, is_valid, keeps_promises, keeps_records,
-  lists_counts, reports_truly, shows, surplus,
+  touches, Step, adds_only_empty_shelves, amended, keeps_movements, is_accepted, is_balanced,
+  is_new, is_valid, keeps_promises, keeps_records, lists_counts, reports_truly, shows, surplus,
 }
 import ./refusal { Refusal }
 import ./shelf { Change, Shelf }
@@ -68,11 +68,22 @@ pub fn Books.apply(edit self, entry: Int, event: Event) {
   claim if succeeds { keeps_promises(old self, self, entry, event) }
   claim if succeeds { reports_truly(old self, self, entry, event) }
   claim if succeeds { keeps_records(old self, self, entry, event) }
+  claim if succeeds { keeps_movements(old self, self, entry, event) }
   claim adds_only_empty_shelves(old self, self, event)
 
   // Every valid event is taken, and any other changes nothing.
   claim succeeds == is_valid(old self, event)
   claim if fails { identical(self, old self) }
+
+  // Nor does amending an opening, or a move that closes have put right at both ends or at neither.
+  claim if event is :voided(original) | :corrected(original, _)
+      and amended(old self, event) is some(wrong)
+      and is_balanced(old self, original, wrong) {
+    every size: Name { @total(size) == (old self).total(size) }
+  }
+
+  // So repeating a void or a correction changes nothing.
+  claim if succeeds and event is :voided(_) | :corrected(_, _) { not is_valid(self, event) }
 
   match event {
     :shelves_added(names) => @add_shelves(names)
@@ -157,9 +168,7 @@ fn Books.correct(edit self, entry: Int, original: Int, lots: List<Lot>) {
   was = @movement(original)
   now = Movement { ..was, lots }
   if now.opens_loose_diapers() { fail Refusal.not_a_case }
-  if Tally.of(lots).minus(Tally.of(was.lots)).items().is_empty() {
-    fail Refusal.same_goods(original)
-  }
+  if Tally.of(lots).same_as(Tally.of(was.lots)) { fail Refusal.same_goods(original) }
 
   @amend(Amendment { entry: original, by: entry, was, now })
   @movements[original] = now
@@ -173,7 +182,23 @@ fn Books.movement(self, entry: Int) -> Movement {
 }
 
 fn Books.amend(edit self, amendment: Amendment) {
-  for name in amendment.was.shelves() { @shelves[name].amend(name, amendment) }
+  claim identical(self, Books { ..old self, shelves: @shelves, amendments: @amendments })
+  claim @shelves.keys() == (old @shelves).keys()
+  claim if is_balanced(old self, amendment.entry, amendment.was) {
+    every size: Name { @total(size) == (old self).total(size) }
+  }
+
+  claim every name, was in old @shelves {
+    @shelves.get(name) is some(now)
+      and if touches(amendment.was, name) {
+        amendment.on(name).allows(was, now)
+      } else {
+        identical(now, was)
+      }
+  }
+
+  @shelves[amendment.was.shelf].amend(amendment.was.shelf, amendment)
+  if amendment.was.destination() is some(to) { @shelves[to].amend(to, amendment) }
   @amendments[amendment.entry] = amendment
 }
 

@@ -6,12 +6,22 @@ import ./goods { Item, Lot, diapers_of }
 import ./movement { Movement }
 import ./names { Name }
 import ./outcome { Finding, Outcome }
-import ./shelf { Change, Count, Shelf }
+import ./shelf { Change, Count, Shelf, UsedCount }
 import ./tally { Tally }
 
 pub spec fn keeps_promises(before: Books, after: Books, entry: Int, event: Event) -> Bool {
   every name, was in before.shelves {
-    after.shelves.get(name) is some(now) and Step { name, was, now, entry, event }.is_allowed()
+    after.shelves.get(name) is some(now)
+      and Step { name, was, now, entry, event, amended: amended(before, event) }.is_allowed()
+  }
+}
+
+// The movement that the event voids or corrects, as it stood until then.
+pub spec fn amended(before: Books, event: Event) -> Movement? {
+  if event is :voided(original) | :corrected(original, _) {
+    before.movements.get(original)
+  } else {
+    none
   }
 }
 
@@ -71,13 +81,29 @@ pub spec fn settles(count: Count, number: Int, before: [Int], after: [Int]) -> B
     }
 }
 
-// A slip is on record from its movement on, for good. Only a beginning and a close change whether a
-// stocktake is open.
+// A movement stands as it was entered, until it's voided or its goods are corrected.
+pub spec fn keeps_movements(before: Books, after: Books, entry: Int, event: Event) -> Bool {
+  every other: Int {
+    (was, now) = (before.movements.get(other), after.movements.get(other))
+    match event {
+      :moved(movement) if other == entry => now == movement
+      :voided(original) if other == original => now is none
+      :corrected(original, lots) if other == original => was is some(wrong)
+        and now == Movement { ..wrong, lots }
+      else => now == was
+    }
+  }
+}
+
+// A slip is on record from its movement on, until that's voided. Only a beginning and a close
+// change whether a stocktake is open.
 pub spec fn keeps_records(before: Books, after: Books, entry: Int, event: Event) -> Bool {
   (every slip: Name {
     after.slips.get(slip)
       == if event is :moved(movement) and movement.slip == slip {
         entry
+      } else if event is :voided(_) and amended(before, event)?.slip == slip {
+        none
       } else {
         before.slips.get(slip)
       }
@@ -140,20 +166,39 @@ pub spec fn adds_only_empty_shelves(before: Books, after: Books, event: Event) -
 }
 
 pub spec fn is_new(shelf: Shelf) -> Bool {
-  shelf.count is none and identical(shelf.stock, Tally.new())
+  shelf.count is none and identical(shelf.stock, Tally.new()) and shelf.used_counts.size == 0
 }
 
 pub spec fn Step.is_allowed(self) -> Bool {
-  @adjusts_once()
-    and @stays_anchored()
-    and @keeps_figures()
-    and @holds_overlaps()
-    and @distrusts_crashes()
-    and @makes_progress()
+  @keeps_figures() and @distrusts_crashes() and @makes_progress() and @keeps_accounts()
+}
+
+// A void or a correction has rules of its own, on the shelves of its movement.
+spec fn Step.keeps_accounts(self) -> Bool {
+  match @event {
+    :voided(original) if @amended is some(wrong) and touches(wrong, @name) =>
+      Revision { name: @name, original, wrong, right: none }.allows(@was, @now)
+    :corrected(original, lots) if @amended is some(wrong) and touches(wrong, @name) => {
+      right = Movement { ..wrong, lots }
+      Revision { name: @name, original, wrong, right }.allows(@was, @now)
+    }
+    else => @adjusts_once()
+      and @stays_anchored()
+      and @holds_overlaps()
+      and @keeps_answers()
+      and @keeps_used_counts()
+  }
 }
 
 // The shelf with this name, as it was before the event and as it is now.
-pub spec data Step { name: Name, was: Shelf, now: Shelf, entry: Int, event: Event }
+pub spec data Step {
+  name: Name,
+  was: Shelf,
+  now: Shelf,
+  entry: Int,
+  event: Event,
+  amended: Movement? = none,  // What a void or a correction is about, as it stood until then.
+}
 
 spec fn amount(lots: [Lot], item: Item) -> Int {
   lots.sum(lot => if lot.item == item { lot.units * lot.item.pack } else { 0 })
@@ -178,7 +223,7 @@ pub spec fn seen(overlaps: [Change], before: [Int], item: Item) -> Int {
   overlaps.sum(change => if before.has(change.entry) { change.amount.get(item) } else { 0 })
 }
 
-spec fn touches(movement: Movement, name: Name) -> Bool {
+pub spec fn touches(movement: Movement, name: Name) -> Bool {
   movement.shelf == name or (movement.action is :move(to) and to == name)
 }
 
@@ -274,6 +319,39 @@ spec fn Step.holds_overlaps(self) -> Bool {
   }
 }
 
+// A count knows just the answers that its confirmations gave.
+spec fn Step.keeps_answers(self) -> Bool {
+  count = @now.count else return true
+  if @ends_count() {
+    return count.came_before.is_empty() and count.came_after.is_empty()
+  }
+
+  earlier = @was.count else return true
+  if @event is :confirmed(name, _, before, after) and name == @name {
+    every entry: Int {
+      count.came_before.has(entry) == (earlier.came_before.has(entry) or before.has(entry))
+        and count.came_after.has(entry) == (earlier.came_after.has(entry) or after.has(entry))
+    }
+  } else {
+    identical(count.came_before, earlier.came_before)
+      and identical(count.came_after, earlier.came_after)
+  }
+}
+
+// A close keeps what each count that it uses had seen, and nothing of any other.
+spec fn Step.keeps_used_counts(self) -> Bool {
+  if @event is :closed(_) and is_accepted(@was) and @was.count is some(count) {
+    @now.used_counts.last() is some(last)
+      and identical(@now.used_counts[..@now.used_counts.size - 1], @was.used_counts[..])
+      and last.close == @entry
+      and last.number == count.number
+      and identical(last.came_before, count.came_before)
+      and every item: Item { last.correction.get(item) == 0 }
+  } else {
+    identical(@now.used_counts, @was.used_counts)
+  }
+}
+
 // A crash interrupts a count that's under way, and nothing but a recount gets that shelf accepted.
 spec fn Step.distrusts_crashes(self) -> Bool {
   earlier = @was.count else return true
@@ -301,4 +379,110 @@ spec fn Step.makes_progress(self) -> Bool {
 
 spec fn Step.is_crash(self) -> Bool {
   @event is :crashed(_) or (@event is :counter_gone(name) and name == @name)
+}
+
+// A void or a correction of the movement in the entry `original`, on the shelf with this name.
+pub spec data Revision {
+  name: Name,
+  original: Int,
+  wrong: Movement,
+  right: Movement?,  // This is none for a void.
+}
+
+pub spec fn Revision.allows(self, was: Shelf, now: Shelf) -> Bool {
+  if is_put_right(was, @original) { return @corrects_first_close(was, now) }
+  @corrects_stock(was, now) and match (was.count, now.count) {
+    (some(earlier), some(count)) => @corrects_count(earlier, count)
+    (none, none) => true
+    else => false
+  }
+}
+
+spec fn has_seen(used: UsedCount, entry: Int) -> Bool {
+  entry < used.number or used.came_before.has(entry)
+}
+
+// Whether a close has used a count of this shelf that saw the movement in this entry.
+pub spec fn is_put_right(shelf: Shelf, entry: Int) -> Bool {
+  any used in shelf.used_counts { has_seen(used, entry) }
+}
+
+// Whether it's an opening, or a move whose two ends are judged alike.
+pub spec fn is_balanced(books: Books, entry: Int, movement: Movement) -> Bool {
+  match movement.action {
+    :deliver | :handout => false
+    :open => true
+    :move(to) => books.shelves.get(movement.shelf) is some(source)
+      and books.shelves.get(to) is some(destination)
+      and is_put_right(source, entry) == is_put_right(destination, entry)
+  }
+}
+
+spec fn Revision.new_effect(self, item: Item) -> Int {
+  if @right is some(movement) { effect(movement, @name, item) } else { 0 }
+}
+
+spec fn Revision.difference(self, item: Item) -> Int {
+  @new_effect(item) - effect(@wrong, @name, item)
+}
+
+// The stock and the open count stay as they are. The difference only goes to what the first count
+// that saw the movement should have expected.
+spec fn Revision.corrects_first_close(self, was: Shelf, now: Shelf) -> Bool {
+  identical(now.stock, was.stock)
+    and identical(now.count, was.count)
+    and now.used_counts.size == was.used_counts.size
+    and every at in 0..was.used_counts.size {
+      (earlier, used) = (was.used_counts[at], now.used_counts[at])
+      if has_seen(earlier, @original)
+          and every older in 0..at { not has_seen(was.used_counts[older], @original) } {
+        identical(used, UsedCount { ..earlier, correction: used.correction }) and every item: Item {
+          used.correction.get(item) == earlier.correction.get(item) + @difference(item)
+        }
+      } else {
+        identical(used, earlier)
+      }
+    }
+}
+
+spec fn Revision.corrects_stock(self, was: Shelf, now: Shelf) -> Bool {
+  identical(now.used_counts, was.used_counts) and every item: Item {
+    now.stock.get(item) == was.stock.get(item) + @difference(item)
+  }
+}
+
+// The open count expects the difference if it began after the movement. If it overlapped the
+// movement, any answer is withdrawn, and it overlaps just the corrected one. Its other overlaps and
+// answers stand.
+pub spec fn Revision.corrects_count(self, earlier: Count, count: Count) -> Bool {
+  overlapped = earlier.came_before.has(@original)
+    or earlier.came_after.has(@original)
+    or any change in earlier.overlaps { change.entry == @original }
+  count.number == earlier.number
+    and count.at_terminal == earlier.at_terminal
+    and identical(count.stage, earlier.stage)
+    and (every item: Item {
+      count.expected.get(item) - earlier.expected.get(item)
+        == if earlier.came_before.has(@original) {
+          -effect(@wrong, @name, item)
+        } else if @original < earlier.number and not overlapped {
+          @difference(item)
+        } else {
+          0
+        }
+    })
+    and (every entry: Int {
+      count.came_before.has(entry) == (entry != @original and earlier.came_before.has(entry))
+        and count.came_after.has(entry) == (entry != @original and earlier.came_after.has(entry))
+    })
+    and identical(apart_from(count.overlaps, @original), apart_from(earlier.overlaps, @original))
+    and count.overlaps.count(change => change.entry == @original)
+      == (if overlapped and @right is not none { 1 } else { 0 })
+    and every change in count.overlaps {
+      change.entry != @original or every item: Item { change.amount.get(item) == @new_effect(item) }
+    }
+}
+
+pub spec fn apart_from(overlaps: [Change], entry: Int) -> [Change] {
+  overlaps.filter(change => change.entry != entry)
 }

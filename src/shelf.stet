@@ -7,7 +7,7 @@ import ./crash { Crash }
 import ./goods { Item }
 import ./movement { Movement }
 import ./names { Name }
-import ./promises { seen, settles, surplus }
+import ./promises { apart_from, seen, touches, settles, surplus }
 import ./refusal { Refusal }
 import ./tally { Tally }
 
@@ -70,6 +70,8 @@ fn Count.note_unseen(edit self, other_shelf: Name?, amount: Tally) {
 }
 
 fn Count.amend(edit self, shelf: Name, amendment: Amendment) {
+  claim if touches(amendment.was, shelf) { amendment.on(shelf).corrects_count(old self, self) }
+
   was = Change(amendment.entry, amendment.was, shelf)
   if @came_before.has(was.entry)
       or @came_after.has(was.entry)
@@ -77,14 +79,27 @@ fn Count.amend(edit self, shelf: Name, amendment: Amendment) {
     // Any answer was about other diapers, so a corrected overlap has to be confirmed afresh.
     @forget_overlap(was)
     if amendment.now is some(now) {
-      at = @overlaps.find_where(change => change.entry > was.entry) else @overlaps.size
-      @overlaps.insert(at, Change(was.entry, now, shelf))
+      insert_in_order(edit @overlaps, Change(was.entry, now, shelf))
     }
   } else if was.entry < @number {
     @expected.add_all(amendment.difference(shelf))
   } else {
     @note_unseen(was.other_shelf, amendment.difference(shelf))
   }
+}
+
+fn insert_in_order(edit overlaps: List<Change>, overlap: Change) {
+  claim identical(apart_from(overlaps, overlap.entry), apart_from(old overlaps, overlap.entry))
+  claim overlaps.count(change => change.entry == overlap.entry)
+    == (old overlaps).count(change => change.entry == overlap.entry) + 1
+  claim every change in overlaps {
+    change.entry != overlap.entry
+      or identical(change, overlap)
+      or any earlier in old overlaps { earlier.entry == overlap.entry }
+  }
+
+  at = overlaps.find_where(change => change.entry > overlap.entry) else overlaps.size
+  overlaps.insert(at, overlap)
 }
 
 // Takes an overlap off the count, along with any answer that was given for it.
@@ -131,6 +146,8 @@ pub fn Shelf.record(edit self, change: Change) {
 
 // The name is this shelf's own.
 pub fn Shelf.amend(edit self, name: Name, amendment: Amendment) {
+  claim if touches(amendment.was, name) { amendment.on(name).allows(old self, self) }
+
   difference = amendment.difference(name)
   if edit @used_counts.first_where(used => used.saw(amendment.entry)) is some(first) {
     first.correction.add_all(difference)
@@ -169,7 +186,7 @@ pub fn Shelf.finish(edit self, number: Int, found: Tally) {
 pub fn Shelf.confirm(edit self, number: Int, before: [Int], after: [Int]) {
   claim succeeds == (old @count is some(was) and settles(was, number, before, after))
   claim if fails { identical(self, old self) }
-  claim identical(@stock, old @stock)
+  claim identical(self, Shelf { ..old self, count: @count })
   claim if succeeds {
     old @count is some(was)
       and @count is some(now)
@@ -178,6 +195,10 @@ pub fn Shelf.confirm(edit self, number: Int, before: [Int], after: [Int]) {
       and now.at_terminal == was.at_terminal
       and identical(now.stage, was.stage)
       and now.overlaps.size == 0
+      and (every entry: Int {
+        now.came_before.has(entry) == (was.came_before.has(entry) or before.has(entry))
+          and now.came_after.has(entry) == (was.came_after.has(entry) or after.has(entry))
+      })
       and (every change in was.overlaps { before.has(change.entry) != after.has(change.entry) })
       and every item: Item {
         now.expected.get(item) == was.expected.get(item) + seen(was.overlaps, before, item)
@@ -196,6 +217,8 @@ pub fn Shelf.confirm(edit self, number: Int, before: [Int], after: [Int]) {
     fail Refusal.wrong_overlaps(entries)
   }
 
+  count.came_before.extend(before)
+  count.came_after.extend(after)
   for change in replace(edit count.overlaps, []) {
     if before.has(change.entry) {
       count.expected.add_all(change.amount)
@@ -203,9 +226,6 @@ pub fn Shelf.confirm(edit self, number: Int, before: [Int], after: [Int]) {
       count.note_unseen(change.other_shelf, change.amount)
     }
   }
-
-  count.came_before.extend(before)
-  count.came_after.extend(after)
 }
 
 // What closing will add to the stock. It's none unless the shelf has an accepted count.

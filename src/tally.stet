@@ -41,6 +41,15 @@ pub fn Tally.items(self) -> List<Item> {
   @diapers.filter_map((item, diapers) => if diapers != 0 { item } else { none }).sorted()
 }
 
+// Whether they're equal item by item. `==` would tell an item at zero from one that's absent.
+pub fn Tally.same_as(self, other: Tally) -> Bool {
+  claim result == every item: Item { @get(item) == other.get(item) }
+
+  differing = @minus(other).items()
+  prove if differing.first() is some(item) { @get(item) != other.get(item) }
+  differing.is_empty()
+}
+
 // The diapers of each size that has an item, in order.
 pub fn Tally.by_size(self) -> Map<Name, Int> {
   claim every size: Name { (result.get(size) else 0) == @total(size) }
