@@ -7,8 +7,9 @@ import ./movement { Movement }
 import ./names { Name }
 import ./outcome { Finding, Outcome }
 import ./promises {
-  touches, Step, adds_only_empty_shelves, amended, keeps_movements, is_accepted, is_balanced,
-  is_new, is_valid, keeps_promises, keeps_records, lists_counts, reports_truly, shows, surplus,
+  Step, adds_only_empty_shelves, amended, is_accepted, is_balanced, is_new, is_valid,
+  keeps_movements, keeps_promises, keeps_records, lists_counts, reports_truly, shows, surplus,
+  touches,
 }
 import ./refusal { Refusal }
 import ./shelf { Change, Shelf }
@@ -58,6 +59,13 @@ pub fn Books.apply(edit self, entry: Int, event: Event) {
     every size: Name { @total(size) == (old self).total(size) }
   }
 
+  // Nor does amending an opening, or a move that closes have put right at both ends or at neither.
+  claim if event is :voided(original) | :corrected(original, _)
+      and amended(old self, event) is some(wrong)
+      and is_balanced(old self, original, wrong) {
+    every size: Name { @total(size) == (old self).total(size) }
+  }
+
   // What a close reports for a size is just what it does to the stock of that size.
   claim if succeeds and event is :closed(_) {
     @closed.get(entry) is some(outcome) and every size: Name {
@@ -74,13 +82,6 @@ pub fn Books.apply(edit self, entry: Int, event: Event) {
   // Every valid event is taken, and any other changes nothing.
   claim succeeds == is_valid(old self, event)
   claim if fails { identical(self, old self) }
-
-  // Nor does amending an opening, or a move that closes have put right at both ends or at neither.
-  claim if event is :voided(original) | :corrected(original, _)
-      and amended(old self, event) is some(wrong)
-      and is_balanced(old self, original, wrong) {
-    every size: Name { @total(size) == (old self).total(size) }
-  }
 
   // So repeating a void or a correction changes nothing.
   claim if succeeds and event is :voided(_) | :corrected(_, _) { not is_valid(self, event) }
@@ -169,7 +170,6 @@ fn Books.correct(edit self, entry: Int, original: Int, lots: List<Lot>) {
   now = Movement { ..was, lots }
   if now.opens_loose_diapers() { fail Refusal.not_a_case }
   if Tally.of(lots).same_as(Tally.of(was.lots)) { fail Refusal.same_goods(original) }
-
   @amend(Amendment { entry: original, by: entry, was, now })
   @movements[original] = now
 }

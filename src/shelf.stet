@@ -7,7 +7,7 @@ import ./crash { Crash }
 import ./goods { Item }
 import ./movement { Movement }
 import ./names { Name }
-import ./promises { apart_from, seen, touches, settles, surplus }
+import ./promises { apart_from, seen, settles, surplus, touches }
 import ./refusal { Refusal }
 import ./tally { Tally }
 

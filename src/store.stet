@@ -127,7 +127,8 @@ fn catch_up(folder: Path, file: io.File, visit: fn(Entry)) -> Present {
   }
 
   var books = Books.new(), last_boot: Text? = none
-  end = journal.parse(file.read_all(), entry => {
+  contents = file.read_all()
+  end = journal.parse(contents, entry => {
     for event in entry.events {
       books.apply(entry.number, event) catch _ { fail Damaged { entry: entry.number } }
     }
@@ -136,6 +137,7 @@ fn catch_up(folder: Path, file: io.File, visit: fn(Entry)) -> Present {
     visit(entry)
   })
 
+  prove end.fits(contents)
   (whole_entries, last_entry) = (end.next_number - 1, read_last_entry(folder))
   if whole_entries < last_entry { fail Shortened { whole_entries, last_entry } }
 
