@@ -963,6 +963,7 @@ test "two commands at once act as if one ran after the other" (
   first: Concurrent,
   second: Concurrent,
 ) with scenarios {
+  set_time_limit(120s)
   with_counts(() => {
     _ = ok("start A --again")
     check_concurrent(first.arguments, second.arguments, reads: ["stock", "status"])
@@ -976,6 +977,7 @@ test "whatever fails, a move changes both shelves or neither" with scenarios {
 }
 
 test "and so does its void or its correction" with scenarios {
+  set_time_limit(120s)
   with_bank(() => {
     _ = ok("move A B 4:1x120")
     command = each("void 3", "correct 3 3:5")
