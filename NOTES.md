@@ -9,7 +9,7 @@ None.
 3. A count that overlaps a movement on its shelf is never accepted without confirmation.
 4. A count that a crash interrupted is never accepted.
 5. Opening a case or moving it never changes the total number of diapers. Voiding or correcting a move
-   can, but only where a close has put just one of its ends right.
+   can, but only where a close has put just one of its ends right, for that size.
 6. Closing the stocktake adjusts all of its shelves or none, whenever the power fails.
 7. Once we're told that something is recorded, it's never lost.
 8. The shortage that's reported for a size is what the close takes off the stock of that size.
@@ -22,6 +22,8 @@ None.
     counts used and the same answers in confirmations.
 14. Voiding or correcting never changes what a count found, or a closed report's own figures.
 15. Repeating the void or correction just made changes nothing.
+16. A recheck never changes what the count found of a size that it doesn't name.
+17. A recheck changes no stock until the close, and no closed report.
 
 ## Other rules
 - A movement happened when it was entered, unless it's marked `--late`. So a handout that the counter
@@ -37,6 +39,13 @@ None.
   So a movement that exits with 3 ends by saying to look at `log`, and to enter it again with `--late`.
 - A confirmation says, for each movement that overlaps the count, whether the counter's figures
   already show it.
+- Any finished count that's current can be rechecked, any number of times, even if it isn't accepted. The
+  goods replace all that it found of their sizes. A recheck isn't a movement, so it overlaps no count,
+  can't be voided or corrected, and gives no advice about `--late` if it exits with 3.
+- A size was counted at the instant of its latest recheck. So the count expects what the books had of it
+  then, and has seen every movement entered before then, as far as that size goes.
+- A recheck settles no overlap. The answer for one that was entered before it only goes for the other
+  sizes. The answer for a `--late` one that's entered after it goes for all of that movement's sizes.
 - A movement of more than the books show is recorded, and the books go below zero. There's a warning
   for each item that it lowers and leaves below zero. If the shelf has an accepted count once the
   movement is recorded, that goes by what the close would leave there. A `--late` movement puts the
@@ -57,6 +66,7 @@ None.
 - A pair's cases are called carried back if they were moved straight from "Found on" to "Missing from",
   less any moved the other way, up to the whole pair. That goes by the moves entered between the start
   of the "Found on" shelf's accepted count and the close, unless they were confirmed `--before` it.
+  For a size that was rechecked there, it only goes by those entered since, as after a recount.
   Moves count as they stood at the close, or as they stand now if the stocktake is open.
 - A slip number belongs to one movement, until that's voided. An order from two shelves needs two
   numbers. A movement has one at most, so a repeated `--slip` is a bad command line, even with the same
@@ -65,16 +75,19 @@ None.
   it overlaps no count, and gives no advice about `--late` if it exits with 3.
 - Both are refused for an entry that isn't a movement, or one that's been voided. So is a correction to
   the goods that the movement has now, item by item, or of an opening to loose diapers.
-- A count saw a movement that was entered before its start, or confirmed `--before` it. A void or a
-  correction judges each of the movement's shelves alone. If a close has used a count of it that saw the
-  movement, the difference only goes to what the first such count should have expected. Otherwise it
-  goes to the stock, and to what the open count expects if that saw the movement.
+- A count saw a movement that was entered before its start, or confirmed `--before` it, and it saw the
+  sizes that were rechecked after the movement was entered. A void or a correction judges each size on
+  each of the movement's shelves alone. If a close has used a count of it that saw the movement, the
+  difference only goes to what the first such count should have expected. Otherwise it goes to the
+  stock, and to what the open count expects if that saw the movement.
 - A voided movement stops overlapping. A corrected one still overlaps, and an open count's answer for it
   is withdrawn, whichever it was. Its other answers stand, and so do those of a count that a close used.
   Overlaps are listed in entry order, with their corrected goods.
 - The receipt for a void or a correction takes each shelf, a move's source first. It names the close that
-  put it right, or else says how its count stands, if that's finished. The warnings of stock below zero
-  come last, for each item whose stock it lowers, even where an accepted count makes up for that.
+  put it right, or else says how its count stands, if that's finished. If the sizes that it changes were
+  judged differently, it names a close for each size that one put right, and says how the count stands
+  if any is left. The warnings of stock below zero come last, for each item whose stock it lowers, even
+  where an accepted count makes up for that.
 - `log` marks a movement's line with its latest void or correction. A running `count` shows each void or
   correction of a movement that overlaps it.
 - A closed report ends with `With corrections since the close:` while any of its counts should have
