@@ -28,6 +28,7 @@ pub type Event =
   | closed(is_partial: Bool)
   | voided(entry: Int)
   | corrected(entry: Int, lots: List<Lot>)
+  | rechecked(shelf: Name, count: Int, found: List<Lot>)
 
 pub type Books {
   pub readonly shelves: Map<Name, Shelf> = Map(),
@@ -113,6 +114,10 @@ pub fn Books.apply(edit self, entry: Int, event: Event) {
     :closed(is_partial) => @close(entry, is_partial)
     :voided(original) => @void(entry, original)
     :corrected(original, lots) => @correct(entry, original, lots)
+    :rechecked(name, count, found) => {
+      @check_countable(name)
+      @shelves[name].recheck(entry, count, found)
+    }
   }
 }
 

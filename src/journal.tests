@@ -51,6 +51,7 @@ const spellings: List<(Text, Event)> = [
   (`{"closed":true}`, :closed(true)),
   (`{"voided":2}`, :voided(2)),
   (`{"corrected":[2,["4:2x120","N:7"]]}`, :corrected(2, lots("4:2x120 N:7"))),
+  (`{"rechecked":["A",4,["4:9"]]}`, :rechecked(name("A"), 4, lots("4:9"))),
 ]
 
 test "each kind of event is written and read as it is in old journals" {

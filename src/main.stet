@@ -55,6 +55,7 @@ fn run(folder: Path, command: Command) -> Text {
     :start(shelf, options) => record(folder, :started(shelf, options.again, false))
     :finish(shelf, count, options) => record(folder, :finished(shelf, count, options.found))
     :count(shelf, options) => terminal_count.run(folder, shelf, options.again)
+    :recheck(shelf, count, found) => record(folder, :rechecked(shelf, count, found))
     :confirm(shelf, count, answers) =>
       record(folder, :confirmed(shelf, count, answers.before, answers.after))
     :status => views.status(store.load(folder, _ => {}))

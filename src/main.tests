@@ -631,6 +631,143 @@ test "the log keeps a movement's line, and names its latest void or correction" 
   })
 }
 
+// The journal has four entries when the scene begins.
+fn with_two_full_shelves(scene: fn()) {
+  with_no_books(() => {
+    run_all(["add-shelf A1 B2", "deliver A1 4:3x120 4:20 3:50", "deliver B2 N:2x100", "begin"])
+    scene()
+  })
+}
+
+test "a recheck replaces all that the count found of its sizes, and of no other" with scenarios {
+  with_two_full_shelves(() => {
+    stock = ok("stock")
+    expect run_command("count A1", input: "4:3x12 4:20\ndone\n").stdout.ends_with("""
+      #6 finished count 5 of A1: 4:20 4:3x12
+      A1: accepted, with an adjustment of 3:-50 4:3x12 4:-3x120.
+
+      """)
+    expect ok("recheck A1 5 4:3x120 4:20")
+      == "#7 rechecked count 5 of A1: 4:20 4:3x120\nA1: accepted, with an adjustment of 3:-50.\n"
+    expect ok("recheck A1 5 3:30 3:15")
+      == "#8 rechecked count 5 of A1: 3:45\nA1: accepted, with an adjustment of 3:-5.\n"
+    expect run_command("recheck A1 6 3:50")
+      == refused("6 isn't that shelf's current count. See status")
+    expect ok("recheck A1 5 4:3x120")
+      == "#9 rechecked count 5 of A1: 4:3x120\nA1: accepted, with an adjustment of 3:-5 4:-20.\n"
+    expect ok("status").contains("A1     5      accepted, with an adjustment of 3:-5 4:-20\n")
+    expect ok("stock") == stock
+    expect ok("close --partial") == """
+      #10 closed the stocktake
+
+      Diapers by size:
+      Size  Expected  Found  Result
+      3           50     45  5 short
+      4          380    360  20 short
+
+      Shelves that differ from the books:
+      Shelf  Adjustment
+      A1     3:-5 4:-20
+
+      Left out, with no accepted count: B2
+
+      """
+    expect ok("stock").contains("A1     3:45 4:3x120\n")
+    expect run_command("recheck A1 5 3:50") == refused("no stocktake is open. To open one: begin")
+  })
+}
+
+test "only a shelf's current count can be rechecked, once it's finished" with scenarios {
+  with_two_full_shelves(() => {
+    run_all(["start B2", "start A1", "finish A1 6 3:50", "start A1 --again"])
+    if each(true, false) { write_file(boot_id, "second\n") }
+    before = read_file("books/journal")
+    expect run_command("recheck B2 5 N:2x100")
+      == refused("count 5 was never finished, so it can't be rechecked")
+    expect run_command("recheck A1 6 3:50")
+      == refused("6 isn't that shelf's current count. See status")
+    expect run_command("recheck C 6 3:50") == refused("there's no shelf C. To add it: add-shelf C")
+    for goods in ["", " 3:0", " --empty"] {
+      expect run_command("recheck A1 8{goods}").exit_code == 2
+    }
+
+    expect read_file("books/journal") == before
+  })
+}
+
+test "each recheck has a line of its own in the log, and isn't a movement" with scenarios {
+  with_counts(() => {
+    run_all(["recheck A 4 3:45", "recheck A 4 5:1 3:2 3:3"])
+    expect run_command(each("void 8", "correct 8 3:1")) == not_a_movement(8)
+    expect ok("log").lines()[5..].map(line => copy line[line.find_or_end('#')..]) == [
+      "#6 finished count 4 of A: 3:45 4:2x120",
+      "#7 finished count 5 of B: 4:1x120",
+      "#8 rechecked count 4 of A: 3:45",
+      "#9 rechecked count 4 of A: 3:5 5:1",
+    ]
+  })
+}
+
+test "what moved between a count and its recheck, or later, is neither repeated nor undone"
+    with scenarios {
+  with_counts(() => {
+    run_all(["handout A 3:10 4:1x120", "open A 4:1x120", "deliver A 5:7"])
+    expect ok("recheck A 4 3:40").ends_with("A: accepted, with an adjustment of 4:-1x120.\n")
+    expect ok("recheck A 4 4:120 4:1x120 5:7").ends_with("agrees with the books.\n")
+    _ = ok("handout A 3:1")
+    expect ok("close").contains("3           40     40  even\n")
+    expect ok("stock").contains("A      3:39 4:120 4:1x120 5:7\n")
+  })
+}
+
+test "a recheck settles no overlap, whose answer then only goes for the other sizes"
+    with scenarios {
+  with_stocktake(() => {
+    run_all(["start A", "handout A 3:10 4:1x120", "finish A 4 3:5 4:2x120"])
+    expect ok("recheck A 4 3:40") == """
+      #7 rechecked count 4 of A: 3:40
+      A: needs a recount, since a movement overlaps it.
+        #5 handed out 3:10 4:1x120 from A
+      To recount: start A
+      Or, if you're sure whether each came before or after you counted those diapers:
+        confirm A 4 --before/--after 5
+
+      """
+    (answer, cases) = each(("--before", 2), ("--after", 1))
+    run_all(["confirm A 4 {answer} 5", "close --partial"])
+    expect ok("stock").contains("A      3:40 4:{cases}x120\n")
+  })
+}
+
+test "a slip that's entered after a recheck may have come before it, or after" with scenarios {
+  with_counts(() => {
+    _ = ok("recheck A 4 3:40")
+    expect ok("handout A 3:10 --late").contains("A: needs a recount")
+    (answer, left) = each(("--before", 40), ("--after", 30))
+    run_all(["confirm A 4 {answer} 9", "close"])
+    expect ok("stock").contains("A      3:{left} 4:2x120\n")
+  })
+}
+
+test "one that came between the count and the recheck is settled by rechecking again"
+    with scenarios {
+  with_counts(() => {
+    run_all(["recheck A 4 3:40", "handout A 3:10 4:1x120 --late", "recheck A 4 3:40"])
+    run_all(["confirm A 4 --after 9", "close"])
+    expect ok("stock").contains("A      3:40 4:1x120\n")
+  })
+}
+
+test "a case isn't carried back by a move that the recheck which found it had seen" with scenarios {
+  with_stocktake(() => {
+    run_all(["start A", "finish A 4 4:2x120 3:50", "deliver B 4:1x120", "start B"])
+    run_all(["finish B 7 4:1x120", "move B A 4:1x120", "recheck B 7 4:1x120"])
+    expect ok("report").ends_with("B      4:1x120\n{still_misplaced}{one_case}")
+    run_all(["move B A 4:1x120", "recheck B 7 3:1"])
+    expect ok("report").ends_with("B      3:1 4:1x120\n{carried_back}{one_case}")
+  })
+}
+
 test "a second --slip is refused" with scenarios {
   with_bank(() => {
     result = run_command("handout A 3:5 --slip 1 --slip 2")
@@ -708,7 +845,9 @@ test "so does every movement that exits with 3, and no other command" with scena
       expect result.stderr.ends_with("\n{retry_advice}\n") == (result.exit_code == 3)
     }
 
-    for command in ["begin", "stock", "count A", "add-shelf C", "void 2", "correct 2 4:1"] {
+    for command in [
+      "begin", "stock", "count A", "add-shelf C", "void 2", "correct 2 4:1", "recheck A 4 3:1",
+    ] {
       expect not run_command(command).stderr.contains(retry_advice)
     }
   })
@@ -1067,6 +1206,7 @@ fn command_for(event: Event) -> Text {
       "{if at_terminal { "count" } else { "start" }} {shelf}{if again { " --again" } else { "" }}"
     :finished(shelf, count, []) => "finish {shelf} {count} --empty"
     :finished(shelf, count, found) => "finish {shelf} {count} {goods_words(found)}"
+    :rechecked(shelf, count, found) => "recheck {shelf} {count} {goods_words(found)}"
     :confirmed(shelf, count, before, after) => {
       answers = before.map(entry => "--before {entry}") + after.map(entry => "--after {entry}")
       "confirm {shelf} {count} {answers.join(" ")}"

@@ -22,6 +22,7 @@ pub type Command =
   | start(shelf: Name, Start)  // start counting a shelf, and get the count's number
   | finish(shelf: Name, count: Int, Finish)  // record all that the count found
   | count(shelf: Name, Start)  // start and finish a count, typing it in as you go
+  | recheck(shelf: Name, count: Int, goods: Goods)  // record sizes that you've just counted again
   | confirm(shelf: Name, count: Int, Confirm)  // accept a count that overlaps movements
   | status  // show how each shelf's count stands
   | close(Close)  // make the accepted counts' adjustments, and report
@@ -48,7 +49,7 @@ pub data Finish {
 } where found.is_empty() == empty, "give either the goods that you found, or --empty"
 
 pub data Confirm {
-  before: List<Int>,  // a movement that came before you counted those diapers
+  before: List<Int>,  // a movement that came before you counted or last rechecked those diapers
   after: List<Int>,   // a movement that came after you counted them
 }
 

@@ -39,6 +39,10 @@ pub spec fn is_valid(books: Books, event: Event) -> Bool {
       and count_on(books, name) is some(count)
       and count.number == number
       and count.stage is :counting
+    :rechecked(name, number, _) => is_open
+      and count_on(books, name) is some(count)
+      and count.number == number
+      and count.stage is :finished(_)
     :confirmed(name, number, before, after) =>
       is_open and count_on(books, name) is some(count) and settles(count, number, before, after)
     :crashed(_) => true

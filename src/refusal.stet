@@ -14,6 +14,7 @@ pub type Refusal =
   | already_counted(Int)
   | no_such_count(Int)
   | already_finished(Int)
+  | never_finished(Int)
   | interrupted(count: Int, by: Crash)
   | terminal_open(Name)
   | abandoned(why: Text)
@@ -39,6 +40,7 @@ pub Refusal is Shown {
       :already_counted(count) => "count {count} was accepted there. To withdraw it, add --again"
       :no_such_count(count) => "{count} isn't that shelf's current count. See status"
       :already_finished(count) => "count {count} has already been finished"
+      :never_finished(count) => "count {count} was never finished, so it can't be rechecked"
       :interrupted(count, crash) => "{crash.cause} during count {count}, so start a recount"
       :terminal_open(shelf) => "a terminal is counting {shelf}. To take over: start {shelf} --again"
       :abandoned(why) => "the count was given up: {why}"

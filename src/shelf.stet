@@ -4,7 +4,7 @@
 // the difference is added at the close, so whatever has moved since then stays moved.
 import ./amendment { Amendment }
 import ./crash { Crash }
-import ./goods { Item }
+import ./goods { Item, Lot }
 import ./movement { Movement }
 import ./names { Name }
 import ./promises { apart_from, seen, settles, surplus, touches }
@@ -31,6 +31,18 @@ pub fn Change.new(entry: Int, movement: Movement, shelf: Name) -> Change {
 
 pub type Stage = counting | interrupted(Crash) | finished(found: Tally)
 
+// The entry of each size's latest recheck. That's when the size was counted.
+pub data Rechecks { latest: Map<Name, Int> = Map() }
+
+fn Rechecks.saw(self, entry: Int, size: Name) -> Bool {
+  @latest.get(size) is some(recheck) and entry < recheck
+}
+
+// The part of a change in this entry that no recheck saw.
+fn Rechecks.missed(self, entry: Int, amount: Tally) -> Tally {
+  amount.only(size => not @saw(entry, size))
+}
+
 pub data Count {
   number: Int,  // The journal entry that started it.
   stage: Stage,
@@ -42,6 +54,7 @@ pub data Count {
   // The entries of the overlaps that have been confirmed, by their answers.
   came_before: Set<Int> = Set(),
   came_after: Set<Int> = Set(),
+  rechecks: Rechecks = Rechecks {},
 }
 
 // What's kept of a count once a close has used it.
@@ -181,6 +194,20 @@ pub fn Shelf.finish(edit self, number: Int, found: Tally) {
   count.stage = :finished(found)
 }
 
+// Replaces all that a finished count found of the lots' sizes. They've just been counted, so the
+// count now expects what the books have of them. Otherwise the close would repeat whatever has
+// moved since the start.
+pub fn Shelf.recheck(edit self, entry: Int, number: Int, lots: [Lot]) {
+  edit count = @count else fail Refusal.no_such_count(number)
+  if count.number != number { fail Refusal.no_such_count(number) }
+  :finished(found) = edit count.stage else fail Refusal.never_finished(number)
+  sizes = lots.map(lot => lot.item.size)
+  found.replace_sizes(sizes, Tally.of(lots))
+  count.expected.replace_sizes(sizes, @stock)
+  for _, edit gain in count.moved_in { gain.replace_sizes(sizes, Tally.new()) }
+  for size in sizes { count.rechecks.latest[size] = entry }
+}
+
 // Settles a finished count, by saying which of its overlaps happened before the counter got to
 // those diapers, and which after. Each has to be named once, so none is confirmed unseen.
 pub fn Shelf.confirm(edit self, number: Int, before: [Int], after: [Int]) {
@@ -220,10 +247,11 @@ pub fn Shelf.confirm(edit self, number: Int, before: [Int], after: [Int]) {
   count.came_before.extend(before)
   count.came_after.extend(after)
   for change in replace(edit count.overlaps, []) {
+    in_doubt = count.rechecks.missed(change.entry, change.amount)
     if before.has(change.entry) {
-      count.expected.add_all(change.amount)
+      count.expected.add_all(in_doubt)
     } else {
-      count.note_unseen(change.other_shelf, change.amount)
+      count.note_unseen(change.other_shelf, in_doubt)
     }
   }
 }

@@ -94,6 +94,22 @@ pub fn Tally.minus(self, other: Tally) -> Tally {
   difference
 }
 
+// Keeps the sizes that pass the test, in every pack and loose.
+pub fn Tally.only(self, is_kept: fn(Name) -> Bool) -> Tally {
+  var kept = Tally.new()
+  for item, diapers in @diapers {
+    if is_kept(item.size) { kept.add(item, diapers) }
+  }
+
+  kept
+}
+
+// Takes the other's figures for these sizes, in place of all that it had of them.
+pub fn Tally.replace_sizes(edit self, sizes: [Name], other: Tally) {
+  self = @only(size => not sizes.has(size))
+  @add_all(other.only(size => sizes.has(size)))
+}
+
 pub Tally is Shown {
   fn text(self) -> Text {
     items = @items()

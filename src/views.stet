@@ -18,6 +18,7 @@ fn describe(event: Event, books: Books) -> Text {
     :begun => "began a stocktake"
     :started(shelf, _, _) => "started counting {shelf}"
     :finished(shelf, count, found) => "finished count {count} of {shelf}: {Tally.of(found)}"
+    :rechecked(shelf, count, found) => "rechecked count {count} of {shelf}: {Tally.of(found)}"
     :confirmed(shelf, count, before, after) => {
       answers = before.map(entry => "#{entry} came before it")
         + after.map(entry => "#{entry} came after it")
@@ -41,7 +42,8 @@ pub fn receipt(number: Int, event: Event, books: Books) -> Text {
     :moved(movement) => count_warnings(books, movement)
       + below_zero_warnings(books, movement.shelf, movement.change())
     :started(name, _, _) => "When you've counted it: finish {name} {number} GOODS...\n"
-    :finished(name, _, _) | :confirmed(name, _, _, _) => verdict(books, name)
+    :finished(name, _, _) | :rechecked(name, _, _) | :confirmed(name, _, _, _) =>
+      verdict(books, name)
     :closed(_) => report.render(books.closed[number])
     :voided(original) | :corrected(original, _) => consequences(books, books.amendments[original])
   }
