@@ -768,6 +768,27 @@ test "a case isn't carried back by a move that the recheck which found it had se
   })
 }
 
+test "a recheck that saw a movement expects its corrected goods, of its own sizes" with scenarios {
+  with_counts(() => {
+    run_all(["handout A 3:10 4:1x120", "recheck A 4 3:45"])
+    expect ok("correct 8 3:5 4:2x120").ends_with("A: accepted, with an adjustment of 4:-1x120.\n")
+    expect ok("void 8").ends_with("A: accepted, with an adjustment of 3:-5 4:-1x120.\n")
+    run_all(["handout A 3:1", "correct 12 3:2", "close"])
+    expect ok("stock").contains("A      3:43 4:2x120\n")
+  })
+}
+
+test "even if the movement overlaps the count, whatever the answer for it was" with scenarios {
+  with_stocktake(() => {
+    run_all(["start A", "handout A 3:10 4:1x120", "finish A 4 3:5 4:3x120"])
+    run_all(["confirm A 4 {each("--before", "--after")} 5", "recheck A 4 3:45"])
+    expect ok("correct 5 3:5 4:2x120").contains("A: needs a recount")
+    (command, cases) = each(("confirm A 4 --after 5", 1), ("void 5", 3))
+    run_all([command, "close --partial"])
+    expect ok("stock").contains("A      3:45 4:{cases}x120\n")
+  })
+}
+
 test "a second --slip is refused" with scenarios {
   with_bank(() => {
     result = run_command("handout A 3:5 --slip 1 --slip 2")

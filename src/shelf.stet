@@ -86,6 +86,9 @@ fn Count.amend(edit self, shelf: Name, amendment: Amendment) {
   claim if touches(amendment.was, shelf) { amendment.on(shelf).corrects_count(old self, self) }
 
   was = Change(amendment.entry, amendment.was, shelf)
+  difference = amendment.difference(shelf)
+  @expected.add_all(difference.only(size => @rechecks.saw(was.entry, size)))
+  rest = @rechecks.missed(was.entry, difference)
   if @came_before.has(was.entry)
       or @came_after.has(was.entry)
       or @overlaps.any(change => change.entry == was.entry) {
@@ -95,9 +98,9 @@ fn Count.amend(edit self, shelf: Name, amendment: Amendment) {
       insert_in_order(edit @overlaps, Change(was.entry, now, shelf))
     }
   } else if was.entry < @number {
-    @expected.add_all(amendment.difference(shelf))
+    @expected.add_all(rest)
   } else {
-    @note_unseen(was.other_shelf, amendment.difference(shelf))
+    @note_unseen(was.other_shelf, rest)
   }
 }
 
@@ -117,7 +120,7 @@ fn insert_in_order(edit overlaps: List<Change>, overlap: Change) {
 
 // Takes an overlap off the count, along with any answer that was given for it.
 fn Count.forget_overlap(edit self, overlap: Change) {
-  opposite = Tally.new().minus(overlap.amount)
+  opposite = Tally.new().minus(@rechecks.missed(overlap.entry, overlap.amount))
   if @came_before.swap_remove(overlap.entry) { @expected.add_all(opposite) }
   if @came_after.swap_remove(overlap.entry) { @note_unseen(overlap.other_shelf, opposite) }
   @overlaps.retain(change => change.entry != overlap.entry)
