@@ -139,14 +139,14 @@ test "a shelf knows the first close whose count saw each movement" {
   books.confirm(2, "A", [4], [5])
   books.apply(8, handout)
   books.apply(9, :closed(true))
-  closes = [1, 4, 5, 8].map(entry => books.shelves[name("A")].put_right_by(entry))
+  closes = [1, 4, 5, 8].map(entry => books.shelves[name("A")].put_right_by(entry, name("4")))
   expect closes == [some(9), some(9), none, none]
-  expect books.shelves[name("B")].put_right_by(1) is none  // Its count was dropped.
+  expect books.shelves[name("B")].put_right_by(1, name("4")) is none  // Its count was dropped.
 
   books.apply(10, :begun)
   books.start(11, "A")
   books.finish(11, "A", "")
   books.apply(13, :closed(true))
-  expect [1, 4, 5, 8].map(entry => books.shelves[name("A")].put_right_by(entry))
+  expect [1, 4, 5, 8].map(entry => books.shelves[name("A")].put_right_by(entry, name("4")))
     == [some(9), some(9), some(13), some(13)]
 }

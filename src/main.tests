@@ -789,6 +789,32 @@ test "even if the movement overlaps the count, whatever the answer for it was" w
   })
 }
 
+test "a close puts right the sizes of a movement that a recheck saw, and no others" with scenarios {
+  with_counts(() => {
+    run_all(["handout A 3:10 4:1x120", "recheck A 4 3:45", "close"])
+    report = ok("report")
+    expect ok("correct 8 3:50 4:1x120").ends_with("that #10 closed has already put A right.\n")
+    expect ok("correct 8 3:5 4:3x120") == """
+      #12 corrected #8 to: handed out 3:5 4:3x120 from A
+      The stocktake that #10 closed has already put size 3 on A right.
+      The books now show 4:-1x120 on A. Is a delivery, a move or an opened case missing?
+
+      """
+    expect ok("stock").contains("A      3:45 4:-1x120\n")
+    expect ok("report").starts_with("{report}\nWith corrections since the close:\n")
+    expect ok("report").contains("3           45     45  even\n")
+
+    run_all(["begin", "start A", "finish A 14 3:45 4:2x120", "close --partial"])
+    expect ok("void 8") == """
+      #17 voided #8: handed out 3:5 4:3x120 from A
+      The stocktake that #10 closed has already put size 3 on A right.
+      The stocktake that #16 closed has already put size 4 on A right.
+
+      """
+    expect ok("stock").contains("A      3:45 4:2x120\n")
+  })
+}
+
 test "a second --slip is refused" with scenarios {
   with_bank(() => {
     result = run_command("handout A 3:5 --slip 1 --slip 2")

@@ -62,11 +62,16 @@ pub data UsedCount {
   close: Int,
   number: Int,
   came_before: Set<Int>,
+  rechecks: Rechecks,
   // How much more it should have expected, by the voids and corrections since the close.
   correction: Tally = Tally.new(),
 }
 
-fn UsedCount.saw(self, entry: Int) -> Bool { entry < @number or @came_before.has(entry) }
+fn UsedCount.saw_all(self, entry: Int) -> Bool { entry < @number or @came_before.has(entry) }
+
+fn UsedCount.saw(self, entry: Int, size: Name) -> Bool {
+  @saw_all(entry) or @rechecks.saw(entry, size)
+}
 
 pub fn Count.is_accepted(self) -> Bool { @stage is :finished(_) and @overlaps.is_empty() }
 
@@ -82,11 +87,11 @@ fn Count.note_unseen(edit self, other_shelf: Name?, amount: Tally) {
   if other_shelf is some(other) { @moved_in.get_or_insert(other, Tally.new()).add_all(amount) }
 }
 
-fn Count.amend(edit self, shelf: Name, amendment: Amendment) {
+// The difference is the one that the amendment makes to the stock.
+fn Count.amend(edit self, shelf: Name, amendment: Amendment, difference: Tally) {
   claim if touches(amendment.was, shelf) { amendment.on(shelf).corrects_count(old self, self) }
 
   was = Change(amendment.entry, amendment.was, shelf)
-  difference = amendment.difference(shelf)
   @expected.add_all(difference.only(size => @rechecks.saw(was.entry, size)))
   rest = @rechecks.missed(was.entry, difference)
   if @came_before.has(was.entry)
@@ -134,10 +139,10 @@ pub type Shelf {
 
 pub fn Shelf.new() -> Shelf { Shelf { stock: Tally.new(), count: none, used_counts: [] } }
 
-// The first close to use a count that saw the movement in this entry. From then on, the stock no
-// longer depends on what that entry says.
-pub fn Shelf.put_right_by(self, entry: Int) -> Int? {
-  @used_counts.first_where(used => used.saw(entry))?.close
+// The first close to use a count that saw this size of the movement in this entry. From then on,
+// the stock of that size no longer depends on what the entry says.
+pub fn Shelf.put_right_by(self, entry: Int, size: Name) -> Int? {
+  @used_counts.first_where(used => used.saw(entry, size))?.close
 }
 
 pub fn Shelf.record(edit self, change: Change) {
@@ -164,14 +169,21 @@ pub fn Shelf.record(edit self, change: Change) {
 pub fn Shelf.amend(edit self, name: Name, amendment: Amendment) {
   claim if touches(amendment.was, name) { amendment.on(name).allows(old self, self) }
 
-  difference = amendment.difference(name)
-  if edit @used_counts.first_where(used => used.saw(amendment.entry)) is some(first) {
-    first.correction.add_all(difference)
-    return
+  var difference = amendment.difference(name)
+  for edit used in @used_counts {
+    if used.saw_all(amendment.entry) {
+      used.correction.add_all(difference)
+      return
+    }
+
+    if used.rechecks.latest.any((_, recheck) => amendment.entry < recheck) {
+      used.correction.add_all(difference.only(size => used.rechecks.saw(amendment.entry, size)))
+      difference = used.rechecks.missed(amendment.entry, difference)
+    }
   }
 
   @stock.add_all(difference)
-  if edit @count is some(count) { count.amend(name, amendment) }
+  if edit @count is some(count) { count.amend(name, amendment, difference) }
 }
 
 // It takes `again` to throw away a count that's accepted, or that someone may still be making.
@@ -277,6 +289,7 @@ pub fn Shelf.close(edit self, entry: Int) {
       close: entry,
       number: count.number,
       came_before: count.came_before,
+      rechecks: count.rechecks,
     })
   }
 

@@ -86,16 +86,31 @@ fn consequences(books: Books, amendment: Amendment) -> Text {
   var text = "", warnings = ""
   for name in amendment.was.shelves() {
     shelf = books.shelves[name]
-    if shelf.put_right_by(amendment.entry) is some(close) {
-      text.add("The stocktake that #{close} closed has already put {name} right.\n")
-      continue
-    }
-
+    difference = amendment.difference(name)
+    text.add(already_right(shelf, name, amendment.entry, difference.by_size().keys()))
+    rest = difference.only(size => shelf.put_right_by(amendment.entry, size) is none)
+    if rest.items().is_empty() { continue }
     if shelf.count is some(count) and count.stage is :finished(_) { text.add(verdict(books, name)) }
-    warnings.add(below_zero_warnings(books, name, amendment.difference(name)))
+    warnings.add(below_zero_warnings(books, name, rest))
   }
 
   text + warnings
+}
+
+// Names the closes whose counts saw these sizes of the movement in this entry. Only a recheck can
+// set one size apart from the others.
+fn already_right(shelf: Shelf, name: Name, entry: Int, sizes: [Name]) -> Text {
+  var text = ""
+  for size in sizes {
+    close = shelf.put_right_by(entry, size) else continue
+    if sizes.all(other => shelf.put_right_by(entry, other) == close) {
+      return "The stocktake that #{close} closed has already put {name} right.\n"
+    }
+
+    text.add("The stocktake that #{close} closed has already put size {size} on {name} right.\n")
+  }
+
+  text
 }
 
 fn count_warnings(books: Books, movement: Movement) -> Text {
