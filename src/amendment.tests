@@ -21,6 +21,7 @@ type Deed =
   | correct(back: Few, Load)
   | start(Place)
   | settle(Place, found: Load, came_before: List<Few>)
+  | recheck(Place, found: Load)
   | crash
   | close
 
@@ -82,6 +83,12 @@ fn Bank.settle(edit self, shelf: Name, found: Load, came_before: [Few]) {
   _ = @record(
     :confirmed(shelf, count.number, before, entries.filter(entry => not before.has(entry)))
   )
+}
+
+fn Bank.recheck(edit self, shelf: Name, found: Load) {
+  count = @books.shelves[shelf].count else return
+  is_finished = count.stage is :finished(_)
+  expect @record(:rechecked(shelf, count.number, lots(found.goods))) == is_finished
 }
 
 fn Bank.close(edit self) {
@@ -155,6 +162,7 @@ fn play(deeds: [Deed]) {
       :correct(back, load) => bank.amend(back, load)
       :start(place) => expect bank.record(:started(name(place.name), true, false))
       :settle(place, found, came_before) => bank.settle(name(place.name), found, came_before)
+      :recheck(place, found) => bank.recheck(name(place.name), found)
       :crash => expect bank.record(:crashed(:restart))
       :close => bank.close()
     }
@@ -188,5 +196,20 @@ test "wherever a movement and its two amendments fall among the counts of two st
   deeds.insert(second, each(Deed.void(1), Deed.correct(1, :case), Deed.correct(1, :loose)))
   deeds.insert(first, :correct(1, :mixed))
   deeds.insert(entered, :enter(each(Place.all), :move, :case, each(false, true)))
+  play(deeds)
+}
+
+test "or among a count, its rechecks and the stocktake after it" {
+  set_time_limit(120s)
+  came_before: List<Few> = if each(true, false) { [1, 2, 3, 4] } else { [] }
+  settle = Deed.settle(:left, :cases, came_before)
+  recheck = Deed.recheck(:left, :loose)
+  var deeds: List<Deed> = [:start(:left), settle, recheck, settle, recheck, :close, settle]
+  entered = each(0..=deeds.size)
+  first = each(entered..=deeds.size)
+  second = each(first..=deeds.size)
+  deeds.insert(second, each(Deed.void(1), Deed.correct(1, :case)))
+  deeds.insert(first, :correct(1, :mixed))
+  deeds.insert(entered, :enter(:left, :move, :cases, each(false, true)))
   play(deeds)
 }

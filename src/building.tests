@@ -53,6 +53,7 @@ pub type Happening =
   | count(Place, steps: Few, at_terminal: Bool)  // Start, look, finish and confirm, in that order.
   | count_both
   | recount(Place)
+  | recheck(Place, Kind, second_kind: Kind?)  // All that's there of their sizes.
   | crash(Mishap)
   | close
 
@@ -68,6 +69,12 @@ fn Pile.plus(self, other: Pile, times: Int = 1) -> Pile {
   var sum = copy self
   for kind in Kind.all { sum.add(kind, other.of(kind) * times) }
   sum
+}
+
+fn Pile.only(self, is_kept: fn(Int) -> Bool) -> Pile {
+  var kept = Pile {}
+  for kind in Kind.all.filter(kind => is_kept(kind.size)) { kept.add(kind, @of(kind)) }
+  kept
 }
 
 fn Pile.kinds(self) -> List<Kind> { Kind.all.filter(kind => @of(kind) != 0) }
@@ -136,6 +143,8 @@ fn Work.event(self, is_late: Bool) -> Event {
 
 type Progress = idle | started | looked | finished | spoiled
 
+data Recheck { entry: Int, looked_at: Int }
+
 data RealShelf {
   holds: Pile = Pile {},
   astray: Pile = Pile {},  // The changes that the books don't know of.
@@ -143,16 +152,33 @@ data RealShelf {
   number: Int = 0,
   at_terminal: Bool = false,
   looked_at: Int = 0,
+  rechecks: Map<Int, Recheck> = Map(),  // The latest of each size.
   saw: Pile = Pile {},
   astray_by_then: Pile = Pile {},
   unclear: List<(Int, Int)> = [],  // Each overlap's entry, and when it really happened.
-  overlapped: List<Int> = [],  // Their entries, even once they've been confirmed.
-  put_right_at: Int = -1,  // When the last counter looked whose count a close has used.
+  overlapped: List<Int> = [],      // Their entries, even once they've been confirmed.
+  // When each size was last seen, by a count that a close used.
+  put_right_at: Map<Int, Int> = Map(),
   sent_since: Pile = Pile {},  // What it has lost by the recorded moves since the counter looked.
 }
 
 fn RealShelf.is_being_counted(self) -> Bool { @progress is :started | :looked }
 fn RealShelf.is_settled(self) -> Bool { @progress == :finished and @unclear.is_empty() }
+
+fn RealShelf.last_look(self, size: Int) -> Int { @rechecks.get(size)?.looked_at else @looked_at }
+
+// The sizes of a change that nobody has looked at since it was made.
+fn RealShelf.unseen(self, change: Pile, done_at: Int) -> Pile {
+  change.only(size => done_at > @last_look(size))
+}
+
+// No one answer is true of a movement that came between a count and a recheck, and was entered
+// later.
+fn RealShelf.can_be_confirmed(self) -> Bool {
+  @unclear.all(((entry, done_at)) => @rechecks.all((_, recheck) => {
+    not (@looked_at < done_at < recheck.looked_at and entry > recheck.entry)
+  }))
+}
 
 // What the journal says was done, which is none once it's been voided.
 data Record { entry: Int, work: Work?, done_at: Int }
@@ -196,8 +222,8 @@ fn Building.enter(edit self, work: Work, done_at: Int) {
       shelf.overlapped.push(@entries)
     }
 
-    if work.job == :move and shelf.progress is :looked | :finished and done_at > shelf.looked_at {
-      shelf.sent_since = shelf.sent_since.plus(work.effect(place), times: -1)
+    if work.job == :move and shelf.progress is :looked | :finished {
+      shelf.sent_since = shelf.sent_since.plus(shelf.unseen(work.effect(place), done_at), times: -1)
     }
   }
 
@@ -224,18 +250,17 @@ fn Building.amend(edit self, back: Few, goods: (Kind, Few)?) {
   @tell(event)
   @records[at].work = now
   var warnings = List<Text>()
-  for place in was.places().filter(place => @on(place).put_right_at < done_at) {
-    difference = (now?.effect(place) else Pile {}).plus(was.effect(place), times: -1)
+  for place in was.places() {
     edit shelf = @shelves[Int(place)]
+    difference = (now?.effect(place) else Pile {}).plus(was.effect(place), times: -1)
+      .only(size => (shelf.put_right_at.get(size) else -1) < done_at)
 
     // No diaper has moved, so whatever the record now leaves out has gone astray.
     shelf.astray = shelf.astray.plus(difference, times: -1)
     if shelf.progress is :looked | :finished {
-      if done_at < shelf.looked_at {
-        shelf.astray_by_then = shelf.astray_by_then.plus(difference, times: -1)
-      } else if was.job == :move {
-        shelf.sent_since = shelf.sent_since.plus(difference, times: -1)
-      }
+      unseen = shelf.unseen(difference, done_at)
+      shelf.astray_by_then = shelf.astray_by_then.plus(difference, times: -1).plus(unseen)
+      if was.job == :move { shelf.sent_since = shelf.sent_since.plus(unseen, times: -1) }
     }
 
     shelf.unclear.retain(((overlap, _)) => overlap != entry)
@@ -252,9 +277,8 @@ fn Building.known(self, place: Place) -> Pile {
   var untold = shelf.astray
   if shelf.is_settled() { untold = untold.plus(shelf.astray_by_then, times: -1) }
   for (work, done_at) in @paper {
-    if not shelf.is_settled() or done_at > shelf.looked_at {
-      untold = untold.plus(work.effect(place))
-    }
+    change = work.effect(place)
+    untold = untold.plus(if shelf.is_settled() { shelf.unseen(change, done_at) } else { change })
   }
 
   shelf.holds.plus(untold, times: -1)
@@ -312,12 +336,34 @@ fn Building.count(edit self, place: Place, at_terminal: Bool) {
       shelf.progress = :finished
     }
     :finished if shelf.unclear.is_empty() => @cues.push(:refuse(finish))
+    :finished if not shelf.can_be_confirmed() => return @start(place, false, at_terminal)
     :finished => {
       before = shelf.unclear.filter(((_, at)) => at < shelf.looked_at).map(((entry, _)) => entry)
       after = shelf.unclear.filter(((_, at)) => at > shelf.looked_at).map(((entry, _)) => entry)
       @tell(:confirmed(label(place), shelf.number, before, after))
       shelf.unclear.clear()
     }
+  }
+
+  @shelves[Int(place)] = shelf
+}
+
+// A size that isn't there at all can't be rechecked.
+fn Building.recheck(edit self, place: Place, wanted: [Int]) {
+  var shelf = @shelves[Int(place)]
+  sizes = wanted.filter(size => shelf.holds.has_size(size))
+  if sizes.is_empty() { return }
+  found = shelf.holds.only(size => sizes.has(size))
+  event = Event.rechecked(label(place), shelf.number, lots(found.text()))
+  if shelf.progress != :finished { return @cues.push(:refuse(event)) }
+  @tell(event)
+  shelf.saw = shelf.saw.only(size => not sizes.has(size)).plus(found)
+  shelf.astray_by_then = shelf.astray_by_then
+    .only(size => not sizes.has(size))
+    .plus(shelf.astray.only(size => sizes.has(size)))
+  shelf.sent_since = shelf.sent_since.only(size => not sizes.has(size))
+  for size in sizes {
+    shelf.rechecks[size] = Recheck { entry: @entries, looked_at: @time }
   }
 
   @shelves[Int(place)] = shelf
@@ -352,7 +398,7 @@ fn Building.close(edit self) {
   for edit shelf in @shelves {
     if shelf.is_settled() {
       shelf.astray = shelf.astray.plus(shelf.astray_by_then, times: -1)
-      shelf.put_right_at = shelf.looked_at
+      for size in [3, 4] { shelf.put_right_at[size] = shelf.last_look(size) }
     }
 
     shelf.progress = :idle
@@ -454,6 +500,7 @@ fn Building.play(edit self, happening: Happening) {
       while not @on(place).is_settled() { @count(place, false) }
     }
     :recount(place) => @start(place, true, false)
+    :recheck(place, kind, second) => @recheck(place, [kind.size, second?.size else kind.size])
     :crash(mishap) => @crash(mishap)
     :close => return @close()
   }
@@ -513,4 +560,23 @@ pub const busy_day: List<Happening> = [
   :close,
   :void(4),
   :correct(1, :big_case_4, 4),
+  :count_both,
+  :work(Work { place: :left, job: :deliver, kind: :loose_3, units: 4, second_kind: :case_4 }),
+  :work(Work { place: :left, job: :move, kind: :loose_3, units: 2, second_kind: :case_4 }),
+  :astray(Work { place: :left, job: :handout, kind: :loose_3, units: 1 }),
+  :recheck(:left, :loose_3, none),
+  :correct(1, :case_3, 1),
+  :work_on_paper(Work {
+    place: :right,
+    job: :deliver,
+    kind: :loose_3,
+    units: 1,
+    second_kind: :case_4,
+  }),
+  :enter_paper,
+  :recheck(:right, :case_4, none),
+  :count_both,
+  :close,
+  :void(1),
+  :void(3),
 ]

@@ -1,5 +1,5 @@
 // Plays the model of the building against the books.
-import ./building { Happening, below_zero, busy_day, cues_for, squeezed }
+import ./building { Happening, Work, below_zero, busy_day, cues_for, squeezed }
 import ./report
 import ./views
 
@@ -31,3 +31,23 @@ test "the stock and the report match the shelves, but for what no accepted count
 }
 
 test "even on a busy day" { play(busy_day) }
+
+test "wherever a move, its entry and its correction fall among a count and its rechecks" {
+  set_time_limit(120s)
+  var day: List<Happening> = [
+    :count(:left, 2, false),
+    :count(:left, 1, false),
+    :recheck(:left, :case_4, none),
+    :count_both,
+    :recheck(:left, :loose_3, none),
+    :close,
+  ]
+  done = each(0..=day.size)
+  entered = each(done..=day.size)
+  day.insert(each(entered..=day.size), each(Happening.void(1), Happening.correct(1, :case_4, 1)))
+  day.insert(entered, :enter_paper)
+  move = Work { place: :left, job: :move, kind: :case_4, units: 2, second_kind: :loose_3 }
+  day.insert(done, each(Happening.work(move), Happening.work_on_paper(move)))
+  day.insert(each(0, 2), :astray(Work { place: :left, job: :move, kind: :case_4, units: 1 }))
+  play(day)
+}
