@@ -1141,6 +1141,7 @@ table Concurrent | arguments: Str {
   correct        | "correct 2 3:45"
   recount        | "start A --again"
   finish         | "finish A 8 3:7"
+  recheck        | "recheck B 5 4:2x120"
   close          | "close --partial"
   stock          | "stock"
 }
@@ -1168,6 +1169,22 @@ test "and so does its void or its correction" with scenarios {
     _ = ok("move A B 4:1x120")
     command = each("void 3", "correct 3 3:5")
     check_all_or_nothing(command, reads: ["stock"], ignored_files: raw_files)
+  })
+}
+
+test "a recheck sees a movement that's entered at the same time just if that's first"
+    with scenarios {
+  with_counts(() => {
+    other = each("handout A 3:10", "recheck A 4 3:41 4:1", "close")
+    check_concurrent("recheck A 4 3:40", other, reads: ["stock", "status", "report"])
+  })
+}
+
+test "whatever fails, a recheck replaces all of its sizes or none" with scenarios {
+  set_time_limit(120s)
+  with_counts(() => {
+    command = "recheck A 4 3:50 4:3x120"
+    check_all_or_nothing(command, reads: ["stock", "status"], ignored_files: raw_files)
   })
 }
 
