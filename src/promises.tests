@@ -1,5 +1,5 @@
 // Plays the model of the building against the books.
-import ./building { Happening, Work, below_zero, busy_day, cues_for, squeezed }
+import ./building { Happening, Place, Work, below_zero, busy_day, cues_for, squeezed }
 import ./report
 import ./views
 
@@ -44,10 +44,14 @@ test "wherever a move, its entry and its correction fall among a count and its r
   ]
   done = each(0..=day.size)
   entered = each(done..=day.size)
-  day.insert(each(entered..=day.size), each(Happening.void(1), Happening.correct(1, :case_4, 1)))
+  amendment = each(Happening.void(1), Happening.correct(1, :case_4, 3))
+  day.insert(each(entered..=day.size), amendment)
   day.insert(entered, :enter_paper)
   move = Work { place: :left, job: :move, kind: :case_4, units: 2, second_kind: :loose_3 }
   day.insert(done, each(Happening.work(move), Happening.work_on_paper(move)))
-  day.insert(each(0, 2), :astray(Work { place: :left, job: :move, kind: :case_4, units: 1 }))
-  play(day)
+
+  // The move carries these back, or else it takes more cases the same way.
+  from = each(Place.all)
+  day.insert(each(0, 2), :astray(Work { place: from, job: :move, kind: :case_4, units: 1 }))
+  play([:work(Work { place: :right, job: :deliver, kind: :case_4, units: 1 })] + day)
 }
