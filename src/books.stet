@@ -62,9 +62,10 @@ pub fn Books.apply(edit self, entry: Int, event: Event) {
 
   // Nor does amending an opening, or a move that closes have put right at both ends or at neither.
   claim if event is :voided(original) | :corrected(original, _)
-      and amended(old self, event) is some(wrong)
-      and is_balanced(old self, original, wrong) {
-    every size: Name { @total(size) == (old self).total(size) }
+      and amended(old self, event) is some(wrong) {
+    every size: Name {
+      if is_balanced(old self, original, wrong, size) { @total(size) == (old self).total(size) }
+    }
   }
 
   // What a close reports for a size is just what it does to the stock of that size.
@@ -189,8 +190,10 @@ fn Books.movement(self, entry: Int) -> Movement {
 fn Books.amend(edit self, amendment: Amendment) {
   claim identical(self, Books { ..old self, shelves: @shelves, amendments: @amendments })
   claim @shelves.keys() == (old @shelves).keys()
-  claim if is_balanced(old self, amendment.entry, amendment.was) {
-    every size: Name { @total(size) == (old self).total(size) }
+  claim every size: Name {
+    if is_balanced(old self, amendment.entry, amendment.was, size) {
+      @total(size) == (old self).total(size)
+    }
   }
 
   claim every name, was in old @shelves {

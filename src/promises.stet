@@ -6,7 +6,7 @@ import ./goods { Item, Lot, diapers_of }
 import ./movement { Movement }
 import ./names { Name }
 import ./outcome { Finding, Outcome }
-import ./shelf { Change, Count, Shelf, UsedCount }
+import ./shelf { Change, Count, Rechecks, Shelf, UsedCount }
 import ./tally { Tally }
 
 pub spec fn keeps_promises(before: Books, after: Books, entry: Int, event: Event) -> Bool {
@@ -174,7 +174,12 @@ pub spec fn is_new(shelf: Shelf) -> Bool {
 }
 
 pub spec fn Step.is_allowed(self) -> Bool {
-  @keeps_figures() and @distrusts_crashes() and @makes_progress() and @keeps_accounts()
+  @keeps_figures()
+    and @distrusts_crashes()
+    and @makes_progress()
+    and @keeps_rechecks()
+    and @keeps_accounts()
+    and @trusts_rechecks()
 }
 
 // A void or a correction has rules of its own, on the shelves of its movement.
@@ -204,7 +209,7 @@ pub spec data Step {
   amended: Movement? = none,  // What a void or a correction is about, as it stood until then.
 }
 
-spec fn amount(lots: [Lot], item: Item) -> Int {
+pub spec fn amount(lots: [Lot], item: Item) -> Int {
   lots.sum(lot => if lot.item == item { lot.units * lot.item.pack } else { 0 })
 }
 
@@ -222,9 +227,24 @@ pub spec fn effect(movement: Movement, name: Name, item: Item) -> Int {
   }
 }
 
-// What the overlaps that came before the count did to an item.
-pub spec fn seen(overlaps: [Change], before: [Int], item: Item) -> Int {
-  overlaps.sum(change => if before.has(change.entry) { change.amount.get(item) } else { 0 })
+pub spec fn names_size(lots: [Lot], size: Name) -> Bool {
+  any lot in lots { lot.item.size == size }
+}
+
+spec fn is_rechecked_since(rechecks: Rechecks, entry: Int, size: Name) -> Bool {
+  rechecks.latest.get(size) is some(recheck) and entry < recheck
+}
+
+// What the overlaps that came before the count did to an item, but for those that a recheck of it
+// has taken in already.
+pub spec fn seen(overlaps: [Change], rechecks: Rechecks, before: [Int], item: Item) -> Int {
+  overlaps.sum(change => {
+    if before.has(change.entry) and not is_rechecked_since(rechecks, change.entry, item.size) {
+      change.amount.get(item)
+    } else {
+      0
+    }
+  })
 }
 
 pub spec fn touches(movement: Movement, name: Name) -> Bool {
@@ -265,8 +285,9 @@ spec fn Step.adjusts_once(self) -> Bool {
   }
 }
 
-// A count expects what the books had at its start. After that, the only movements that change what
-// it expects are those confirmed to have come before it, so the close keeps all the others.
+// A count expects what the books had at its start, or for a size, at its latest recheck. After
+// that, the only movements that change what it expects are those confirmed to have come before it,
+// so the close keeps all the others.
 spec fn Step.stays_anchored(self) -> Bool {
   count = @now.count else return @was.count is none or @event is :closed(_)
   if @ends_count() {
@@ -280,17 +301,37 @@ spec fn Step.stays_anchored(self) -> Bool {
     and if @event is :confirmed(name, _, before, _) and name == @name {
       every item: Item {
         count.expected.get(item)
-          == earlier.expected.get(item) + seen(earlier.overlaps, before, item)
+          == earlier.expected.get(item) + seen(earlier.overlaps, earlier.rechecks, before, item)
+      }
+    } else if @event is :rechecked(name, _, lots) and name == @name {
+      every item: Item {
+        count.expected.get(item)
+          == if names_size(lots, item.size) {
+            @was.stock.get(item)
+          } else {
+            earlier.expected.get(item)
+          }
       }
     } else {
       identical(count.expected, earlier.expected)
     }
 }
 
-// A count's figures are those that were given with its number, and they never change.
+// A count's figures are those that were given with its number. Only a recheck changes them, and
+// only for the sizes that it names.
 spec fn Step.keeps_figures(self) -> Bool {
   if @ends_count() { return true }
   (some(earlier), some(count)) = (@was.count, @now.count) else return true
+  if @event is :rechecked(name, number, lots) and name == @name {
+    return number == count.number
+      and earlier.stage is :finished(first)
+      and count.stage is :finished(found)
+      and every item: Item {
+        found.get(item)
+          == if names_size(lots, item.size) { amount(lots, item) } else { first.get(item) }
+      }
+  }
+
   if earlier.stage is :finished(_) { return identical(count.stage, earlier.stage) }
   :finished(found) = count.stage else return true
   @event is :finished(name, number, lots)
@@ -342,6 +383,51 @@ spec fn Step.keeps_answers(self) -> Bool {
   }
 }
 
+// A count knows just when each of its sizes was last rechecked.
+spec fn Step.keeps_rechecks(self) -> Bool {
+  count = @now.count else return true
+  if @ends_count() { return count.rechecks.latest.is_empty() }
+  earlier = @was.count else return true
+  if @event is :rechecked(name, _, lots) and name == @name {
+    every size: Name {
+      count.rechecks.latest.get(size)
+        == if names_size(lots, size) { @entry } else { earlier.rechecks.latest.get(size) }
+    }
+  } else {
+    identical(count.rechecks, earlier.rechecks)
+  }
+}
+
+// What a close would leave of an item, if it used the shelf's count.
+spec fn would_leave(shelf: Shelf, item: Item) -> Int {
+  if shelf.count is some(count) and count.stage is :finished(found) {
+    shelf.stock.get(item) + found.get(item) - count.expected.get(item)
+  } else {
+    shelf.stock.get(item)
+  }
+}
+
+// Someone has just seen those diapers on the shelf, so the close has to leave just as many. No
+// earlier movement may be taken off them or added again, whatever is said of it afterward.
+spec fn Step.trusts_rechecks(self) -> Bool {
+  count = @was.count else return true
+  if count.stage is not :finished(_) { return true }
+  every item: Item {
+    (was, now) = (would_leave(@was, item), would_leave(@now, item))
+    match @event {
+      :rechecked(name, _, lots) if name == @name and names_size(lots, item.size) =>
+        now == amount(lots, item)
+      :rechecked(_, _, _) => now == was
+      :confirmed(_, _, _, _) => now == was or any change in count.overlaps {
+        not is_rechecked_since(count.rechecks, change.entry, item.size)
+      }
+      :voided(original) | :corrected(original, _) =>
+        now == was or not is_rechecked_since(count.rechecks, original, item.size)
+      else => true
+    }
+  }
+}
+
 // A close keeps what each count that it uses had seen, and nothing of any other.
 spec fn Step.keeps_used_counts(self) -> Bool {
   if @event is :closed(_) and is_accepted(@was) and @was.count is some(count) {
@@ -350,6 +436,7 @@ spec fn Step.keeps_used_counts(self) -> Bool {
       and last.close == @entry
       and last.number == count.number
       and identical(last.came_before, count.came_before)
+      and identical(last.rechecks, count.rechecks)
       and every item: Item { last.correction.get(item) == 0 }
   } else {
     identical(@now.used_counts, @was.used_counts)
@@ -368,13 +455,16 @@ spec fn Step.distrusts_crashes(self) -> Bool {
 }
 
 // A start begins a count that nothing overlaps, and a finish finishes it. Nothing else but a crash
-// changes its stage. So a count that nothing disturbs is accepted.
+// changes its stage, though a recheck changes its figures. So a count that nothing disturbs is
+// accepted.
 spec fn Step.makes_progress(self) -> Bool {
   count = @now.count else return not (@event is :started(name, _, _) and name == @name)
   match @event {
     :started(name, _, at_terminal) if name == @name =>
       count.overlaps.size == 0 and count.at_terminal == at_terminal
     :finished(name, _, _) if name == @name => count.stage is :finished(_)
+    :rechecked(name, _, _) if name == @name =>
+      count.stage is :finished(_) and @was.count?.at_terminal == count.at_terminal
     else => @was.count is some(earlier)
       and count.at_terminal == earlier.at_terminal
       and (@is_crash() or identical(count.stage, earlier.stage))
@@ -394,31 +484,46 @@ pub spec data Revision {
 }
 
 pub spec fn Revision.allows(self, was: Shelf, now: Shelf) -> Bool {
-  if is_put_right(was, @original) { return @corrects_first_close(was, now) }
-  @corrects_stock(was, now) and match (was.count, now.count) {
-    (some(earlier), some(count)) => @corrects_count(earlier, count)
+  if not @corrects_first_close(was, now) or not @corrects_stock(was, now) { return false }
+  if any used in was.used_counts { has_seen_all(used, @original) } {
+    return identical(now.count, was.count)
+  }
+
+  match (was.count, now.count) {
+    (some(earlier), some(count)) =>
+      @corrects_count(earlier, count, item => now.stock.get(item) - was.stock.get(item))
     (none, none) => true
     else => false
   }
 }
 
-spec fn has_seen(used: UsedCount, entry: Int) -> Bool {
+spec fn has_seen_all(used: UsedCount, entry: Int) -> Bool {
   entry < used.number or used.came_before.has(entry)
 }
 
-// Whether a close has used a count of this shelf that saw the movement in this entry.
-pub spec fn is_put_right(shelf: Shelf, entry: Int) -> Bool {
-  any used in shelf.used_counts { has_seen(used, entry) }
+pub spec fn has_seen(used: UsedCount, entry: Int, size: Name) -> Bool {
+  has_seen_all(used, entry) or is_rechecked_since(used.rechecks, entry, size)
 }
 
-// Whether it's an opening, or a move whose two ends are judged alike.
-pub spec fn is_balanced(books: Books, entry: Int, movement: Movement) -> Bool {
+pub spec fn is_first_to_see(counts: [UsedCount], at: Int, entry: Int, size: Name) -> Bool {
+  counts.get(at) is some(used)
+    and has_seen(used, entry, size)
+    and every older in 0..at { not has_seen(counts[older], entry, size) }
+}
+
+// Whether a close has used a count of this shelf that saw this size of the movement in this entry.
+pub spec fn is_put_right(shelf: Shelf, entry: Int, size: Name) -> Bool {
+  any used in shelf.used_counts { has_seen(used, entry, size) }
+}
+
+// Whether it's an opening, or a move whose two ends are judged alike for this size.
+pub spec fn is_balanced(books: Books, entry: Int, movement: Movement, size: Name) -> Bool {
   match movement.action {
     :deliver | :handout => false
     :open => true
     :move(to) => books.shelves.get(movement.shelf) is some(source)
       and books.shelves.get(to) is some(destination)
-      and is_put_right(source, entry) == is_put_right(destination, entry)
+      and is_put_right(source, entry, size) == is_put_right(destination, entry, size)
   }
 }
 
@@ -430,47 +535,53 @@ spec fn Revision.difference(self, item: Item) -> Int {
   @new_effect(item) - effect(@wrong, @name, item)
 }
 
-// The stock and the open count stay as they are. The difference only goes to what the first count
-// that saw the movement should have expected.
+// Each size's difference goes to what the first count that saw it should have expected, and to no
+// other that a close has used.
 spec fn Revision.corrects_first_close(self, was: Shelf, now: Shelf) -> Bool {
-  identical(now.stock, was.stock)
-    and identical(now.count, was.count)
-    and now.used_counts.size == was.used_counts.size
-    and every at in 0..was.used_counts.size {
-      (earlier, used) = (was.used_counts[at], now.used_counts[at])
-      if has_seen(earlier, @original)
-          and every older in 0..at { not has_seen(was.used_counts[older], @original) } {
-        identical(used, UsedCount { ..earlier, correction: used.correction }) and every item: Item {
-          used.correction.get(item) == earlier.correction.get(item) + @difference(item)
-        }
-      } else {
-        identical(used, earlier)
-      }
+  now.used_counts.size == was.used_counts.size and every at in 0..was.used_counts.size {
+    (earlier, used) = (was.used_counts[at], now.used_counts[at])
+    identical(used, UsedCount { ..earlier, correction: used.correction }) and every item: Item {
+      is_first = is_first_to_see(was.used_counts, at, @original, item.size)
+      used.correction.get(item)
+        == earlier.correction.get(item) + if is_first { @difference(item) } else { 0 }
     }
-}
-
-spec fn Revision.corrects_stock(self, was: Shelf, now: Shelf) -> Bool {
-  identical(now.used_counts, was.used_counts) and every item: Item {
-    now.stock.get(item) == was.stock.get(item) + @difference(item)
   }
 }
 
-// The open count expects the difference if it began after the movement. If it overlapped the
+// It goes to the stock just if no such count saw it.
+spec fn Revision.corrects_stock(self, was: Shelf, now: Shelf) -> Bool {
+  every item: Item {
+    now.stock.get(item)
+      == was.stock.get(item)
+        + if is_put_right(was, @original, item.size) { 0 } else { @difference(item) }
+  }
+}
+
+// The open count expects the stock's gain if it began after the movement, or that size has been
+// rechecked since. If it overlapped the
 // movement, any answer is withdrawn, and it overlaps just the corrected one. Its other overlaps and
 // answers stand.
-pub spec fn Revision.corrects_count(self, earlier: Count, count: Count) -> Bool {
+pub spec fn Revision.corrects_count(
+  self,
+  earlier: Count,
+  count: Count,
+  gain: fn(Item) -> Int,
+) -> Bool {
   overlapped = earlier.came_before.has(@original)
     or earlier.came_after.has(@original)
     or any change in earlier.overlaps { change.entry == @original }
   count.number == earlier.number
     and count.at_terminal == earlier.at_terminal
     and identical(count.stage, earlier.stage)
+    and identical(count.rechecks, earlier.rechecks)
     and (every item: Item {
       count.expected.get(item) - earlier.expected.get(item)
-        == if earlier.came_before.has(@original) {
+        == if is_rechecked_since(earlier.rechecks, @original, item.size) {
+          gain(item)
+        } else if earlier.came_before.has(@original) {
           -effect(@wrong, @name, item)
         } else if @original < earlier.number and not overlapped {
-          @difference(item)
+          gain(item)
         } else {
           0
         }

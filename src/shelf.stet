@@ -7,7 +7,10 @@ import ./crash { Crash }
 import ./goods { Item, Lot }
 import ./movement { Movement }
 import ./names { Name }
-import ./promises { apart_from, seen, settles, surplus, touches }
+import ./promises {
+  amount, names_size, apart_from, has_seen, is_put_right, is_first_to_see, seen, settles, surplus,
+  touches,
+}
 import ./refusal { Refusal }
 import ./tally { Tally }
 
@@ -89,7 +92,9 @@ fn Count.note_unseen(edit self, other_shelf: Name?, amount: Tally) {
 
 // The difference is the one that the amendment makes to the stock.
 fn Count.amend(edit self, shelf: Name, amendment: Amendment, difference: Tally) {
-  claim if touches(amendment.was, shelf) { amendment.on(shelf).corrects_count(old self, self) }
+  claim if touches(amendment.was, shelf) {
+    amendment.on(shelf).corrects_count(old self, self, item => difference.get(item))
+  }
 
   was = Change(amendment.entry, amendment.was, shelf)
   @expected.add_all(difference.only(size => @rechecks.saw(was.entry, size)))
@@ -168,22 +173,73 @@ pub fn Shelf.record(edit self, change: Change) {
 // The name is this shelf's own.
 pub fn Shelf.amend(edit self, name: Name, amendment: Amendment) {
   claim if touches(amendment.was, name) { amendment.on(name).allows(old self, self) }
+  claim every size: Name {
+    @stock.total(size)
+      == (old @stock).total(size)
+        + if is_put_right(old self, amendment.entry, size) {
+          0
+        } else {
+          amendment.difference(name).total(size)
+        }
+  }
 
-  var difference = amendment.difference(name)
-  for edit used in @used_counts {
-    if used.saw_all(amendment.entry) {
-      used.correction.add_all(difference)
-      return
+  difference = correct_closes(edit @used_counts, amendment.entry, amendment.difference(name))
+  if @used_counts.any(used => used.saw_all(amendment.entry)) { return }
+  @stock.add_all(difference)
+  if edit @count is some(count) { count.amend(name, amendment, difference) }
+}
+
+// Gives each size of a change in this entry to the first count that saw it. Returns what none saw.
+fn correct_closes(edit counts: List<UsedCount>, entry: Int, change: Tally) -> Tally {
+  claim counts.size == (old counts).size
+  claim every at in 0..counts.size { takes_its_part(old counts, at, counts[at], entry, change) }
+  claim is_unseen_part(result, old counts, entry, change)
+
+  var rest = copy change
+  for at in 0..counts.size {
+    invariant counts.size == (old counts).size
+    invariant every done in 0..at {
+      takes_its_part(old counts, done, counts[done], entry, change)
     }
 
-    if used.rechecks.latest.any((_, recheck) => amendment.entry < recheck) {
-      used.correction.add_all(difference.only(size => used.rechecks.saw(amendment.entry, size)))
-      difference = used.rechecks.missed(amendment.entry, difference)
+    invariant every left in at..counts.size { identical(counts[left], (old counts)[left]) }
+    invariant is_unseen_part(rest, (old counts)[..at], entry, change)
+
+    edit used = counts[at]
+    if used.saw_all(entry) or used.rechecks.latest.any((_, recheck) => entry < recheck) {
+      used.correction.add_all(rest.only(size => used.saw(entry, size)))
+      rest = rest.only(size => not used.saw(entry, size))
     }
   }
 
-  @stock.add_all(difference)
-  if edit @count is some(count) { count.amend(name, amendment, difference) }
+  rest
+}
+
+spec fn takes_its_part(
+  counts: [UsedCount],
+  at: Int,
+  now: UsedCount,
+  entry: Int,
+  change: Tally,
+) -> Bool {
+  counts.get(at) is some(was)
+    and identical(now, UsedCount { ..was, correction: now.correction })
+    and every item: Item {
+      now.correction.get(item)
+        == was.correction.get(item)
+          + if is_first_to_see(counts, at, entry, item.size) { change.get(item) } else { 0 }
+    }
+}
+
+spec fn is_unseen_part(part: Tally, counts: [UsedCount], entry: Int, change: Tally) -> Bool {
+  (every item: Item {
+    part.get(item)
+      == if any used in counts { has_seen(used, entry, item.size) } { 0 } else { change.get(item) }
+  })
+    and every size: Name {
+      part.total(size)
+        == if any used in counts { has_seen(used, entry, size) } { 0 } else { change.total(size) }
+    }
 }
 
 // It takes `again` to throw away a count that's accepted, or that someone may still be making.
@@ -213,6 +269,34 @@ pub fn Shelf.finish(edit self, number: Int, found: Tally) {
 // count now expects what the books have of them. Otherwise the close would repeat whatever has
 // moved since the start.
 pub fn Shelf.recheck(edit self, entry: Int, number: Int, lots: [Lot]) {
+  claim succeeds == (old @count is some(was) and was.number == number and was.stage is :finished(_))
+  claim if fails { identical(self, old self) }
+  claim identical(self, Shelf { ..old self, count: @count })
+  claim if succeeds {
+    old @count is some(was)
+      and @count is some(now)
+      and identical(now, Count {
+        ..was,
+        stage: now.stage,
+        expected: now.expected,
+        moved_in: now.moved_in,
+        rechecks: now.rechecks,
+      })
+      and was.stage is :finished(first)
+      and now.stage is :finished(found)
+      and (every item: Item {
+        if names_size(lots, item.size) {
+          found.get(item) == amount(lots, item) and now.expected.get(item) == @stock.get(item)
+        } else {
+          found.get(item) == first.get(item) and now.expected.get(item) == was.expected.get(item)
+        }
+      })
+      and every size: Name {
+        now.rechecks.latest.get(size)
+          == if names_size(lots, size) { entry } else { was.rechecks.latest.get(size) }
+      }
+  }
+
   edit count = @count else fail Refusal.no_such_count(number)
   if count.number != number { fail Refusal.no_such_count(number) }
   :finished(found) = edit count.stage else fail Refusal.never_finished(number)
@@ -236,6 +320,7 @@ pub fn Shelf.confirm(edit self, number: Int, before: [Int], after: [Int]) {
       and now.number == number
       and now.at_terminal == was.at_terminal
       and identical(now.stage, was.stage)
+      and identical(now.rechecks, was.rechecks)
       and now.overlaps.size == 0
       and (every entry: Int {
         now.came_before.has(entry) == (was.came_before.has(entry) or before.has(entry))
@@ -243,7 +328,8 @@ pub fn Shelf.confirm(edit self, number: Int, before: [Int], after: [Int]) {
       })
       and (every change in was.overlaps { before.has(change.entry) != after.has(change.entry) })
       and every item: Item {
-        now.expected.get(item) == was.expected.get(item) + seen(was.overlaps, before, item)
+        now.expected.get(item)
+          == was.expected.get(item) + seen(was.overlaps, was.rechecks, before, item)
       }
   }
 
@@ -261,7 +347,22 @@ pub fn Shelf.confirm(edit self, number: Int, before: [Int], after: [Int]) {
 
   count.came_before.extend(before)
   count.came_after.extend(after)
-  for change in replace(edit count.overlaps, []) {
+  spec was = count
+  overlaps = replace(edit count.overlaps, [])
+  for at, change in overlaps {
+    invariant identical(count, Count {
+      ..was,
+      overlaps: count.overlaps,
+      expected: count.expected,
+      moved_in: count.moved_in,
+    })
+
+    invariant count.overlaps.size == 0
+    invariant every item: Item {
+      count.expected.get(item)
+        == was.expected.get(item) + seen(overlaps[..at], was.rechecks, before, item)
+    }
+
     in_doubt = count.rechecks.missed(change.entry, change.amount)
     if before.has(change.entry) {
       count.expected.add_all(in_doubt)

@@ -96,6 +96,14 @@ pub fn Tally.minus(self, other: Tally) -> Tally {
 
 // Keeps the sizes that pass the test, in every pack and loose.
 pub fn Tally.only(self, is_kept: fn(Name) -> Bool) -> Tally {
+  claim every item: Item {
+    result.get(item) == if is_kept(item.size) { @get(item) } else { 0 }
+  }
+
+  claim every size: Name {
+    result.total(size) == if is_kept(size) { @total(size) } else { 0 }
+  }
+
   var kept = Tally.new()
   for item, diapers in @diapers {
     if is_kept(item.size) { kept.add(item, diapers) }
@@ -106,6 +114,10 @@ pub fn Tally.only(self, is_kept: fn(Name) -> Bool) -> Tally {
 
 // Takes the other's figures for these sizes, in place of all that it had of them.
 pub fn Tally.replace_sizes(edit self, sizes: [Name], other: Tally) {
+  claim every item: Item {
+    @get(item) == if sizes.has(item.size) { other.get(item) } else { (old self).get(item) }
+  }
+
   self = @only(size => not sizes.has(size))
   @add_all(other.only(size => sizes.has(size)))
 }
