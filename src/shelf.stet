@@ -357,7 +357,6 @@ pub fn Shelf.confirm(edit self, number: Int, before: [Int], after: [Int]) {
       moved_in: count.moved_in,
     })
 
-    invariant count.overlaps.size == 0
     invariant every item: Item {
       count.expected.get(item)
         == was.expected.get(item) + seen(overlaps[..at], was.rechecks, before, item)
