@@ -68,3 +68,68 @@ README.md or NOTES.md names each of these gaps. I tried them, and each can hurt.
 NOTES.md says that a void warns of stock below zero "even where an accepted count makes up for that". A
 void that left 3:-10 in the books, on a shelf whose count would leave 3:40, gave no warning. That's what
 the ticket asked for, so it's only the sentence that misleads.
+
+## 2027-01-09, at e429c18 (a second look at the same code)
+
+### What I tried
+I looked where the review above didn't. Its bug and its questions are still open.
+- 7,130 runs of the released program, each with a system call made to fail (EIO, EACCES, EINTR, or ENOSPC
+  from then on) or to kill it, across `add-shelf`, `move`, `count`, `close`, `stock` and `log`, also on a
+  torn journal. No entry was left half done, none that was reported was lost, and the next command always
+  worked. A file size limit that stopped a write part-way was handled too.
+- `count` at a terminal with Ctrl-C, Ctrl-D, Ctrl-S, a suspension, a hang-up and pasted lines, and with
+  the journal saved afresh, the folder replaced, or the count taken over meanwhile.
+- 35 odd folder paths, by `--dir` and by `$STOCKTAKE_DIR`, and options with missing values.
+- 3,650 closes with rechecks and corrections, and one count with 20,000 overlaps. No command took over
+  0.6 s. Piping 20,000 lines into `count` took 9 s.
+- Reports and README.md's advice, compared with where the diapers would really be.
+
+I didn't try real power cuts, a really full disk, or several accounts either. I found one small bug.
+
+### Bug: the report says that a case was found on a shelf where the count found nothing
+```sh
+stocktake add-shelf A B C; stocktake deliver A 4:3x120
+stocktake handout B 4:1x120    # Its delivery was never entered, so B's books go below zero.
+stocktake begin
+stocktake start A; stocktake finish A 5 4:2x120
+stocktake start B; stocktake finish B 7 --empty
+stocktake start C; stocktake finish C 9 4:1x120    # Here is A's third case.
+stocktake close
+```
+
+**The right answer** is that the case which is missing from A was found on C. SPEC.md asks for likely
+misplaced cases to be pointed out, and C's is the only one that anyone found. B was counted as empty, so
+there's nothing on it to carry back. NOTES.md allows books below zero.
+
+**What it did,** every time, and in `report` too:
+
+```text
+Likely misplaced (if you carry them back, record a move):
+Cases    Missing from  Found on
+4:1x120  A             B
+```
+
+So someone is sent to an empty shelf, and the case on C isn't pointed out. It prints the same row when
+there's no shelf C. Stock, adjustments and shortages are right.
+
+### For the owner to decide
+These follow the tickets or the notes, but I tried them, and each can hurt.
+
+8. **After a close, README.md's way to mend a wrong shelf spoils books that were right.** A and B have 3:50
+   each. A handout of 3:10 from B is entered for A, and a close counts both and reports `even`. Then `void`
+   and `handout B 3:10 --late` leave 3:30 on B, where there are 40, with a warning that comes once it's
+   recorded. The close's report now ends with `10 short`, even after B's next count, which says `10 over`.
+   Nothing was lost. Mending a move's destination does the same to its source. Should README.md say to
+   leave such a movement alone, or should a correction be able to change the shelf?
+9. **A journal with other entries under the same numbers passes `last-entry`.** I restored a backup that
+   ended at #2, removed `last-entry` as told, and recorded a handout as #3. Then I restored a newer backup,
+   which ended at #4. The handout was gone, with no warning. Rule 11 in NOTES.md says that this can't
+   happen, but a number alone can't show it. Should the file hold more, or the rule promise less?
+10. **Counting another shelf can undo "carried back".** The report pairs C with B, and we carry the case
+    to C and record the move. Then A is counted, and lacks a case too. The close drops that row, and sends
+    us to B for A's case, though B is empty by then. A case that's been handed out from where it was found
+    stays listed too. Should the report leave out cases that the shelf no longer has?
+11. **`count` can be accepted without lines that it was given.** From a pipe, whatever follows `done` or
+    `empty` is ignored without a word: `3:50`, `done`, `4:20`, `done` makes size 4 come out 20 short. At a
+    terminal, pasting `4:3x120`, `3:5O`, `done` says that a line wasn't taken, but finishes at once, with
+    size 3 at nothing. Should `done` be refused straight after a line that wasn't taken?
