@@ -2,7 +2,7 @@
 import tasks
 import server/scenarios {
   main_host, HostProcess, becomes_true, start_command, CommandResult, check_all_or_nothing,
-  check_concurrent, read_file, remove_file, run_command, write_file,
+  check_concurrent, read_file, remove_file, run_command, wait, write_file,
 }
 import ./building { Cue, Few, Happening, below_zero, busy_day, cues_for, squeezed }
 
@@ -1154,6 +1154,57 @@ test "two commands at once act as if one ran after the other" (
   with_counts(() => {
     _ = ok("start A --again")
     check_concurrent(first.arguments, second.arguments, reads: ["stock", "status"])
+  })
+}
+
+// Holds the journal as a slow command would, if it only reads or if it records.
+fn while_journal_is_held(is_shared: Bool, scene: fn()) {
+  main_host().run_function(() => {
+    _lock = io.lock("books/", shared: is_shared)
+    scene()
+  })
+}
+
+// Enters the commands one by one, and returns how each ended once the journal was free.
+fn enter_while_held(commands: [Str]) -> List<CommandResult> {
+  gap = each(20ms, 300ms, 1s, 4s)
+  var waiting = List<HostProcess>()
+  while_journal_is_held(each(true, false), () => {
+    for command in commands {
+      waiting.push(start_command(command, piped_input: "3:40 4:3x120\ndone\n"))
+      wait(gap)
+    }
+  })
+
+  waiting.map(process => ending(process))
+}
+
+fn ending(process: HostProcess) -> CommandResult {
+  exit_code = process.wait_for_exit(5s) else panic("a command is still waiting")
+  CommandResult { exit_code, stdout: process.stdout(), stderr: process.stderr() }
+}
+
+test "a finish doesn't overtake a handout that's waiting for the journal" with scenarios {
+  with_stocktake(() => {
+    _ = ok("start A")
+    results = enter_while_held(["handout A 3:10", "finish A 4 3:40 4:3x120"])
+    expect results[1].stdout.contains("A: needs a recount")
+    run_all(["confirm A 4 --before 5", "close --partial"])
+    expect ok("stock").contains("A      3:40 4:3x120\n")
+  })
+}
+
+test "a count from a pipe doesn't overtake one either" with scenarios {
+  with_stocktake(() => {
+    results = enter_while_held(["handout A 3:10", "count A"])
+    expect results[1].stdout.ends_with("A: accepted, and agrees with the books.\n")
+  })
+}
+
+test "a close doesn't overtake a late one" with scenarios {
+  with_counts(() => {
+    expect enter_while_held(["handout A 3:5 --late", "close"])[1]
+      == refused("no count is accepted for A. To close without them, add --partial")
   })
 }
 
