@@ -1208,6 +1208,68 @@ test "a close doesn't overtake a late one" with scenarios {
   })
 }
 
+table Waiter | arguments: Str {
+  handout    | "handout A 3:10"
+  late       | "handout B 4:1x120 --late"
+  move       | "move B A 4:1x120"
+  void       | "void 2"
+  correct    | "correct 2 3:45"
+  recount    | "start A --again"
+  finish     | "finish A 8 3:40"
+  recheck    | "recheck B 5 4:2x120"
+  confirm    | "confirm A 8 --before 9"
+  close      | "close --partial"
+  begin      | "begin"
+}
+
+table Gap | time: Duration {
+  tiny    | 20ms
+  short   | 300ms
+  long    | 3s
+}
+
+// What happens to a command once they're all waiting. A suspended one is continued last of all.
+type Fate = waits | killed | suspended
+
+data Arrival { waiter: Waiter, gap: Gap, fate: Fate }
+type Arrivals = List<Arrival> where it.size <= 6
+
+test "waiting for the journal changes no answer, and a killed command holds nobody up" (
+  arrivals: Arrivals,
+  is_shared: Bool,
+) with scenarios {
+  set_time_limit(120s)
+  with_counts(() => {
+    _ = ok("start A --again")
+    write_file("unhurried/journal", read_file("books/journal") else "")
+    var waiting = List<(Arrival, HostProcess)>()
+    while_journal_is_held(is_shared, () => {
+      for arrival in arrivals {
+        waiting.push((arrival, start_command(arrival.waiter.arguments)))
+        wait(arrival.gap.time)
+      }
+
+      for (arrival, process) in waiting {
+        if arrival.fate == :killed { process.signal(:kill) }
+        if arrival.fate == :suspended { process.signal(:stop) }
+      }
+    })
+
+    wait(1s)
+    for (arrival, process) in waiting {
+      if arrival.fate == :suspended { process.signal(:cont) }
+    }
+
+    for (arrival, process) in waiting {
+      if arrival.fate == :killed { continue }
+      (result, right) = (ending(process), run_command("--dir unhurried {arrival.waiter.arguments}"))
+      expect result.stdout == right.stdout and result.exit_code == right.exit_code
+    }
+
+    for command in ["stock", "status"] { expect ok(command) == ok("--dir unhurried {command}") }
+  })
+}
+
 test "whatever fails, a move changes both shelves or neither" with scenarios {
   with_bank(() => {
     check_all_or_nothing("move A B 4:1x120", reads: ["stock"], ignored_files: raw_files)
