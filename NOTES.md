@@ -24,12 +24,14 @@ None.
 15. Repeating the void or correction just made changes nothing.
 16. A recheck never changes what the count found of a size that it doesn't name.
 17. A recheck changes no stock until the close, and no closed report.
+18. Waiting for the journal never gets a movement taken off twice, or undone.
 
 ## Other rules
 - A movement happened when it was entered, unless it's marked `--late`. So a handout that the counter
   saw, but that's entered after the finish without that mark, is taken off twice.
 - A count was made between its start and its finish, which for `count` from a pipe is an instant. Such
   a count needs no confirming.
+- A command that has waited 10 seconds for an earlier one says so, once, and goes on waiting.
 - A slip that turns up after the close is recorded. If any closed stocktake has counted that shelf, a
   warning names the last one. A movement from before that count is then in the books twice, and only a
   new count mends that.

@@ -1201,10 +1201,55 @@ test "a count from a pipe doesn't overtake one either" with scenarios {
   })
 }
 
-test "a close doesn't overtake a late one" with scenarios {
+test "and isn't accepted if one overtakes its finish" with scenarios {
+  with_stocktake(() => {
+    expect enter_while_held(["count A", "handout A 3:10"])[0].stdout.contains("A: needs a recount")
+  })
+}
+
+test "a close doesn't overtake a late handout" with scenarios {
   with_counts(() => {
     expect enter_while_held(["handout A 3:5 --late", "close"])[1]
       == refused("no count is accepted for A. To close without them, add --partial")
+  })
+}
+
+test "a count at a terminal takes its turn when done is typed" with scenarios {
+  with_stocktake(() => {
+    counter = count_at_terminal("A")
+    is_done_first = each(true, false)
+    while_journal_is_held(each(true, false), () => {
+      if is_done_first { counter.type_text("3:50 4:3x120\rdone\r") }
+      wait(4s)
+      _ = start_command("handout A 3:10")
+      wait(4s)
+      if not is_done_first { counter.type_text("3:40 4:3x120\rdone\r") }
+      wait(1s)
+    })
+
+    expect ending(counter).stdout
+      .contains(if is_done_first { "A: accepted, and agrees" } else { "A: needs a recount" })
+  })
+}
+
+test "a command says so if a suspended one keeps it waiting, and goes on if that's killed"
+    with scenarios {
+  with_bank(() => {
+    var waiting = List<HostProcess>()
+    while_journal_is_held(true, () => {
+      waiting.push(start_command("handout A 3:1"))
+      wait(1s)
+      waiting[0].signal(:stop)
+    })
+
+    later = start_command("handout A 3:2")
+    wait(12s)
+    expect ok("stock").contains("3:50")
+    waiting[0].signal(:kill)
+    expect ending(later) == CommandResult {
+      stdout: "#3 handed out 3:2 from A\n",
+      stderr: "stocktake: waiting for an earlier command, which may have been suspended\n",
+    }
   })
 }
 

@@ -1,8 +1,10 @@
-// The journal on disk. Any number of commands may run at once: each takes the kernel's lock on the
-// journal's folder, replays it, and holds the lock until its own entry is synced. So the journal's
-// order is the only clock that the books need.
+// The journal on disk. Any number of commands may run at once: each waits for those that were
+// entered before it, takes the kernel's lock on the journal's folder, replays the journal, and
+// holds the lock until its own entry is synced. So the journal's order is the only clock that the
+// books need.
 import file_watch
 import io
+import tasks
 import ./books { Books, Event }
 import ./journal { Damaged, Entry }
 import ./names { Name }
@@ -92,6 +94,40 @@ fn lock_journal(folder: Path, is_shared: Bool) -> io.Lock {
   io.save(journal_path(folder), io.read(journal_path(folder)))
   io.remove(unsynced_path(folder), durable: false)
   lock
+}
+
+// This file stays empty. It's only there to be locked, so it's enough to be able to read it.
+fn open_queue(folder: Path) -> io.File {
+  check_exists(folder)
+  path: Path = "{folder}/queue"
+  if not io.exists(path) { _ = io.open_to_write(path, durable: false) }
+  io.open(path)
+}
+
+// Waits until every command that came earlier has finished or died, since the journal's lock goes
+// to its waiters in any order. Later commands wait in turn until the result is dropped.
+//
+// A command's place is a lock on the byte of the queue whose offset is the time of its arrival, by
+// a clock that's never set back. So there's nothing to wait for before it has one, and nothing to
+// clean up if it's killed.
+fn wait_for_turn(folder: Path) -> io.File {
+  queue = open_queue(folder)
+  place = Clock.monotonic_micros() + 1
+  if Disk.lock(queue.handle, place, 1, :shared) is :failed(reason) { fail queue.error(reason) }
+
+  var warn_at: MonotonicTime? = Clock.monotonic() + 10s
+  loop {
+    match Disk.is_locked(queue.handle, 0, place) {
+      :unlocked => return queue
+      :locked => if tasks.sleep(2ms) != :woke { fail queue.error(:canceled) }
+      :failed(reason) => fail queue.error(reason)
+    }
+
+    if warn_at is some(time) and Clock.monotonic() > time {
+      Log.line("stocktake: waiting for an earlier command, which may have been suspended")
+      warn_at = none
+    }
+  }
 }
 
 // A terminal that's counting a shelf holds a lock on this folder. Unlike a process id, that can't
@@ -228,6 +264,10 @@ fn record_with<E>(folder: Path, event: Event, prepare: fn() fails E) -> (Int, Bo
     last catch_up(_, _, _) returned noticed and entry.events == noticed.next.events + [event]
   }
 
+  // Nothing asks for the journal out of turn.
+  claim before lock_journal(_, _) { wait_for_turn(_) returned _ }
+
+  _turn = wait_for_turn(folder)
   _lock = lock_journal(folder, is_shared: false)
   var log = io.open_appender(journal_path(folder))
   var present = catch_up(folder, log.file, _ => {})
