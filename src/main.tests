@@ -815,6 +815,29 @@ test "a close puts right the sizes of a movement that a recheck saw, and no othe
   })
 }
 
+// Count 4 of A found 3:5 for 3:50, and #6 has handed out 3:10 since.
+fn with_handout_since_count(scene: fn()) {
+  with_stocktake(() => {
+    run_all(["start A", "finish A 4 3:5 4:3x120", "handout A 3:10"])
+    scene()
+  })
+}
+
+fn moved_since(entry: Int, movement: Str) -> CommandResult {
+  refused(
+    "a size that you name has moved: #{entry} {movement}. "
+      + "Count again, or add --after {entry} if the counting began after it"
+  )
+}
+
+test "a recheck doesn't undo a handout that was made while it was counted" with scenarios {
+  with_handout_since_count(() => {
+    before = read_file("books/journal")
+    expect run_command("recheck A 4 3:50") == moved_since(6, "handed out 3:10 from A")
+    expect read_file("books/journal") == before
+  })
+}
+
 test "a second --slip is refused" with scenarios {
   with_bank(() => {
     result = run_command("handout A 3:5 --slip 1 --slip 2")
@@ -1204,6 +1227,13 @@ test "a count from a pipe doesn't overtake one either" with scenarios {
 test "and isn't accepted if one overtakes its finish" with scenarios {
   with_stocktake(() => {
     expect enter_while_held(["count A", "handout A 3:10"])[0].stdout.contains("A: needs a recount")
+  })
+}
+
+test "a recheck doesn't overtake a handout, but is refused for it" with scenarios {
+  with_counts(() => {
+    expect enter_while_held(["handout A 3:10", "recheck A 4 3:40"])[1]
+      == moved_since(8, "handed out 3:10 from A")
   })
 }
 
