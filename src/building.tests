@@ -348,6 +348,16 @@ fn Building.count(edit self, place: Place, at_terminal: Bool) {
   @shelves[Int(place)] = shelf
 }
 
+// The last entry to move any of these sizes here, since that size was rechecked or the count began.
+fn Building.last_moved(self, place: Place, sizes: [Int]) -> Int? {
+  shelf = @on(place)
+  @records.last_where(record => sizes.any(size => {
+    record.entry > (shelf.rechecks.get(size)?.entry else shelf.number)
+      and record.work is some(work)
+      and work.effect(place).has_size(size)
+  }))?.entry
+}
+
 // A size that isn't there at all can't be rechecked.
 fn Building.recheck(edit self, place: Place, wanted: [Int]) {
   var shelf = @shelves[Int(place)]
@@ -356,6 +366,9 @@ fn Building.recheck(edit self, place: Place, wanted: [Int]) {
   found = shelf.holds.only(size => sizes.has(size))
   event = Event.rechecked(label(place), shelf.number, lots(found.text()))
   if shelf.progress != :finished { return @cues.push(:refuse(event)) }
+
+  // The books can't tell these figures from ones that were taken before that movement.
+  if @last_moved(place, sizes) is not none { @cues.push(:refuse(event)) }
   @tell(event)
   shelf.saw = shelf.saw.only(size => not sizes.has(size)).plus(found)
   shelf.astray_by_then = shelf.astray_by_then

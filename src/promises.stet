@@ -68,6 +68,27 @@ spec fn is_valid_movement(books: Books, movement: Movement) -> Bool {
 
 spec fn count_on(books: Books, name: Name) -> Count? { (try books.shelves.get(name)).count }
 
+// Whether this entry's movement, as it stands now, took or brought any of the lots' sizes on the
+// shelf since its count last looked at that size.
+pub spec fn has_moved(books: Books, name: Name, lots: [Lot], entry: Int) -> Bool {
+  count_on(books, name) is some(count)
+    and books.movements.get(entry) is some(movement)
+    and touches(movement, name)
+    and any lot in movement.lots {
+      names_size(lots, lot.item.size)
+        and entry > (count.rechecks.latest.get(lot.item.size) else count.number)
+    }
+}
+
+// A new recheck has to name the latest such movement, or none if there's none. That's no part of
+// `is_valid`, since those that are in the journal stand.
+pub spec fn is_fresh(books: Books, event: Event, after: Int?) -> Bool {
+  :rechecked(name, _, lots) = event else return true
+  (if after is some(named) { has_moved(books, name, lots, named) }) and every entry: Int {
+    if has_moved(books, name, lots, entry) { after is some(named) and entry <= named }
+  }
+}
+
 spec fn needs_count(shelf: Shelf) -> Bool {
   count = shelf.count else return true
   count.stage is not :counting and not is_accepted(shelf)

@@ -8,6 +8,7 @@ import tasks
 import ./books { Books, Event }
 import ./journal { Damaged, Entry }
 import ./names { Name }
+import ./promises { is_fresh }
 import ./refusal { Refusal }
 
 pub data NoJournal { path: Text }
@@ -262,6 +263,11 @@ fn record_with<E>(folder: Path, event: Event, prepare: fn() fails E) -> (Int, Bo
   // The crashes that were noticed are saved with it, or the next command would trust their counts.
   claim before journal.addition(_, entry) {
     last catch_up(_, _, _) returned noticed and entry.events == noticed.next.events + [event]
+  }
+
+  // No recheck is recorded on figures that a movement may have put out of date.
+  claim if succeeds {
+    last catch_up(_, _, _) returned found and is_fresh(found.books, event, none)
   }
 
   // Nothing asks for the journal out of turn.
