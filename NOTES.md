@@ -25,6 +25,7 @@ None.
 16. A recheck never changes what the count found of a size that it doesn't name.
 17. A recheck changes no stock until the close, and no closed report.
 18. Waiting for the journal never gets a movement taken off twice, or undone.
+19. A new recheck is never taken without confirmation if its sizes have moved since they were counted.
 
 ## Other rules
 - A movement happened when it was entered, unless it's marked `--late`. So a handout that the counter
@@ -46,6 +47,9 @@ None.
   can't be voided or corrected, and gives no advice about `--late` if it exits with 3.
 - A size was counted at the instant of its latest recheck. So the count expects what the books had of it
   then, and has seen every movement entered before then, as far as that size goes.
+- A movement has moved a size if its present goods name it, even if it's an opening, or is put back.
+  It goes by its own entry, not its correction's. `--after` is only checked as a recheck is entered, and
+  isn't saved, so rechecks in the journal stand. A repeated `--after` on one is a bad command line.
 - A recheck settles no overlap. The answer for one that was entered before it only goes for the other
   sizes. The answer for a `--late` one that's entered after it goes for all of that movement's sizes.
 - A movement of more than the books show is recorded, and the books go below zero. There's a warning

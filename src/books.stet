@@ -7,12 +7,12 @@ import ./movement { Movement }
 import ./names { Name }
 import ./outcome { Finding, Outcome }
 import ./promises {
-  Step, adds_only_empty_shelves, amended, is_accepted, is_balanced, is_new, is_valid,
-  keeps_movements, keeps_promises, keeps_records, lists_counts, reports_truly, shows, surplus,
-  touches,
+  Step, adds_only_empty_shelves, amended, is_accepted, is_balanced, is_fresh, is_new, is_news,
+  is_valid, keeps_movements, keeps_promises, keeps_records, lists_counts, names_size, reports_truly,
+  shows, surplus, touches, undoes_no_movement,
 }
 import ./refusal { Refusal }
-import ./shelf { Change, Shelf }
+import ./shelf { Change, Count, Shelf }
 import ./tally { Tally }
 
 pub type Event =
@@ -120,6 +120,49 @@ pub fn Books.apply(edit self, entry: Int, event: Event) {
       @shelves[name].recheck(entry, count, found)
     }
   }
+}
+
+// Refuses a new recheck unless `after` is the latest movement of its sizes since they were counted.
+// Nothing records when its counting began, so its figures may be from before that movement. This
+// isn't a part of `apply`, since the rechecks that are in the journal stand.
+pub fn Books.check_fresh(self, event: Event, after: Int?) {
+  claim if is_valid(self, event) { succeeds == is_fresh(self, event, after) }
+  claim if is_valid(self, event) and succeeds { undoes_no_movement(self, event, after) }
+
+  // If there's no such finished count, `apply` says so.
+  :rechecked(name, number, lots) = event else return
+  count = @shelves.get(name)?.count else return
+  if count.number != number or count.stage is not :finished(_) { return }
+
+  latest = @last_moved(name, count, lots)
+  if after == latest { return }
+  entry = latest else fail Refusal.nothing_moved
+  fail Refusal.moved_since(entry, @movements[entry])
+}
+
+// The last entry to move any of the lots' sizes on this shelf since its count looked at that size.
+fn Books.last_moved(self, name: Name, count: Count, lots: [Lot]) -> Int? {
+  claim if result is some(latest) {
+    @movements.get(latest) is some(movement) and is_news(latest, movement, name, count, lots)
+  }
+
+  claim every entry, movement in @movements {
+    if is_news(entry, movement, name, count, lots) { result is some(latest) and entry <= latest }
+  }
+
+  sizes = Set.of(lots.map(lot => lot.item.size))
+  prove every size: Name { sizes.has(size) == names_size(lots, size) }
+  var latest: Int? = none
+  for entry, movement in @movements {
+    if movement.shelves().has(name)
+        and movement.lots.any(
+          lot => sizes.has(lot.item.size) and count.predates(entry, lot.item.size)
+        ) {
+      latest = max(entry, latest else entry)
+    }
+  }
+
+  latest
 }
 
 fn Books.add_shelves(edit self, names: [Name]) {

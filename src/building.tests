@@ -11,6 +11,7 @@ import ./samples { lots, name }
 
 pub type Cue =
   | record(entry: Int, event: Event)
+  | recheck_after(entry: Int, event: Event, after: Int)  // It's recorded with --after.
   | hear(warnings: List<Text>)  // What that receipt says, as `below_zero` leaves it.
   | refuse(Event)
   | tear(Event)  // Its write is cut short.
@@ -368,8 +369,13 @@ fn Building.recheck(edit self, place: Place, wanted: [Int]) {
   if shelf.progress != :finished { return @cues.push(:refuse(event)) }
 
   // The books can't tell these figures from ones that were taken before that movement.
-  if @last_moved(place, sizes) is not none { @cues.push(:refuse(event)) }
-  @tell(event)
+  if @last_moved(place, sizes) is some(after) {
+    @entries += 1
+    @cues.append([:refuse(event), :recheck_after(@entries, event, after)])
+  } else {
+    @tell(event)
+  }
+
   shelf.saw = shelf.saw.only(size => not sizes.has(size)).plus(found)
   shelf.astray_by_then = shelf.astray_by_then
     .only(size => not sizes.has(size))

@@ -18,11 +18,11 @@ import ./views
 
 // Nobody is given a receipt for anything but what has just been recorded.
 claim before views.receipt(number, event, _) {
-  last store.record(_, recorded) returned saved and recorded == event and saved.0 == number
+  last store.record(_, recorded, _) returned saved and recorded == event and saved.0 == number
 }
 
-fn record(folder: Path, event: Event) -> Text {
-  (number, books) = store.record(folder, event)
+fn record(folder: Path, event: Event, after: Int? = none) -> Text {
+  (number, books) = store.record(folder, event, after)
   views.receipt(number, event, books)
 }
 
@@ -55,7 +55,8 @@ fn run(folder: Path, command: Command) -> Text {
     :start(shelf, options) => record(folder, :started(shelf, options.again, false))
     :finish(shelf, count, options) => record(folder, :finished(shelf, count, options.found))
     :count(shelf, options) => terminal_count.run(folder, shelf, options.again)
-    :recheck(shelf, count, found) => record(folder, :rechecked(shelf, count, found))
+    :recheck(shelf, count, found, options) =>
+      record(folder, :rechecked(shelf, count, found), options.after)
     :confirm(shelf, count, answers) =>
       record(folder, :confirmed(shelf, count, answers.before, answers.after))
     :status => views.status(store.load(folder, _ => {}))

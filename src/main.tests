@@ -5,6 +5,7 @@ import server/scenarios {
   check_concurrent, read_file, remove_file, run_command, wait, write_file,
 }
 import ./building { Cue, Few, Happening, below_zero, busy_day, cues_for, squeezed }
+import ./samples { lots, name }
 
 // Runs a command that has to succeed, and returns what it printed.
 fn ok(arguments: Str) -> Text {
@@ -712,8 +713,9 @@ test "what moved between a count and its recheck, or later, is neither repeated 
     with scenarios {
   with_counts(() => {
     run_all(["handout A 3:10 4:1x120", "open A 4:1x120", "deliver A 5:7"])
-    expect ok("recheck A 4 3:40").ends_with("A: accepted, with an adjustment of 4:-1x120.\n")
-    expect ok("recheck A 4 4:120 4:1x120 5:7").ends_with("agrees with the books.\n")
+    expect ok("recheck A 4 3:40 --after 8")
+      .ends_with("A: accepted, with an adjustment of 4:-1x120.\n")
+    expect ok("recheck A 4 4:120 4:1x120 5:7 --after 10").ends_with("agrees with the books.\n")
     _ = ok("handout A 3:1")
     expect ok("close").contains("3           40     40  even\n")
     expect ok("stock").contains("A      3:39 4:120 4:1x120 5:7\n")
@@ -724,7 +726,7 @@ test "a recheck settles no overlap, whose answer then only goes for the other si
     with scenarios {
   with_stocktake(() => {
     run_all(["start A", "handout A 3:10 4:1x120", "finish A 4 3:5 4:2x120"])
-    expect ok("recheck A 4 3:40") == """
+    expect ok("recheck A 4 3:40 --after 5") == """
       #7 rechecked count 4 of A: 3:40
       A: needs a recount, since a movement overlaps it.
         #5 handed out 3:10 4:1x120 from A
@@ -752,7 +754,7 @@ test "a slip that's entered after a recheck may have come before it, or after" w
 test "one that came between the count and the recheck is settled by rechecking again"
     with scenarios {
   with_counts(() => {
-    run_all(["recheck A 4 3:40", "handout A 3:10 4:1x120 --late", "recheck A 4 3:40"])
+    run_all(["recheck A 4 3:40", "handout A 3:10 4:1x120 --late", "recheck A 4 3:40 --after 9"])
     run_all(["confirm A 4 --after 9", "close"])
     expect ok("stock").contains("A      3:40 4:1x120\n")
   })
@@ -761,7 +763,7 @@ test "one that came between the count and the recheck is settled by rechecking a
 test "a case isn't carried back by a move that the recheck which found it had seen" with scenarios {
   with_stocktake(() => {
     run_all(["start A", "finish A 4 4:2x120 3:50", "deliver B 4:1x120", "start B"])
-    run_all(["finish B 7 4:1x120", "move B A 4:1x120", "recheck B 7 4:1x120"])
+    run_all(["finish B 7 4:1x120", "move B A 4:1x120", "recheck B 7 4:1x120 --after 9"])
     expect ok("report").ends_with("B      4:1x120\n{still_misplaced}{one_case}")
     run_all(["move B A 4:1x120", "recheck B 7 3:1"])
     expect ok("report").ends_with("B      3:1 4:1x120\n{carried_back}{one_case}")
@@ -770,7 +772,7 @@ test "a case isn't carried back by a move that the recheck which found it had se
 
 test "a recheck that saw a movement expects its corrected goods, of its own sizes" with scenarios {
   with_counts(() => {
-    run_all(["handout A 3:10 4:1x120", "recheck A 4 3:45"])
+    run_all(["handout A 3:10 4:1x120", "recheck A 4 3:45 --after 8"])
     expect ok("correct 8 3:5 4:2x120").ends_with("A: accepted, with an adjustment of 4:-1x120.\n")
     expect ok("void 8").ends_with("A: accepted, with an adjustment of 3:-5 4:-1x120.\n")
     run_all(["handout A 3:1", "correct 12 3:2", "close"])
@@ -781,7 +783,7 @@ test "a recheck that saw a movement expects its corrected goods, of its own size
 test "even if the movement overlaps the count, whatever the answer for it was" with scenarios {
   with_stocktake(() => {
     run_all(["start A", "handout A 3:10 4:1x120", "finish A 4 3:5 4:3x120"])
-    run_all(["confirm A 4 {each("--before", "--after")} 5", "recheck A 4 3:45"])
+    run_all(["confirm A 4 {each("--before", "--after")} 5", "recheck A 4 3:45 --after 5"])
     expect ok("correct 5 3:5 4:2x120").contains("A: needs a recount")
     (command, cases) = each(("confirm A 4 --after 5", 1), ("void 5", 3))
     run_all([command, "close --partial"])
@@ -791,7 +793,7 @@ test "even if the movement overlaps the count, whatever the answer for it was" w
 
 test "a close puts right the sizes of a movement that a recheck saw, and no others" with scenarios {
   with_counts(() => {
-    run_all(["handout A 3:10 4:1x120", "recheck A 4 3:45", "close"])
+    run_all(["handout A 3:10 4:1x120", "recheck A 4 3:45 --after 8", "close"])
     report = ok("report")
     expect ok("correct 8 3:50 4:1x120").ends_with("that #10 closed has already put A right.\n")
     expect ok("correct 8 3:5 4:3x120") == """
@@ -830,11 +832,70 @@ fn moved_since(entry: Int, movement: Str) -> CommandResult {
   )
 }
 
+fn nothing_moved() -> CommandResult {
+  refused("no size that you name has moved since it was counted, so leave out --after")
+}
+
 test "a recheck doesn't undo a handout that was made while it was counted" with scenarios {
   with_handout_since_count(() => {
     before = read_file("books/journal")
     expect run_command("recheck A 4 3:50") == moved_since(6, "handed out 3:10 from A")
     expect read_file("books/journal") == before
+  })
+}
+
+test "it needs --after just if its own sizes have moved since they were counted" with scenarios {
+  with_handout_since_count(() => {
+    expect run_command("recheck A 4 4:3x120 --after 6") == nothing_moved()
+    expect ok("recheck A 4 4:3x120")
+      == "#7 rechecked count 4 of A: 4:3x120\nA: accepted, with an adjustment of 3:-45.\n"
+    for other in [-1, 0, 2, 5, 7, 8] {
+      expect run_command("recheck A 4 3:40 --after {other}")
+        == moved_since(6, "handed out 3:10 from A")
+    }
+
+    for options in ["--after", "--after six", "--after 5 --after=6"] {
+      expect run_command("recheck A 4 3:40 {options}").exit_code == 2
+    }
+
+    expect run_command("recheck A 5 3:40")
+      == refused("5 isn't that shelf's current count. See status")
+    expect ok("recheck A 4 3:40 --after 6")
+      == "#8 rechecked count 4 of A: 3:40\nA: accepted, and agrees with the books.\n"
+    expect run_command("recheck A 4 3:38 --after 6") == nothing_moved()
+    expect ok("recheck A 4 3:38")
+      == "#9 rechecked count 4 of A: 3:38\nA: accepted, with an adjustment of 3:-2.\n"
+  })
+}
+
+test "--after gives the latest movement of them all, by the goods that each has now"
+    with scenarios {
+  with_handout_since_count(() => {
+    recheck = "recheck A 4 3:40 4:3x120"
+    run_all(["open A 4:1x120", "handout A 3:5", "void 8"])
+    expect run_command("{recheck} --after 6") == moved_since(7, "opened 4:1x120 on A")
+    run_all(["move B A 5:1", "deliver B 3:1", "correct 10 3:1"])
+    expect run_command("{recheck} --after 7") == moved_since(10, "moved 3:1 from B to A")
+    run_all(["correct 10 5:1", "void 7"])
+    _ = ok("{recheck} --after 6")
+
+    // That movement was entered before the recheck, whatever its goods turn out to have been.
+    run_all(["correct 10 3:1", recheck])
+  })
+}
+
+test "a recheck that an earlier version recorded without --after stands" with scenarios {
+  with_handout_since_count(() => {
+    entry = Entry {
+      number: 7,
+      at: Moment.epoch(),
+      boot: "first",
+      events: [:rechecked(name("A"), 4, lots("3:50"))],
+    }
+
+    line = journal.addition(journal.End { next_number: 7, is_torn: false }, entry)
+    write_file("books/journal", concat([read_file("books/journal") else "", line]))
+    expect ok("status").contains("A      4      accepted, with an adjustment of 3:10\n")
   })
 }
 
@@ -1510,6 +1571,8 @@ fn Office.follow(edit self, cue: Cue) {
       @receipt = @record(event)
       expect @receipt.contains("#{entry} ")
     }
+    :recheck_after(entry, event, after) =>
+      expect run_command("{command_for(event)} --after {after}").stdout.starts_with("#{entry} ")
     :hear(warnings) => expect below_zero(@receipt) == warnings
     :refuse(event) => expect run_command(command_for(event)).exit_code == 1
     :tear(event) => {

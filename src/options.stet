@@ -22,7 +22,8 @@ pub type Command =
   | start(shelf: Name, Start)  // start counting a shelf, and get the count's number
   | finish(shelf: Name, count: Int, Finish)  // record all that the count found
   | count(shelf: Name, Start)  // start and finish a count, typing it in as you go
-  | recheck(shelf: Name, count: Int, goods: Goods)  // record sizes that you've just counted again
+  // record sizes that you've just counted again
+  | recheck(shelf: Name, count: Int, goods: Goods, Recheck)
   | confirm(shelf: Name, count: Int, Confirm)  // accept a count that overlaps movements
   | status  // show how each shelf's count stands
   | close(Close)  // make the accepted counts' adjustments, and report
@@ -48,6 +49,10 @@ pub data Finish {
   empty: Bool,  // the shelf has nothing on it
 } where found.is_empty() == empty, "give either the goods that you found, or --empty"
 
+pub data Recheck {
+  after: Int?,  // the latest movement of those sizes, if you began counting them after it
+}
+
 pub data Confirm {
   before: List<Int>,  // a movement that came before you counted or last rechecked those diapers
   after: List<Int>,   // a movement that came after you counted them
@@ -62,18 +67,27 @@ pub type Goods = List<Lot> where it.size > 0
 
 pub Options is cli.Cli { dir as "--dir FOLDER", command as "COMMAND" }
 pub Finish is cli.Cli { found as "GOODS" }
+pub Recheck is cli.Cli { after as "--after ENTRY" }
 pub Confirm is cli.Cli { before as "--before ENTRY", after as "--after ENTRY" }
 
 pub fn Options.read() -> Options {
   options = cli.read<Options>("stocktake")
 
-  // The parser keeps only the last --slip. It can refuse repeats, but only for all options at once,
-  // and with a List the help would say that --slip can be repeated.
-  args = Env.args()
-  before_dashes = args[..args.find_where(arg => arg == "--") else args.size]
-  if before_dashes.count(arg => arg == "--slip" or arg.starts_with("--slip=")) > 1 {
+  // The parser keeps only an option's last value. It can refuse repeats, but only for all options
+  // at once, and with a List the help would say that the option can be repeated.
+  if is_repeated("--slip") {
     fail cli.invalid("stocktake", "--slip can only be given once")
   }
 
+  if options.command is :recheck(_, _, _, _) and is_repeated("--after") {
+    fail cli.invalid("stocktake", "--after can only be given once")
+  }
+
   options
+}
+
+fn is_repeated(option: Str) -> Bool {
+  args = Env.args()
+  before_dashes = args[..args.find_where(arg => arg == "--") else args.size]
+  before_dashes.count(arg => arg == option or arg.starts_with("{option}=")) > 1
 }

@@ -68,24 +68,42 @@ spec fn is_valid_movement(books: Books, movement: Movement) -> Bool {
 
 spec fn count_on(books: Books, name: Name) -> Count? { (try books.shelves.get(name)).count }
 
-// Whether this entry's movement, as it stands now, took or brought any of the lots' sizes on the
-// shelf since its count last looked at that size.
-pub spec fn has_moved(books: Books, name: Name, lots: [Lot], entry: Int) -> Bool {
-  count_on(books, name) is some(count)
-    and books.movements.get(entry) is some(movement)
-    and touches(movement, name)
-    and any lot in movement.lots {
-      names_size(lots, lot.item.size)
-        and entry > (count.rechecks.latest.get(lot.item.size) else count.number)
+// Whether the movement in this entry took or brought any of the lots' sizes on the shelf, since its
+// count last looked at that size.
+pub spec fn is_news(entry: Int, movement: Movement, name: Name, count: Count, lots: [Lot]) -> Bool {
+  touches(movement, name) and any lot in movement.lots {
+    names_size(lots, lot.item.size)
+      and entry > (count.rechecks.latest.get(lot.item.size) else count.number)
+  }
+}
+
+// A new recheck has to name the latest such movement as they stand now, or none if there's none.
+// That's no part of `is_valid`, since the rechecks that are in the journal stand.
+pub spec fn is_fresh(books: Books, event: Event, after: Int?) -> Bool {
+  :rechecked(name, _, lots) = event else return true
+  count = count_on(books, name) else return false
+  (if after is some(named) {
+    books.movements.get(named) is some(movement) and is_news(named, movement, name, count, lots)
+  })
+    and every entry, movement in books.movements {
+      if is_news(entry, movement, name, count, lots) { after is some(named) and entry <= named }
     }
 }
 
-// A new recheck has to name the latest such movement, or none if there's none. That's no part of
-// `is_valid`, since those that are in the journal stand.
-pub spec fn is_fresh(books: Books, event: Event, after: Int?) -> Bool {
+// The harm that this prevents is that the close undoes a movement. So none that has changed a
+// rechecked size may be later than both its last count and the movement that the counter vouches
+// for.
+pub spec fn undoes_no_movement(books: Books, event: Event, after: Int?) -> Bool {
   :rechecked(name, _, lots) = event else return true
-  (if after is some(named) { has_moved(books, name, lots, named) }) and every entry: Int {
-    if has_moved(books, name, lots, entry) { after is some(named) and entry <= named }
+  count = count_on(books, name) else return true
+  every entry, movement in books.movements {
+    every item: Item {
+      if names_size(lots, item.size) and effect(movement, name, item) != 0 {
+        entry <= count.number
+          or (count.rechecks.latest.get(item.size) is some(recheck) and entry <= recheck)
+          or (after is some(named) and entry <= named)
+      }
+    }
   }
 }
 

@@ -3,16 +3,24 @@ import ./building { Happening, Place, Work, below_zero, busy_day, cues_for, sque
 import ./report
 import ./views
 
+// Takes a new event as the store does, and returns its receipt.
+fn Books.enter(edit self, entry: Int, event: Event, after: Int? = none) -> Text {
+  @check_fresh(event, after)
+  @apply(entry, event)
+  views.receipt(entry, event, self)
+}
+
 fn play(day: [Happening]) {
   var books = Books.new(), receipt = ""
   for cue in cues_for(day) {
     match cue {
-      :record(entry, event) => {
-        books.apply(entry, event)
-        receipt = views.receipt(entry, event, books)
+      :record(entry, event) => receipt = books.enter(entry, event)
+      :recheck_after(entry, event, after) => {
+        for other in [after - 1, after + 1] { expect books.enter(entry, event, other) fails _ }
+        receipt = books.enter(entry, event, after)
       }
       :hear(warnings) => expect below_zero(receipt) == warnings
-      :refuse(event) => expect books.apply(0, event) fails _
+      :refuse(event) => expect books.enter(0, event) fails _
       :tear(_) => books.apply(0, :crashed(:torn_write))
       :restart => books.apply(0, :crashed(:restart))
       :stop_counter(shelf) => books.apply(0, :counter_gone(shelf))

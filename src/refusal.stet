@@ -1,5 +1,6 @@
 // The reasons why something can't be recorded, in a volunteer's words.
 import ./crash { Crash }
+import ./movement { Movement }
 import ./names { Name }
 
 pub type Refusal =
@@ -15,6 +16,8 @@ pub type Refusal =
   | no_such_count(Int)
   | already_finished(Int)
   | never_finished(Int)
+  | moved_since(entry: Int, movement: Movement)
+  | nothing_moved
   | interrupted(count: Int, by: Crash)
   | terminal_open(Name)
   | abandoned(why: Text)
@@ -41,6 +44,9 @@ pub Refusal is Shown {
       :no_such_count(count) => "{count} isn't that shelf's current count. See status"
       :already_finished(count) => "count {count} has already been finished"
       :never_finished(count) => "count {count} was never finished, so it can't be rechecked"
+      :moved_since(entry, movement) => "a size that you name has moved: #{entry} {movement}. "
+        + "Count again, or add --after {entry} if the counting began after it"
+      :nothing_moved => "no size that you name has moved since it was counted, so leave out --after"
       :interrupted(count, crash) => "{crash.cause} during count {count}, so start a recount"
       :terminal_open(shelf) => "a terminal is counting {shelf}. To take over: start {shelf} --again"
       :abandoned(why) => "the count was given up: {why}"

@@ -78,6 +78,11 @@ fn UsedCount.saw(self, entry: Int, size: Name) -> Bool {
 
 pub fn Count.is_accepted(self) -> Bool { @stage is :finished(_) and @overlaps.is_empty() }
 
+// Whether a movement in this entry may have come since the size was counted or last rechecked.
+pub fn Count.predates(self, entry: Int, size: Name) -> Bool {
+  entry > (@rechecks.latest.get(size) else @number)
+}
+
 pub fn Count.check_under_way(self) {
   match @stage {
     :counting => {}

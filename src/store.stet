@@ -212,10 +212,11 @@ pub fn watch(folder: Path) -> file_watch.TreeWatch {
 }
 
 // Adds the event to the journal, unless the books refuse it. Returns its number and the new books.
-pub fn record(folder: Path, event: Event) -> (Int, Books) {
+// For a recheck, `after` is the movement that its counting is said to have followed.
+pub fn record(folder: Path, event: Event, after: Int? = none) -> (Int, Books) {
   claim if succeeds { is_saved(result.0, event) }
 
-  record_with(folder, event, () => {})
+  record_with(folder, event, after, () => {})
 }
 
 // Starts a count that's interrupted unless it's finished before the lock is released.
@@ -223,7 +224,7 @@ pub fn start_at_terminal(folder: Path, shelf: Name, again: Bool) -> (Int, io.Loc
   claim if succeeds { is_saved(result.0, :started(shelf, again, true)) }
 
   var presence: io.Lock? = none
-  (number, _) = record_with(folder, :started(shelf, again, true), () => {
+  (number, _) = record_with(folder, :started(shelf, again, true), none, () => {
     io.make_folders(presence_path(folder, shelf), durable: false)
     presence = io.lock(presence_path(folder, shelf), 0s) catch io.Error { reason: :busy, .. } {
       fail Refusal.terminal_open(shelf)
@@ -246,7 +247,7 @@ spec fn is_saved(number: Int, event: Event) -> Bool {
 }
 
 // Calls `prepare` once the books have taken the event, before anyone else can see it.
-fn record_with<E>(folder: Path, event: Event, prepare: fn() fails E) -> (Int, Books) {
+fn record_with<E>(folder: Path, event: Event, after: Int?, prepare: fn() fails E) -> (Int, Books) {
   // What's saved reads back as the event that the books took, under the number that's returned.
   claim if succeeds {
     last Books.apply(_, number, taken) returned _ and number == result.0 and taken == event
@@ -267,7 +268,7 @@ fn record_with<E>(folder: Path, event: Event, prepare: fn() fails E) -> (Int, Bo
 
   // No recheck is recorded on figures that a movement may have put out of date.
   claim if succeeds {
-    last catch_up(_, _, _) returned found and is_fresh(found.books, event, none)
+    last catch_up(_, _, _) returned found and is_fresh(found.books, event, after)
   }
 
   // Nothing asks for the journal out of turn.
@@ -277,6 +278,7 @@ fn record_with<E>(folder: Path, event: Event, prepare: fn() fails E) -> (Int, Bo
   _lock = lock_journal(folder, is_shared: false)
   var log = io.open_appender(journal_path(folder))
   var present = catch_up(folder, log.file, _ => {})
+  present.books.check_fresh(event, after)
   present.books.apply(present.next.number, event)
   present.next.events.push(event)
   prepare()

@@ -75,6 +75,7 @@ assert "4:-1x120" in run(f"confirm S0 {count} --before {count + 1}")
 assert "4:-1x120" in run("count S1", f"4:{ROUNDS - 1}x120\ndone\n")
 assert "4:2000000x10000" in run(f"recheck S1 {count + 4} 4:1000000x10000 4:1000000x10000")
 assert "agrees with the books" in run(f"recheck S1 {count + 4} 4:{ROUNDS}x120")
+assert "4:-1x120" in run(f"recheck S0 {count} 4:{ROUNDS - 2}x120 --after {count + 1}")
 assert run("status").count("accepted") == 500
 assert "120 short" in run("close")
 tables = run("report").split("Likely misplaced")[1:]
@@ -86,7 +87,7 @@ run("deliver S0 5:1000000x10000")
 run("move S0 S1 5:1000000x10000")
 run("open S1 5:1000000x10000")
 assert run("stock").split()[-1] == "10,000,000,000"
-largest = len(events) + 10
+largest = len(events) + 11
 assert "5:-1000000x10000 on S0" in run(f"correct {largest} 6:1000000x10000 6:1000000x10000")
 assert run("stock").split()[-1] == "20,000,000,000"
 run(f"void {largest}")
@@ -95,4 +96,4 @@ run(f"void {largest}")
 assert "already put S0 right" in run("void 2")
 assert "With corrections since the close:" in run("report")
 log = run("log").splitlines()
-assert len(log) == len(events) + 16 and log[1].endswith(f"(voided by #{len(log) - 1})")
+assert len(log) == len(events) + 17 and log[1].endswith(f"(voided by #{len(log) - 1})")
