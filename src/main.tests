@@ -1217,6 +1217,56 @@ test "a count from a pipe is given up if it's cut off, or a line can't be read" 
   })
 }
 
+test "count doesn't drop the piped lines that follow done" with scenarios {
+  with_stocktake(() => {
+    expect run_command("count A", input: "3:50\ndone\n4:3x120\ndone\n") == CommandResult {
+      exit_code: 1,
+      stdout: """
+        #4 started counting A
+        Type what you find, such as 4:3x120 4:37. Then type done, or undo to take back a line.
+        So far: 3:50
+
+        """,
+      stderr: "stocktake: the count was given up: there's more input after done or empty\n",
+    }
+
+    expect ok("status").contains("A      4      needs a recount")
+  })
+}
+
+test "count doesn't drop them if they're slow to come, and hears of movements meanwhile"
+    with scenarios {
+  with_stocktake(() => {
+    counter = start_command("count B")
+    counter.type_text("empty\n")
+    expect counter.wait_for_exit(1s) is none
+    _ = ok("deliver B 3:1")
+    wait_for(counter, "#5 delivered")
+    (rest, exit_code) = each(("", 0), (" \r\n\n", 0), ("3:1", 1))
+    counter.type_text(rest)
+    counter.close_input()
+    expect counter.wait_for_exit(5s) == exit_code
+    expect ok("status").contains("B      4      needs a recount")
+  })
+}
+
+const not_finished = "Not finished yet, since these lines weren't taken:\n"
+
+test "count doesn't drop a pasted line that it can't read, without asking" with scenarios {
+  with_stocktake(() => {
+    counter = count_at_terminal("A")
+    counter.type_text("4:3x120\r3:5O\r\u{1b}[A\rdone\r")
+    expect counter.wait_for_exit(1s) is none
+    expect counter.stdout().ends_with(
+      "{not_finished}  3:5O\n  \u{fffd}[A\nAdd what's missing, or type done to finish without them.\n"
+    )
+
+    (keys, verdict) = each(("3:50\rdone\r", "agrees with the books"), ("done\r", "of 3:-50"))
+    counter.type_text(keys)
+    expect counter.wait_for_exit(5s) == 0 and counter.stdout().ends_with("{verdict}.\n")
+  })
+}
+
 table Concurrent | arguments: Str {
   add_shelf      | "add-shelf C"
   handout        | "handout A 3:30"
