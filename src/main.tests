@@ -1267,6 +1267,83 @@ test "count doesn't drop a pasted line that it can't read, without asking" with 
   })
 }
 
+table Line | typed: Str {
+  goods    | "3:5"
+  typo     | "3:5O"
+  blank    | " "
+  undo     | "undo"
+  done     | "done"
+  empty    | "empty"
+}
+
+fn each_sheet() -> List<Line> { List.filled_by(4, _ => each(Line.all)) }
+
+// The lines of goods that haven't been taken back.
+fn kept(lines: [Line]) -> Int {
+  var count = 0
+  for line in lines {
+    if line == :goods { count += 1 }
+    if line == :undo and count > 0 { count -= 1 }
+  }
+
+  count
+}
+
+fn ending_for(lines: [Line]) -> Line {
+  if kept(lines) == 0 { :empty } else { :done }
+}
+
+fn is_finished_with(output: Str, lines: [Line]) -> Bool {
+  output.contains(
+    "count 4 of A: {if kept(lines) == 0 { "nothing" } else { "3:{kept(lines) * 5}" }}\n"
+  )
+}
+
+test "a count from a pipe is finished with every line that it's given, or not at all"
+    with scenarios {
+  set_time_limit(120s)
+  with_stocktake(() => {
+    sheet = each_sheet()
+    input = sheet.map(line => copy line.typed).join("\n") + each("", "\n")
+    result = run_command("count A", input: input)
+    var lines = sheet.filter(line => line != :blank)
+    last = lines.pop()
+    if last == ending_for(lines) and lines.all(line => line is :goods | :undo) {
+      expect result.exit_code == 0 and is_finished_with(result.stdout, lines)
+    } else {
+      expect result.exit_code == 1 and ok("status").contains("A      4      needs a recount")
+    }
+  })
+}
+
+test "at a terminal, it's only finished once it has asked about every line that it couldn't read"
+    with scenarios {
+  set_time_limit(120s)
+  with_stocktake(() => {
+    counter = count_at_terminal("A")
+    sheet = each_sheet() + [:done, :empty, :done, :done]
+    var unasked = ""
+    for at, line in sheet {
+      shown = counter.stdout().size
+      counter.type_text("{line.typed}\r")
+      if line == ending_for(sheet[..at]) and unasked == "" {
+        expect counter.wait_for_exit(5s) == 0 and is_finished_with(counter.stdout(), sheet[..at])
+        return
+      }
+
+      expect counter.wait_for_exit(200ms) is none
+      if line is :done | :empty and unasked != "" {
+        expect counter.stdout()[shown..].starts_with("{not_finished}{unasked}Add what's missing")
+        unasked = ""
+      } else if line is :typo | :empty {
+        unasked.add("  {line.typed}\n")
+      }
+    }
+
+    panic("the counter can't finish")
+  })
+}
+
 table Concurrent | arguments: Str {
   add_shelf      | "add-shelf C"
   handout        | "handout A 3:30"
