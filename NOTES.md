@@ -30,8 +30,8 @@ None.
 ## Other rules
 - A movement happened when it was entered, unless it's marked `--late`. So a handout that the counter
   saw, but that's entered after the finish without that mark, is taken off twice.
-- A count was made between its start and its finish, which for `count` from a pipe is an instant. Such
-  a count needs no confirming.
+- A count was made between its start and its finish. For `count` from a pipe, that's until the input
+  ends, which is often an instant.
 - A command that has waited 10 seconds for an earlier one says so, once, and goes on waiting.
 - A slip that turns up after the close is recorded. If any closed stocktake has counted that shelf, a
   warning names the last one. A movement from before that count is then in the books twice, and only a
@@ -99,7 +99,8 @@ None.
 - A closed report ends with `With corrections since the close:` while any of its counts should have
   expected something else, so not once the corrections cancel out. Only the tables of sizes and of
   shelves that differ are worked out again, and one with no rows is left out.
-- At a terminal, `count` asks again for a line that it can't read. From a pipe, it gives the count up.
+- For `count`, `empty` after some goods is an unreadable line. `done` before any isn't taken, but isn't
+  asked about again. `undo` takes back the last line of goods, and never an unreadable one.
 - Damage to the journal stops every command, and so do line endings that were changed to CR LF. Its
   last entry is only left out, with a warning, if it looks as a torn write would (cut short, or with
   zeros in it) and `last-entry` doesn't say that it was recorded. Any other change to that line is

@@ -1135,6 +1135,8 @@ test "a count is typed in at a terminal, where a mistake can be taken back" with
       == refused("a terminal is counting A. To take over: start A --again")
 
     counter.type_text("done\r4:1x120 3:50\r3:1 oops\r4:9x120\rundo\r4:2x120\rdone\r")
+    wait_for(counter, "{not_finished}  3:1 oops\nAdd")
+    counter.type_text("done\r")
     expect counter.wait_for_exit(5s) == 0
     expect counter.stdout().count("That line wasn't taken") == 2
     expect ok("status").contains("A      4      accepted, and agrees with the books")

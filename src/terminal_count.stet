@@ -4,6 +4,7 @@
 // lock, and the next command sees from that that the count was interrupted.
 import file_watch { TreeWatch }
 import io
+import printf
 import tasks
 import unix
 import ./books { Event }
@@ -19,15 +20,22 @@ const instructions =
   "Type what you find, such as 4:3x120 4:37. Then type done, or undo to take back a line.\n"
 
 // What the counter has typed so far.
-type Sheet { lines: List<List<Lot>> = [], unfinished_line: List<u8> = [] }
+type Sheet {
+  lines: List<List<Lot>> = [],
+  unreadable_lines: List<Text> = [],  // Those that the counter hasn't been asked about yet.
+  unfinished_line: List<u8> = [],
+  is_done: Bool = false,
+}
 
-type Reply = carry_on(Text) | unreadable(Text) | done
+type Reply = carry_on(Text) | not_taken(Text) | done
 
 fn Sheet.found(self) -> List<Lot> { @lines.flat_map(lots => copy lots) }
 
 fn Sheet.enter(edit self, line: Str) -> Reply {
   match line.trim().lower_ascii() {
-    "done" if @lines.is_empty() => return :unreadable("for a shelf with nothing on it, type empty")
+    // If the lines were pasted, the counter has had no chance to see that some weren't taken.
+    "done" | "empty" if not @unreadable_lines.is_empty() => return :carry_on(@ask_again())
+    "done" if @lines.is_empty() => return :not_taken("for a shelf with nothing on it, type empty")
     "done" => return :done
     "empty" if @lines.is_empty() => return :done
     "undo" => _ = @lines.pop()
@@ -35,7 +43,12 @@ fn Sheet.enter(edit self, line: Str) -> Reply {
     else => {
       var lots = List<Lot>()
       for word in line.words() {
-        lots.push(Lot.read(word) else return :unreadable("write goods as 4:3x120 or 4:37"))
+        lot = Lot.read(word) else {
+          @unreadable_lines.push(line.trim())
+          return :not_taken("write goods as 4:3x120 or 4:37")
+        }
+
+        lots.push(lot)
       }
 
       @lines.push(lots)
@@ -45,7 +58,18 @@ fn Sheet.enter(edit self, line: Str) -> Reply {
   :carry_on("So far: {Tally.of(@found())}\n")
 }
 
-// Takes the next piece of input. Returns true once the counter is done.
+fn Sheet.ask_again(edit self) -> Text {
+  var text = "Not finished yet, since these lines weren't taken:\n"
+  for line in replace(edit @unreadable_lines, []) {
+    text.add("  {printf.replace_control_chars(line)}\n")
+  }
+
+  ending = if @lines.is_empty() { "empty" } else { "done" }
+  text + "Add what's missing, or type {ending} to finish without them.\n"
+}
+
+// Takes the next piece of input. Returns true if the count is to be finished without waiting for
+// the input's end, which is only so at a terminal.
 fn Sheet.feed(edit self, input: [u8]) -> Bool {
   for byte in input {
     if byte != '\n' {
@@ -53,12 +77,19 @@ fn Sheet.feed(edit self, input: [u8]) -> Bool {
       continue
     }
 
-    match @enter(replace(edit @unfinished_line, []).utf8_lossy()) {
-      :done => return true
+    line = replace(edit @unfinished_line, []).utf8_lossy()
+    if @is_done {
+      if line.is_blank() { continue }
+      fail Refusal.abandoned("there's more input after done or empty")
+    }
+
+    match @enter(line) {
+      :done if Terminal.is_terminal(:input) => return true
+      :done => @is_done = true
       :carry_on(text) => io.write_stdout(text)
       // Nobody is there to retype a line from a pipe, and without it the count would be short.
-      :unreadable(why) if not Terminal.is_terminal(:input) => fail Refusal.abandoned(why)
-      :unreadable(why) => io.write_stdout("That line wasn't taken: {why}.\n")
+      :not_taken(why) if not Terminal.is_terminal(:input) => fail Refusal.abandoned(why)
+      :not_taken(why) => io.write_stdout("That line wasn't taken: {why}.\n")
     }
   }
 
@@ -113,7 +144,7 @@ pub fn run(folder: Path, shelf: Name, again: Bool) -> Text {
 
     match input {
       :ok(bytes) => if sheet.feed(bytes) { break }
-      :closed => if sheet.feed("\n") {
+      :closed => if sheet.feed("\n") or sheet.is_done {
         break
       } else {
         fail Refusal.abandoned("the input ended before done")
