@@ -213,3 +213,35 @@ test "or among a count, its rechecks and the stocktake after it" {
   deeds.insert(entered, :enter(:left, :move, :cases, each(false, true)))
   play(deeds)
 }
+
+fn movement(action: Action, shelf: Str, goods: Str) -> Movement {
+  Movement { action, shelf: name(shelf), lots: lots(goods) }
+}
+
+// Does just what README.md says to, for a movement that was entered for a wrong shelf. Keep the two
+// in step.
+fn Bank.mend(edit self, entry: Int, right: Movement) {
+  expect @record(:voided(entry)) and @record(:moved(Movement { ..right, is_late: true }))
+}
+
+test "the advice for a wrong shelf doesn't spoil books that a close has put right" {
+  var bank = Bank {}
+  for event in [
+    Event.shelves_added([name("A"), name("B")]),
+    :moved(movement(:deliver, "A", "3:50")),
+    :moved(movement(:deliver, "B", "3:50")),
+    :moved(movement(:handout, "A", "3:10")),
+    :begun,
+    :started(name("A"), false, false),
+    :finished(name("A"), 5, lots("3:50")),
+    :started(name("B"), false, false),
+    :finished(name("B"), 7, lots("3:40")),
+    :closed(false),
+  ] {
+    expect bank.record(event)
+  }
+
+  bank.mend(3, movement(:handout, "B", "3:10"))
+  expect views.stock(bank.books).contains("A      3:50\nB      3:40\n")
+  expect not report.choose(bank.books, none).contains("short")
+}

@@ -574,6 +574,17 @@ test "a mistake that a close has put right only changes the end of its report" w
   })
 }
 
+test "a late entry goes to the stock, even if it replaces one that a close has put right"
+    with scenarios {
+  with_no_books(() => {
+    run_all(["add-shelf A B", "deliver A 3:50", "deliver B 3:50", "handout A 3:10", "begin"])
+    run_all(["start A", "finish A 6 3:50", "start B", "finish B 8 3:40", "close", "void 4"])
+    expect ok("handout B 3:10 --late").contains("it's now in the books twice")
+    expect ok("stock").contains("A      3:50\nB      3:30\n")
+    expect ok("report").contains("3          100     90  10 short\n")
+  })
+}
+
 test "only the first close's report changes, and not once the corrections cancel out"
     with scenarios {
   with_counts(() => {
