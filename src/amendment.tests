@@ -224,6 +224,77 @@ fn Bank.mend(edit self, entry: Int, right: Movement) {
   expect @record(:voided(entry)) and @record(:moved(Movement { ..right, is_late: true }))
 }
 
+// When a shelf was counted. One that's `rechecked` was counted before the diapers moved, and its
+// size 3 afterward. One that's `still_open` was counted afterward, in a stocktake that isn't
+// closed.
+type Counted = not_at_all | before | rechecked | since | still_open
+
+const four_shelves: List<Text> = ["A", "B", "C", "D"]
+
+// Counts what's really there.
+fn Bank.count(edit self, shelf: Name, building: Books) {
+  number = @history.size
+  expect @record(:started(shelf, true, false))
+  expect @record(:finished(shelf, number, lots("{building.shelves[shelf].stock}")))
+}
+
+test "the advice for a wrong shelf leaves the stock right, whichever shelves have been counted" {
+  set_time_limit(120s)
+  goods = "3:1x12 4:2x10"
+  (from, to) = (each(four_shelves), each(four_shelves))
+  (wrong, right) = if from == to {
+    action = each(Action.deliver, Action.handout, Action.open)
+    (movement(action, "A", goods), movement(action, from, goods))
+  } else {
+    (movement(:move(name("B")), "A", goods), movement(:move(name(to)), from, goods))
+  }
+
+  if wrong == right { return }
+  shelves = Set.of(wrong.shelves() + right.shelves()).keys()
+  counted = Map.of(shelves, shelf => (shelf, each(Counted.all)))
+  is_late = each(false, true)  // It's only entered after the close.
+
+  var bank = Bank {}
+  expect bank.record(:shelves_added(shelves)) and bank.record(:begun)
+  for shelf in shelves {
+    expect bank.record(:moved(movement(:deliver, "{shelf}", "3:9x12 4:9x10")))
+  }
+
+  var building = copy bank.books
+  for shelf, when in counted {
+    if when is :before | :rechecked { bank.count(shelf, building) }
+  }
+
+  building.apply(0, :moved(right))
+  var entry = bank.history.size
+  if not is_late { expect bank.record(:moved(wrong)) }
+  for shelf, when in counted {
+    if when == :since { bank.count(shelf, building) }
+    if when == :rechecked and bank.books.shelves[shelf].count is some(count) {
+      found = building.shelves[shelf].stock.only(size => size == name("3"))
+      expect bank.record(:rechecked(shelf, count.number, lots("{found}")))
+    }
+  }
+
+  bank.close()
+  if is_late {
+    entry = bank.history.size
+    expect bank.record(:moved(Movement { ..wrong, is_late }))
+  }
+
+  for shelf, when in counted {
+    if when == :still_open { bank.count(shelf, building) }
+  }
+
+  bank.mend(entry, right)
+  for shelf, when in counted {
+    if when == :still_open { bank.settle(shelf, :case, came_before: [1, 2, 3, 4]) }
+  }
+
+  bank.close()
+  expect views.stock(bank.books) == views.stock(building)
+}
+
 test "the advice for a wrong shelf doesn't spoil books that a close has put right" {
   var bank = Bank {}
   for event in [
