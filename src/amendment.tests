@@ -220,8 +220,33 @@ fn movement(action: Action, shelf: Str, goods: Str) -> Movement {
 
 // Does just what README.md says to, for a movement that was entered for a wrong shelf. Keep the two
 // in step.
-fn Bank.mend(edit self, entry: Int, right: Movement) {
-  expect @record(:voided(entry)) and @record(:moved(Movement { ..right, is_late: true }))
+fn Bank.mend(edit self, entry: Int, right: Movement, counted: Map<Name, Counted>) {
+  wrong = copy @books.movements[entry]
+  var mistaken = List<Name>()
+  for end, entered in wrong.shelves() {
+    real = right.shelves()[end]
+    if entered != real { mistaken.append([entered, real]) }
+  }
+
+  if not wrong.is_late and mistaken.all(shelf => counted[shelf] == :since) { return }
+
+  expect @record(:voided(entry))
+  for lot in right.lots {
+    uncounted = right.shelves().filter(shelf => {
+      counted[shelf] != :since and not (counted[shelf] == :rechecked and lot.item.size == name("3"))
+    })
+
+    shelf = uncounted.first() else continue
+    action: Action = if uncounted == right.shelves() {
+      right.action
+    } else if shelf == right.shelf {
+      :handout
+    } else {
+      :deliver
+    }
+
+    expect @record(:moved(Movement { action, shelf, lots: [lot], is_late: true }))
+  }
 }
 
 // When a shelf was counted. One that's `rechecked` was counted before the diapers moved, and its
@@ -286,7 +311,7 @@ test "the advice for a wrong shelf leaves the stock right, whichever shelves hav
     if when == :still_open { bank.count(shelf, building) }
   }
 
-  bank.mend(entry, right)
+  bank.mend(entry, right, counted)
   for shelf, when in counted {
     if when == :still_open { bank.settle(shelf, :case, came_before: [1, 2, 3, 4]) }
   }
@@ -312,7 +337,8 @@ test "the advice for a wrong shelf doesn't spoil books that a close has put righ
     expect bank.record(event)
   }
 
-  bank.mend(3, movement(:handout, "B", "3:10"))
+  counted = Map.of(bank.books.names(), shelf => (shelf, Counted.since))
+  bank.mend(3, movement(:handout, "B", "3:10"), counted)
   expect views.stock(bank.books).contains("A      3:50\nB      3:40\n")
   expect not report.choose(bank.books, none).contains("short")
 }
