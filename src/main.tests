@@ -285,6 +285,50 @@ test "but not by a move that the count which found it had seen" with scenarios {
   })
 }
 
+test "no case is called found on a shelf that was counted empty" with scenarios {
+  with_no_books(() => {
+    run_all(["add-shelf A B C", "deliver A 4:3x120", "handout B 4:1x120", "begin"])
+    run_all(["start A", "finish A 5 4:2x120", "start B", "finish B 7 --empty"])
+    run_all(["start C", "finish C 9 4:1x120"])
+    expect ok("close") == """
+      #11 closed the stocktake
+
+      Diapers by size:
+      Size  Expected  Found  Result
+      4          240    360  120 over
+
+      Shelves that differ from the books:
+      Shelf  Adjustment
+      A      4:-1x120
+      B      4:1x120
+      C      4:1x120
+      {still_misplaced}4:1x120  A             C
+
+      """
+  })
+}
+
+test "no case is called found on a shelf whose recheck didn't find it" with scenarios {
+  with_no_books(() => {
+    run_all(["add-shelf A B", "deliver A 4:3x120", "begin", "start A", "finish A 4 4:2x120"])
+    run_all(["start B", "finish B 6 4:1x120 4:5", "move B A 4:1x120"])
+    run_all(["recheck B 6 4:6 --after 8", "close"])
+    expect ok("report") == """
+      The stocktake that #10 closed.
+
+      Diapers by size:
+      Size  Expected  Found  Result
+      4          240    246  6 over
+
+      Shelves that differ from the books:
+      Shelf  Adjustment
+      A      4:-1x120
+      B      4:6 4:1x120
+
+      """
+  })
+}
+
 test "a slip that's entered after the count isn't taken off twice" with scenarios {
   with_counts(() => {
     expect ok("handout A 3:5 --late").contains("A: needs a recount")
