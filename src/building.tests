@@ -475,7 +475,8 @@ fn Building.report(self) -> Text {
 
   for kind in Kind.all.filter(kind => kind.pack > 1) {
     for from in Place.all {
-      diapers = min(-gaps[Int(from)].of(kind), gaps[Int(other(from))].of(kind))
+      extra = min(gaps[Int(other(from))].of(kind), @on(other(from)).saw.of(kind))
+      diapers = min(-gaps[Int(from)].of(kind), extra)
       back = max(min(diapers, @on(other(from)).sent_since.of(kind)), 0)
       shelves = "{label(from)} {label(other(from))}"
       if diapers > back { misplaced.add("{written(kind, diapers - back)} {shelves}\n") }

@@ -76,8 +76,23 @@ pub data Misplaced { item: Item, diapers: Int, missing_from: Name, found_on: Nam
 data Gap { shelf: Name, diapers: Int }
 data Gaps { short: List<Gap> = [], over: List<Gap> = [] }
 
+spec fn called_found(pairs: [Misplaced], item: Item, shelf: Name) -> Int {
+  pairs.sum(pair => if pair.item == item and pair.found_on == shelf { pair.diapers } else { 0 })
+}
+
+spec fn really_found(findings: [Finding], item: Item, shelf: Name) -> Int {
+  findings.sum(finding => if finding.shelf == shelf { max(finding.found.get(item), 0) } else { 0 })
+}
+
 // Pairs the shelves that lack sealed cases with those that have extra ones of that size and pack.
 pub fn Outcome.misplaced(self) -> List<Misplaced> {
+  // Nobody is sent to a shelf for more cases than its count found there.
+  claim every item: Item {
+    every shelf: Name {
+      called_found(result, item, shelf) <= really_found(@findings, item, shelf)
+    }
+  }
+
   var by_item = Map<Item, Gaps>()
   for finding in @findings {
     adjustment = finding.adjustment()

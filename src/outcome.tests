@@ -53,3 +53,31 @@ test "the pairs explain all that they can, and no more than any shelf's gap" (ca
 
   expect left.values().all(gap => gap >= 0) or left.values().all(gap => gap <= 0)
 }
+
+type Cases = Int where 0 <= it <= 4
+
+// The books have what was delivered less what was handed out, which may be below zero.
+data Stack { delivered: Cases, handed_out: Cases, found: Cases }
+
+test "the pairs use all the extra cases that were really found, and no others" (
+  stacks: List<Stack>,
+) {
+  item = Item { size: name("4"), pack: 10 }
+  var findings = List<Finding>(), lacking = 0, spare = Map<Name, Int>()
+  for at, stack in stacks {
+    var count = finding("S{at}", "", "4:7 4:3x12")
+    in_books = stack.delivered - stack.handed_out
+    count.expected.add(item, in_books * 10)
+    count.found.add(item, stack.found * 10)
+    lacking += max(in_books - stack.found, 0)
+    spare[count.shelf] = max(stack.found - max(in_books, 0), 0)
+    findings.push(count)
+  }
+
+  pairs = Outcome { findings, unsettled: [] }.misplaced()
+  for shelf, cases in spare {
+    expect pairs.sum(pair => if pair.found_on == shelf { pair.diapers } else { 0 }) <= cases * 10
+  }
+
+  expect pairs.sum(pair => pair.diapers) == min(lacking, spare.values().sum()) * 10
+}
