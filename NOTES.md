@@ -26,6 +26,7 @@ None.
 17. A recheck changes no stock until the close, and no closed report.
 18. Waiting for the journal never gets a movement taken off twice, or undone.
 19. A new recheck is never taken without confirmation if its sizes have moved since they were counted.
+20. No more cases are called found on a shelf than its count found.
 
 ## Other rules
 - A movement happened when it was entered, unless it's marked `--late`. So a handout that the counter
@@ -68,7 +69,8 @@ None.
   `--partial` leaves the others as they are. Their counts are then dropped.
 - `stock` doesn't include a count's adjustment until the close.
 - A shortage is the net of all accepted counts for a size. Only sealed cases of the same size and pack
-  are called misplaced, and shelves whose gaps are equal are paired first.
+  are called misplaced. A shelf's extra cases are its surplus, up to what its count, with rechecks, found
+  of that size and pack. Shelves with as many extra as another lacks are paired first.
 - A pair's cases are called carried back if they were moved straight from "Found on" to "Missing from",
   less any moved the other way, up to the whole pair. That goes by the moves entered between the start
   of the "Found on" shelf's accepted count and the close, unless they were confirmed `--before` it.

@@ -73,7 +73,7 @@ pub data Misplaced { item: Item, diapers: Int, missing_from: Name, found_on: Nam
   where diapers > 0
 
 // How many diapers of an item a shelf has too few of, or too many.
-data Gap { shelf: Name, diapers: Int }
+data Gap { shelf: Name, diapers: Int } where diapers >= 0
 data Gaps { short: List<Gap> = [], over: List<Gap> = [] }
 
 spec fn called_found(pairs: [Misplaced], item: Item, shelf: Name) -> Int {
@@ -82,6 +82,14 @@ spec fn called_found(pairs: [Misplaced], item: Item, shelf: Name) -> Int {
 
 spec fn really_found(findings: [Finding], item: Item, shelf: Name) -> Int {
   findings.sum(finding => if finding.shelf == shelf { max(finding.found.get(item), 0) } else { 0 })
+}
+
+spec fn left_on(gaps: [Gap], shelf: Name) -> Int {
+  gaps.sum(gap => if gap.shelf == shelf { gap.diapers } else { 0 })
+}
+
+spec fn spare(gaps: Gaps?, shelf: Name) -> Int {
+  if gaps is some(these) { left_on(these.over, shelf) } else { 0 }
 }
 
 // Pairs the shelves that lack sealed cases with those that have extra ones of that size and pack.
@@ -94,27 +102,76 @@ pub fn Outcome.misplaced(self) -> List<Misplaced> {
   }
 
   var by_item = Map<Item, Gaps>()
-  for finding in @findings {
+  for at, finding in @findings {
+    invariant every kind: Item {
+      every shelf: Name {
+        spare(by_item.get(kind), shelf) <= really_found(@findings[..at], kind, shelf)
+      }
+    }
+
     adjustment = finding.adjustment()
-    for item in adjustment.items().filter(item => item.is_case()) {
+    cases = adjustment.items().filter(item => item.is_case())
+    for done, item in cases {
+      invariant every kind: Item {
+        every shelf: Name {
+          spare(by_item.get(kind), shelf)
+            <= really_found(@findings[..at], kind, shelf)
+              + if shelf == finding.shelf and cases[..done].has(kind) {
+                max(finding.found.get(kind), 0)
+              } else {
+                0
+              }
+        }
+      }
+
+      prove not cases[..done].has(item)
       diapers = adjustment.get(item)
-      gap = Gap { shelf: finding.shelf, diapers: diapers.abs() }
       edit gaps = by_item.get_or_insert(item, Gaps {})
-      if diapers < 0 { gaps.short.push(gap) } else { gaps.over.push(gap) }
+      if diapers < 0 {
+        gaps.short.push(Gap { shelf: finding.shelf, diapers: -diapers })
+      }
+
+      // Where the books were below zero, some of a surplus isn't there to be carried anywhere.
+      extra = min(diapers, finding.found.get(item))
+      if extra > 0 { gaps.over.push(Gap { shelf: finding.shelf, diapers: extra }) }
     }
   }
 
   var pairs = List<Misplaced>()
   for item, edit gaps in by_item {
+    invariant every kind: Item {
+      every shelf: Name {
+        called_found(pairs, kind, shelf) + spare(by_item.get(kind), shelf)
+          <= really_found(@findings, kind, shelf)
+      }
+    }
+
     // Two gaps of the same size are the likeliest pair, so they're matched first.
     pairs.append(gaps.pair_off(item, only_equal: true))
     pairs.append(gaps.pair_off(item, only_equal: false))
+  }
+
+  prove every item: Item {
+    every shelf: Name { spare(by_item.get(item), shelf) >= 0 }
+  }
+
+  prove every item: Item {
+    every shelf: Name {
+      called_found(pairs, item, shelf) <= really_found(@findings, item, shelf)
+    }
   }
 
   pairs.sorted_by(pair => pair.item)
 }
 
 fn Gaps.pair_off(edit self, item: Item, only_equal: Bool) -> List<Misplaced> {
+  claim every kind: Item {
+    every shelf: Name {
+      called_found(result, kind, shelf)
+        == if kind == item { left_on(old @over, shelf) - left_on(@over, shelf) } else { 0 }
+    }
+  }
+
   var pairs = List<Misplaced>()
   for edit short in @short {
     for edit over in @over {

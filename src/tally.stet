@@ -34,6 +34,10 @@ pub spec fn Tally.total(self, size: Name) -> Int {
 // Lists the items that aren't at zero, by size and then by pack.
 pub fn Tally.items(self) -> List<Item> {
   claim every item: Item { result.has(item) == (@get(item) != 0) }
+  claim every j in 0..result.size {
+    every i in 0..j { result[i] != result[j] }
+  }
+
   claim every size: Name {
     result.sum(item => if item.size == size { @get(item) } else { 0 }) == @total(size)
   }
