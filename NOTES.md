@@ -15,7 +15,8 @@ None.
 8. The shortage that's reported for a size is what the close takes off the stock of that size.
 9. Warnings and the misplaced tables never change stock, adjustments or shortages.
 10. The two misplaced tables together hold exactly the cases that were paired.
-11. While `last-entry` is intact, no entry up to its number goes missing unnoticed.
+11. While `last-entry` is intact, a journal that stops short of its number is never used. Lost entries
+    are noticed by number alone, so other entries under the same numbers pass.
 12. No crash or full disk makes a sound journal look short, and trouble with `last-entry` alone never
     makes a recorded entry be reported as failed.
 13. Stock is always what it would be had every movement been entered right at first, given the same
@@ -94,8 +95,9 @@ None.
 - The receipt for a void or a correction takes each shelf, a move's source first. It names the close that
   put it right, or else says how its count stands, if that's finished. If the sizes that it changes were
   judged differently, it names a close for each size that one put right, and says how the count stands
-  if any is left. The warnings of stock below zero come last, for each item whose stock it lowers, even
-  where an accepted count makes up for that.
+  if any is left. The warnings of stock below zero come last, for each item whose stock it lowers and
+  that's left below zero. If the shelf then has an accepted count, that goes by what the close would
+  leave there, whether or not the void or correction changed that, and not by the books.
 - `log` marks a movement's line with its latest void or correction. A running `count` shows each void or
   correction of a movement that overlaps it.
 - A closed report ends with `With corrections since the close:` while any of its counts should have

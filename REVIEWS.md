@@ -1,5 +1,8 @@
 # Reviews
 
+These are as they were written. Both bugs have since been mended, and the owner has settled all eleven
+questions. README.md and NOTES.md say what holds today.
+
 ## 2027-01-09, at e3f3e76 (after `recheck`)
 
 ### What I tried
