@@ -88,6 +88,7 @@ spec fn left_on(gaps: [Gap], shelf: Name) -> Int {
   gaps.sum(gap => if gap.shelf == shelf { gap.diapers } else { 0 })
 }
 
+// The extra diapers on a shelf that haven't been paired yet.
 spec fn spare(gaps: Gaps?, shelf: Name) -> Int {
   if gaps is some(these) { left_on(these.over, shelf) } else { 0 }
 }
