@@ -14,17 +14,25 @@ fn ok(arguments: Str) -> Text {
   result.stdout
 }
 
+fn run_all(commands: [Str]) {
+  for command in commands { _ = ok(command) }
+}
+
 fn refused(message: Str) -> CommandResult {
   CommandResult { exit_code: 1, stderr: "stocktake: {message}\n" }
 }
 
 const boot_id = "/proc/sys/kernel/random/boot_id"
 
+// Nothing has been recorded when the scene begins.
+fn with_no_books(scene: fn()) {
+  scenarios.run(main, autostart: false, files: [(boot_id, "first\n")], scene)
+}
+
 // The journal has two entries when the scene begins.
 fn with_bank(scene: fn()) {
-  scenarios.run(main, autostart: false, files: [(boot_id, "first\n")], () => {
-    _ = ok("add-shelf A B")
-    _ = ok("deliver A 4:3x120 3:50")
+  with_no_books(() => {
+    run_all(["add-shelf A B", "deliver A 4:3x120 3:50"])
     scene()
   })
 }
@@ -149,10 +157,7 @@ test "a stocktake from start to close, with a recount" with scenarios {
 
 test "a confirmation says which movements the counter saw" with scenarios {
   with_stocktake(() => {
-    for command in ["start A", "handout A 3:10", "open A 4:1x120", "finish A 4 4:3x120 3:38"] {
-      _ = ok(command)
-    }
-
+    run_all(["start A", "handout A 3:10", "open A 4:1x120", "finish A 4 4:3x120 3:38"])
     expect run_command("confirm A 4 --before 5")
       == refused("give either --before or --after for each of these entries, and for no other: 5 6")
     expect ok("confirm A 4 --before 5 --after 6") == """
@@ -168,10 +173,7 @@ test "a confirmation says which movements the counter saw" with scenarios {
 // Both shelves have an accepted count that differs from the books.
 fn with_counts(scene: fn()) {
   with_stocktake(() => {
-    for command in ["start A", "start B", "finish A 4 4:2x120 3:45", "finish B 5 4:1x120"] {
-      _ = ok(command)
-    }
-
+    run_all(["start A", "start B", "finish A 4 4:2x120 3:45", "finish B 5 4:1x120"])
     scene()
   })
 }
@@ -211,10 +213,7 @@ test "the report shows shortages and misplaced cases, before the close and after
 // Two of A's three cases have been found on B, whose books are empty. There are seven entries.
 fn with_misplaced_cases(scene: fn()) {
   with_stocktake(() => {
-    for command in ["start A", "finish A 4 4:1x120 3:50", "start B", "finish B 6 4:2x120"] {
-      _ = ok(command)
-    }
-
+    run_all(["start A", "finish A 4 4:1x120 3:50", "start B", "finish B 6 4:2x120"])
     scene()
   })
 }
@@ -265,22 +264,16 @@ test "a case that's been carried back is reported apart, until the close" with s
 
 test "even if it was carried back before its own shelf was counted" with scenarios {
   with_stocktake(() => {
-    for command in ["start B", "finish B 4 4:1x120", "move B A 4:1x120"] { _ = ok(command) }
-    for command in ["start A", "finish A 7 4:3x120 3:50"] { _ = ok(command) }
+    run_all(["start B", "finish B 4 4:1x120", "move B A 4:1x120"])
+    run_all(["start A", "finish A 7 4:3x120 3:50"])
     expect ok("close").ends_with("A      4:-1x120\nB      4:1x120\n{carried_back}{one_case}")
   })
 }
 
 test "but not by a move that the count which found it had seen" with scenarios {
   with_stocktake(() => {
-    for command in ["deliver B 4:1x120", "start B", "move B A 4:1x120", "finish B 5 4:1x120"] {
-      _ = ok(command)
-    }
-
-    for command in ["confirm B 5 --before 6", "start A", "finish A 9 4:3x120 3:50"] {
-      _ = ok(command)
-    }
-
+    run_all(["deliver B 4:1x120", "start B", "move B A 4:1x120", "finish B 5 4:1x120"])
+    run_all(["confirm B 5 --before 6", "start A", "finish A 9 4:3x120 3:50"])
     expect ok("close").ends_with("A      4:-1x120\nB      4:1x120\n{still_misplaced}{one_case}")
   })
 }
@@ -353,10 +346,7 @@ test "a slip that turns up after the close gets its warning, whatever has begun 
 
 test "the warning names the shelf's last count, even if that agreed with the books" with scenarios {
   with_counts(() => {
-    for command in ["close", "begin", "start B", "finish B 10 4:1x120", "close --partial"] {
-      _ = ok(command)
-    }
-
+    run_all(["close", "begin", "start B", "finish B 10 4:1x120", "close --partial"])
     expect ok("deliver B 4:5 --late") == """
       #13 delivered 4:5 to B, entered late
       The stocktake that #12 closed counted B, and adjusted it by nothing. If this movement came before that count, it's now in the books twice, and B needs another.
@@ -368,7 +358,7 @@ test "the warning names the shelf's last count, even if that agreed with the boo
 test "a mistake that a count has seen is corrected once, by a late opposite" with scenarios {
   with_stocktake(() => {
     // Only four were handed out.
-    for command in ["handout A 3:40", "start A", "finish A 5 4:3x120 3:46"] { _ = ok(command) }
+    run_all(["handout A 3:40", "start A", "finish A 5 4:3x120 3:46"])
     expect ok("deliver A 3:36 --late").contains("A: needs a recount")
     expect ok("confirm A 5 --before 7").ends_with("agrees with the books.\n")
     _ = ok("close --partial")
@@ -383,15 +373,6 @@ test "a slip is recorded once, however often it's tried" with scenarios {
       == refused("slip T-17 is already recorded, as #3")
     expect ok("stock").contains("3:45")
   })
-}
-
-fn run_all(commands: [Str]) {
-  for command in commands { _ = ok(command) }
-}
-
-// Nothing has been recorded when the scene begins.
-fn with_no_books(scene: fn()) {
-  scenarios.run(main, autostart: false, files: [(boot_id, "first\n")], scene)
 }
 
 test "a voided movement never happened, and its slip can be used again" with scenarios {
@@ -1176,15 +1157,16 @@ fn wait_for(process: HostProcess, text: Str) {
   expect becomes_true(5s, () => process.stdout().contains(text))
 }
 
-fn count_at_terminal(shelf: Str) -> HostProcess {
-  process = start_command("count {shelf}", has_terminal: true)
+// Starts a `count`, and waits until it's ready for the figures.
+fn start_at_terminal(arguments: Str) -> HostProcess {
+  process = start_command(arguments, has_terminal: true)
   wait_for(process, "Type what you find")
   process
 }
 
 test "a count is typed in at a terminal, where a mistake can be taken back" with scenarios {
   with_stocktake(() => {
-    counter = count_at_terminal("A")
+    counter = start_at_terminal("count A")
     expect ok("status").contains("A      4      being counted")
     expect run_command("count A --again")
       == refused("a terminal is counting A. To take over: start A --again")
@@ -1200,7 +1182,7 @@ test "a count is typed in at a terminal, where a mistake can be taken back" with
 
 test "a count whose terminal is stopped needs a recount" with scenarios {
   with_stocktake(() => {
-    (counter, other) = (count_at_terminal("A"), count_at_terminal("B"))
+    (counter, other) = (start_at_terminal("count A"), start_at_terminal("count B"))
     counter.signal(each(:kill, :int, :hup))
     expect counter.wait_for_exit(5s) is not none
     expect ok("status") == """
@@ -1219,7 +1201,7 @@ test "a count whose terminal is stopped needs a recount" with scenarios {
 
 test "the counter hears at once of a movement on the shelf" with scenarios {
   with_stocktake(() => {
-    counter = count_at_terminal("B")
+    counter = start_at_terminal("count B")
     _ = ok("handout A 3:1")
     _ = ok("move A B 3:2")
     wait_for(counter, "#6 moved 3:2 from A to B. Note whether you've counted those yet.")
@@ -1235,7 +1217,7 @@ test "the counter hears at once of a movement on the shelf" with scenarios {
 test "and of each void or correction of one, and of every movement after that" with scenarios {
   with_stocktake(() => {
     _ = ok("deliver B 3:9")
-    counter = count_at_terminal("B")
+    counter = start_at_terminal("count B")
     run_all(["handout A 3:1", "move A B 3:2", "correct 7 3:3"])
     wait_for(counter, "#8 corrected")
 
@@ -1260,7 +1242,7 @@ test "and of each void or correction of one, and of every movement after that" w
 
 test "and is stopped if someone takes the count over, or closes the stocktake" with scenarios {
   with_stocktake(() => {
-    counter = count_at_terminal("A")
+    counter = start_at_terminal("count A")
     _ = ok(each("start A --again", "close --partial"))
     expect counter.wait_for_exit(5s) == 1
   })
@@ -1311,7 +1293,7 @@ const not_finished = "Not finished yet, since these lines weren't taken:\n"
 
 test "count doesn't drop a pasted line that it can't read, without asking" with scenarios {
   with_stocktake(() => {
-    counter = count_at_terminal("A")
+    counter = start_at_terminal("count A")
     counter.type_text("4:3x120\r3:5O\r\u{1b}[A\rdone\r")
     expect counter.wait_for_exit(1s) is none
     expect counter.stdout().ends_with(
@@ -1377,7 +1359,7 @@ test "at a terminal, it's only finished once it has asked about every line that 
     with scenarios {
   set_time_limit(120s)
   with_stocktake(() => {
-    counter = count_at_terminal("A")
+    counter = start_at_terminal("count A")
     sheet = each_sheet() + [:done, :empty, :done, :done]
     var unasked = ""
     for at, line in sheet {
@@ -1401,26 +1383,29 @@ test "at a terminal, it's only finished once it has asked about every line that 
   })
 }
 
-table Concurrent | arguments: Str {
-  add_shelf      | "add-shelf C"
-  handout        | "handout A 3:30"
-  move           | "move A B 4:1x120"
-  void           | "void 2"
-  correct        | "correct 2 3:45"
-  recount        | "start A --again"
-  finish         | "finish A 8 3:7"
-  recheck        | "recheck B 5 4:2x120"
-  close          | "close --partial"
-  stock          | "stock"
+// Commands whose answers depend on their order, once A is being counted again.
+table Rival | arguments: Str {
+  add_shelf | "add-shelf C"
+  handout   | "handout A 3:30"
+  late      | "handout B 4:1x120 --late"
+  move      | "move A B 4:1x120"
+  move_back | "move B A 4:1x120"
+  void      | "void 2"
+  correct   | "correct 2 3:45"
+  recount   | "start A --again"
+  finish    | "finish A 8 3:20"
+  recheck   | "recheck B 5 4:2x120"
+  confirm   | "confirm A 8 --before 9"
+  close     | "close --partial"
+  begin     | "begin"
+  stock     | "stock"
 }
 
-test "two commands at once act as if one ran after the other" (
-  first: Concurrent,
-  second: Concurrent,
-) with scenarios {
+test "two commands at once act as if one ran after the other" with scenarios {
   set_time_limit(120s)
   with_counts(() => {
     _ = ok("start A --again")
+    (first, second) = (each(Rival.all), each(Rival.all))
     check_concurrent(first.arguments, second.arguments, reads: ["stock", "status"])
   })
 }
@@ -1491,7 +1476,7 @@ test "a close doesn't overtake a late handout" with scenarios {
 
 test "a count at a terminal takes its turn when done is typed" with scenarios {
   with_stocktake(() => {
-    counter = count_at_terminal("A")
+    counter = start_at_terminal("count A")
     is_done_first = each(true, false)
     while_journal_is_held(each(true, false), () => {
       if is_done_first { counter.type_text("3:50 4:3x120\rdone\r") }
@@ -1528,19 +1513,8 @@ test "a command says so if a suspended one keeps it waiting, and goes on if that
   })
 }
 
-table Waiter | arguments: Str {
-  handout    | "handout A 3:10"
-  late       | "handout B 4:1x120 --late"
-  move       | "move B A 4:1x120"
-  void       | "void 2"
-  correct    | "correct 2 3:45"
-  recount    | "start A --again"
-  finish     | "finish A 8 3:40"
-  recheck    | "recheck B 5 4:2x120"
-  confirm    | "confirm A 8 --before 9"
-  close      | "close --partial"
-  begin      | "begin"
-}
+// A command that only reads takes no place in the queue.
+type Waiter = Rival where it != :stock
 
 table Gap | time: Duration {
   tiny    | 20ms
@@ -1721,8 +1695,7 @@ type Office { counters: Map<Name, HostProcess> = Map(), restarts: Int = 0, recei
 // Returns what the command printed.
 fn Office.record(edit self, event: Event) -> Text {
   if event is :started(shelf, _, true) {
-    counter = start_command(command_for(event), has_terminal: true)
-    wait_for(counter, "Type what you find")
+    counter = start_at_terminal(command_for(event))
     @counters[shelf] = counter
     return counter.stdout()
   }
@@ -1783,7 +1756,7 @@ fn Office.follow(edit self, cue: Cue) {
 }
 
 fn play(day: [Happening]) {
-  scenarios.run(main, autostart: false, files: [(boot_id, "first\n")], () => {
+  with_no_books(() => {
     var office = Office {}
     for cue in cues_for(day) { office.follow(cue) }
   })
