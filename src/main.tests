@@ -1,40 +1,15 @@
 // These tests run the real main on a simulated machine.
 import tasks
 import server/scenarios {
-  main_host, HostProcess, becomes_true, start_command, CommandResult, check_all_or_nothing,
-  check_concurrent, read_file, remove_file, run_command, wait, write_file,
+  CommandResult, HostProcess, check_all_or_nothing, check_concurrent, main_host, read_file,
+  remove_file, run_command, start_command, wait, write_file,
 }
 import ./building { Cue, Few, Happening, below_zero, busy_day, cues_for, squeezed }
 import ./samples { lots, name }
-
-// Runs a command that has to succeed, and returns what it printed.
-fn ok(arguments: Str) -> Text {
-  result = run_command(arguments)
-  expect result.stderr == "" and result.exit_code == 0
-  result.stdout
-}
-
-fn run_all(commands: [Str]) {
-  for command in commands { _ = ok(command) }
-}
-
-fn refused(message: Str) -> CommandResult {
-  CommandResult { exit_code: 1, stderr: "stocktake: {message}\n" }
-}
-
-const boot_id = "/proc/sys/kernel/random/boot_id"
-
-// Nothing has been recorded when the scene begins.
-fn with_no_books(scene: fn()) {
-  scenarios.run(main, autostart: false, files: [(boot_id, "first\n")], scene)
-}
-
-// The journal has two entries when the scene begins.
-fn with_bank(scene: fn()) {
-  with_no_books(() => {
-    run_all(["add-shelf A B", "deliver A 4:3x120 3:50"])
-    scene()
-  })
+import ./commands/scenes {
+  Errand, boot_id, carried_back, ending, enter_while_held, not_a_movement, ok, one_case, refused,
+  run_all, start_at_terminal, still_misplaced, tear_last_write, wait_for, while_journal_is_held,
+  with_bank, with_counts, with_misplaced_cases, with_no_books, with_stocktake,
 }
 
 test "movements show in the stock and the log" with scenarios {
@@ -110,14 +85,6 @@ test "nor is one whose last entry alone has been changed" with scenarios {
   })
 }
 
-// The journal has three entries when the scene begins.
-fn with_stocktake(scene: fn()) {
-  with_bank(() => {
-    _ = ok("begin")
-    scene()
-  })
-}
-
 test "a stocktake from start to close, with a recount" with scenarios {
   with_stocktake(() => {
     expect ok("start A") == "#4 started counting A\nWhen you've counted it: finish A 4 GOODS...\n"
@@ -170,14 +137,6 @@ test "a confirmation says which movements the counter saw" with scenarios {
   })
 }
 
-// Both shelves have an accepted count that differs from the books.
-fn with_counts(scene: fn()) {
-  with_stocktake(() => {
-    run_all(["start A", "start B", "finish A 4 4:2x120 3:45", "finish B 5 4:1x120"])
-    scene()
-  })
-}
-
 test "the report shows shortages and misplaced cases, before the close and after" with scenarios {
   findings = """
 
@@ -210,14 +169,6 @@ test "the report shows shortages and misplaced cases, before the close and after
   })
 }
 
-// Two of A's three cases have been found on B, whose books are empty. There are seven entries.
-fn with_misplaced_cases(scene: fn()) {
-  with_stocktake(() => {
-    run_all(["start A", "finish A 4 4:1x120 3:50", "start B", "finish B 6 4:2x120"])
-    scene()
-  })
-}
-
 test "the warning of stock below zero goes by the shelf's accepted count" with scenarios {
   with_misplaced_cases(() => {
     expect ok("move B A 4:1x120") == "#8 moved 4:1x120 from B to A\n"
@@ -232,11 +183,6 @@ test "the warning of stock below zero goes by the shelf's accepted count" with s
     expect ok("handout B 4:1x120 --late").contains("The books now show 4:-2x120 on B.")
   })
 }
-
-const columns = "Cases    Missing from  Found on\n"
-const still_misplaced = "\nLikely misplaced (if you carry them back, record a move):\n{columns}"
-const carried_back = "\nLikely misplaced, and carried back since:\n{columns}"
-const one_case = "4:1x120  A             B\n"
 
 test "a case that's been carried back is reported apart, until the close" with scenarios {
   findings = """
@@ -387,10 +333,6 @@ test "a voided movement never happened, and its slip can be used again" with sce
     expect run_command("void 3") == refused("#3 has already been voided, by #4")
     expect run_command("handout A 3:1 --slip 7") == refused("slip 7 is already recorded, as #5")
   })
-}
-
-fn not_a_movement(entry: Int) -> CommandResult {
-  refused("#{entry} isn't a movement. Give the number of the original, from log")
 }
 
 test "only a movement can be voided" with scenarios {
@@ -861,13 +803,6 @@ fn with_handout_since_count(scene: fn()) {
   })
 }
 
-fn moved_since(entry: Int, movement: Str) -> CommandResult {
-  refused(
-    "a size that you name has moved: #{entry} {movement}. "
-      + "Count again, or add --after {entry} if the counting began after it"
-  )
-}
-
 fn nothing_moved() -> CommandResult {
   refused("no size that you name has moved since it was counted, so leave out --after")
 }
@@ -946,13 +881,6 @@ test "a second --slip is refused" with scenarios {
     _ = ok("add-shelf -- --slip")
     _ = ok("deliver --slip 3 -- --slip 3:5")
   })
-}
-
-table Errand | arguments: Str {
-  deliver    | "deliver A 3:5"
-  handout    | "handout A 3:5"
-  open       | "open A 4:1x120"
-  move       | "move A B 3:5"
 }
 
 data Slip { number: Few, is_joined: Bool }
@@ -1050,14 +978,6 @@ test "a restart spoils the count that was under way, and no other" with scenario
   })
 }
 
-// Leaves the files as if the last command had crashed that many bytes short of writing its entry.
-fn tear_last_write(bytes: Int) {
-  whole = read_file("books/journal") else ""
-  write_file("books/journal", whole[..whole.size - bytes])
-  number = (read_file("books/last-entry") else "").trim().to_int() else panic("nothing is recorded")
-  write_file("books/last-entry", "{number - 1}\n")
-}
-
 test "so does a torn write, which may have been a movement" with scenarios {
   with_stocktake(() => {
     _ = ok("start A")
@@ -1151,17 +1071,6 @@ test "one that can't be renewed doesn't make the entry fail" with scenarios {
     expect result.stderr.starts_with("stocktake: #3 is recorded, but last-entry may be behind")
     expect ok("stock").contains("3:49")
   })
-}
-
-fn wait_for(process: HostProcess, text: Str) {
-  expect becomes_true(5s, () => process.stdout().contains(text))
-}
-
-// Starts a `count`, and waits until it's ready for the figures.
-fn start_at_terminal(arguments: Str) -> HostProcess {
-  process = start_command(arguments, has_terminal: true)
-  wait_for(process, "Type what you find")
-  process
 }
 
 test "a count is typed in at a terminal, where a mistake can be taken back" with scenarios {
@@ -1408,33 +1317,6 @@ test "two commands at once act as if one ran after the other" with scenarios {
     (first, second) = (each(Rival.all), each(Rival.all))
     check_concurrent(first.arguments, second.arguments, reads: ["stock", "status"])
   })
-}
-
-// Holds the journal as a slow command would, if it only reads or if it records.
-fn while_journal_is_held(is_shared: Bool, scene: fn()) {
-  main_host().run_function(() => {
-    _lock = io.lock("books/", shared: is_shared)
-    scene()
-  })
-}
-
-// Enters the commands one by one, and returns how each ended once the journal was free.
-fn enter_while_held(commands: [Str]) -> List<CommandResult> {
-  gap = each(20ms, 300ms, 1s, 4s)
-  var waiting = List<HostProcess>()
-  while_journal_is_held(each(true, false), () => {
-    for command in commands {
-      waiting.push(start_command(command, piped_input: "3:40 4:3x120\ndone\n"))
-      wait(gap)
-    }
-  })
-
-  waiting.map(process => ending(process))
-}
-
-fn ending(process: HostProcess) -> CommandResult {
-  exit_code = process.wait_for_exit(5s) else panic("a command is still waiting")
-  CommandResult { exit_code, stdout: process.stdout(), stderr: process.stderr() }
 }
 
 test "a finish doesn't overtake a handout that's waiting for the journal" with scenarios {
@@ -1770,3 +1652,10 @@ test "the program agrees with the model of the building" (day: Day) with scenari
 }
 
 test "even on a busy day" with scenarios { play(busy_day) }
+
+fn moved_since(entry: Int, movement: Str) -> CommandResult {
+  refused(
+    "a size that you name has moved: #{entry} {movement}. "
+      + "Count again, or add --after {entry} if the counting began after it"
+  )
+}
