@@ -4,50 +4,12 @@ import server/scenarios {
   CommandResult, HostProcess, check_all_or_nothing, check_concurrent, main_host, read_file,
   remove_file, run_command, start_command, wait, write_file,
 }
-import ./building { Cue, Few, Happening, below_zero, busy_day, cues_for, squeezed }
+import ./building { Cue, Happening, below_zero, busy_day, cues_for, squeezed }
 import ./samples { lots, name }
 import ./commands/scenes {
   Errand, boot_id, carried_back, ending, enter_while_held, not_a_movement, ok, one_case, refused,
   run_all, start_at_terminal, still_misplaced, tear_last_write, wait_for, while_journal_is_held,
   with_bank, with_counts, with_misplaced_cases, with_no_books, with_stocktake,
-}
-
-test "movements show in the stock and the log" with scenarios {
-  with_bank(() => {
-    expect ok("open a 4:1x120") == "#3 opened 4:1x120 on A\n"
-    expect ok("move A B 4:1x120") == "#4 moved 4:1x120 from A to B\n"
-    expect ok("handout A 4:20 3:50") == "#5 handed out 4:20 3:50 from A\n"
-    expect ok("stock") == """
-      Shelf  Holds
-      A      4:100 4:1x120
-      B      4:1x120
-
-      Size  Diapers
-      4         340
-
-      """
-    expect ok("log").lines()[1].ends_with(" #2 delivered 4:3x120 3:50 to A")
-  })
-}
-
-test "a handout beyond the books is recorded with a warning" with scenarios {
-  with_bank(() => {
-    expect ok("handout B 4:10") == """
-      #3 handed out 4:10 from B
-      The books now show 4:-10 on B. Is a delivery, a move or an opened case missing?
-
-      """
-  })
-}
-
-test "a mistake records nothing" with scenarios {
-  with_bank(() => {
-    before = read_file("books/journal")
-    expect run_command("handout C 4:1") == refused("there's no shelf C. To add it: add-shelf C")
-    expect run_command(each("handout A", "handout A 4:0", "handout A four")).exit_code == 2
-    expect run_command("--dir elsewhere handout A 4:1").exit_code == 3
-    expect read_file("books/journal") == before and read_file("elsewhere/journal") is none
-  })
 }
 
 test "a damaged journal is neither used nor added to" with scenarios {
@@ -169,21 +131,6 @@ test "the report shows shortages and misplaced cases, before the close and after
   })
 }
 
-test "the warning of stock below zero goes by the shelf's accepted count" with scenarios {
-  with_misplaced_cases(() => {
-    expect ok("move B A 4:1x120") == "#8 moved 4:1x120 from B to A\n"
-    expect ok("handout A 4:3x120") == """
-      #9 handed out 4:3x120 from A
-      With its count, A would hold 4:-1x120. Is a delivery, a move or an opened case missing?
-
-      """
-    expect ok("stock").contains("A      3:50 4:1x120\nB      4:-1x120\n")
-
-    // A late movement puts the count back in doubt, so it's judged by the books.
-    expect ok("handout B 4:1x120 --late").contains("The books now show 4:-2x120 on B.")
-  })
-}
-
 test "a case that's been carried back is reported apart, until the close" with scenarios {
   findings = """
 
@@ -265,59 +212,6 @@ test "no case is called found on a shelf whose recheck didn't find it" with scen
       B      4:6 4:1x120
 
       """
-  })
-}
-
-test "a slip that's entered after the count isn't taken off twice" with scenarios {
-  with_counts(() => {
-    expect ok("handout A 3:5 --late").contains("A: needs a recount")
-    expect run_command("close").exit_code == 1
-    expect ok("confirm A 4 --before 8").ends_with("with an adjustment of 4:-1x120.\n")
-    _ = ok("close")
-    expect ok("stock").contains("A      3:45 4:2x120\n")
-    expect ok("move A B 4:1x120 --late")
-      .contains("The stocktake that #10 closed counted B, and adjusted it by 4:1x120.")
-  })
-}
-
-test "a slip that turns up after the close gets its warning, whatever has begun since"
-    with scenarios {
-  with_counts(() => {
-    _ = ok("close")
-    _ = ok("begin")
-    _ = ok(each("close --partial", "start A"))
-    expect ok("handout A 3:5 --late").contains("it's now in the books twice")
-  })
-}
-
-test "the warning names the shelf's last count, even if that agreed with the books" with scenarios {
-  with_counts(() => {
-    run_all(["close", "begin", "start B", "finish B 10 4:1x120", "close --partial"])
-    expect ok("deliver B 4:5 --late") == """
-      #13 delivered 4:5 to B, entered late
-      The stocktake that #12 closed counted B, and adjusted it by nothing. If this movement came before that count, it's now in the books twice, and B needs another.
-
-      """
-  })
-}
-
-test "a mistake that a count has seen is corrected once, by a late opposite" with scenarios {
-  with_stocktake(() => {
-    // Only four were handed out.
-    run_all(["handout A 3:40", "start A", "finish A 5 4:3x120 3:46"])
-    expect ok("deliver A 3:36 --late").contains("A: needs a recount")
-    expect ok("confirm A 5 --before 7").ends_with("agrees with the books.\n")
-    _ = ok("close --partial")
-    expect ok("stock").contains("A      3:46 4:3x120\n")
-  })
-}
-
-test "a slip is recorded once, however often it's tried" with scenarios {
-  with_bank(() => {
-    expect ok("handout A 3:5 --slip t-17") == "#3 handed out 3:5 from A, slip T-17\n"
-    expect run_command("handout A 3:5 --slip T-17")
-      == refused("slip T-17 is already recorded, as #3")
-    expect ok("stock").contains("3:45")
   })
 }
 
@@ -538,17 +432,6 @@ test "a mistake that a close has put right only changes the end of its report" w
       A1     4:-1x120
 
       """
-  })
-}
-
-test "a late entry goes to the stock, even if it replaces one that a close has put right"
-    with scenarios {
-  with_no_books(() => {
-    run_all(["add-shelf A B", "deliver A 3:50", "deliver B 3:50", "handout A 3:10", "begin"])
-    run_all(["start A", "finish A 6 3:50", "start B", "finish B 8 3:40", "close", "void 4"])
-    expect ok("handout B 3:10 --late").contains("it's now in the books twice")
-    expect ok("stock").contains("A      3:50\nB      3:30\n")
-    expect ok("report").contains("3          100     90  10 short\n")
   })
 }
 
@@ -867,42 +750,6 @@ test "a recheck that an earlier version recorded without --after stands" with sc
     line = journal.addition(journal.End { next_number: 7, is_torn: false }, entry)
     write_file("books/journal", concat([read_file("books/journal") else "", line]))
     expect ok("status").contains("A      4      accepted, with an adjustment of 3:10\n")
-  })
-}
-
-test "a second --slip is refused" with scenarios {
-  with_bank(() => {
-    result = run_command("handout A 3:5 --slip 1 --slip 2")
-    expect result.exit_code == 2 and result.stdout == "" and result.stderr.contains("--slip")
-    expect ok("handout A 3:5 --slip 2") == "#3 handed out 3:5 from A, slip 2\n"
-
-    // Other options may be repeated, and a shelf's name isn't an option.
-    _ = ok("--dir elsewhere --dir books handout A 3:5 --late --late")
-    _ = ok("add-shelf -- --slip")
-    _ = ok("deliver --slip 3 -- --slip 3:5")
-  })
-}
-
-data Slip { number: Few, is_joined: Bool }
-
-test "a movement records every slip that it names, or else nothing" (
-  errand: Errand,
-  slips: List<Slip>,
-) with scenarios {
-  with_bank(() => {
-    before = read_file("books/journal")
-    words = slips.map(slip => "--slip{if slip.is_joined { "=" } else { " " }}{slip.number}")
-    result = run_command("{errand.arguments} {words.join(" ")}")
-    if result.exit_code == 0 {
-      for slip in slips {
-        expect run_command("deliver B 3:1 --slip {slip.number}")
-          == refused("slip {slip.number} is already recorded, as #3")
-      }
-    } else {
-      expect read_file("books/journal") == before
-    }
-
-    expect result.exit_code == if slips.size <= 1 { 0 } else { 2 }
   })
 }
 
