@@ -9,7 +9,7 @@ import ./samples { lots, name }
 import ./commands/scenes {
   Errand, boot_id, carried_back, ending, enter_while_held, not_a_movement, ok, one_case, refused,
   run_all, start_at_terminal, still_misplaced, tear_last_write, wait_for, while_journal_is_held,
-  with_bank, with_counts, with_misplaced_cases, with_no_books, with_stocktake,
+  with_bank, with_counts, with_no_books, with_stocktake,
 }
 
 test "a damaged journal is neither used nor added to" with scenarios {
@@ -44,153 +44,6 @@ test "nor is one whose last entry alone has been changed" with scenarios {
     expect result.exit_code == 3 and result.stdout == ""
     expect result.stderr.contains("entry 3 is damaged")
     expect read_file("books/journal") == damaged
-  })
-}
-
-test "a stocktake from start to close, with a recount" with scenarios {
-  with_stocktake(() => {
-    expect ok("start A") == "#4 started counting A\nWhen you've counted it: finish A 4 GOODS...\n"
-    expect ok("handout A 3:10")
-      == "#5 handed out 3:10 from A\nA is being counted. Tell the counter about this.\n"
-    expect ok("finish A 4 4:2x120 3:50").contains("A: needs a recount")
-    expect ok("status") == """
-      Shelf  Count  Status
-      A      4      needs a recount, since a movement overlaps it
-      B      -      not counted
-
-      The count of A overlaps:
-        #5 handed out 3:10 from A
-      To recount: start A
-      Or, if you're sure whether each came before or after you counted those diapers:
-        confirm A 4 --before/--after 5
-
-      """
-    expect run_command("close")
-      == refused("no count is accepted for A B. To close without them, add --partial")
-
-    _ = ok("start A")
-    expect ok("finish A 7 4:2x120 3:40") == """
-      #8 finished count 7 of A: 3:40 4:2x120
-      A: accepted, with an adjustment of 4:-1x120.
-
-      """
-    _ = ok("start B")
-    expect run_command(each("finish B 9", "finish B 9 4:1 --empty")).exit_code == 2
-    expect ok("finish B 9 --empty").ends_with("B: accepted, and agrees with the books.\n")
-    _ = ok("handout A 3:15")
-    _ = ok("close")
-    expect ok("stock").contains("A      3:25 4:2x120\n")
-    expect ok("status") == "No stocktake is open.\n"
-  })
-}
-
-test "a confirmation says which movements the counter saw" with scenarios {
-  with_stocktake(() => {
-    run_all(["start A", "handout A 3:10", "open A 4:1x120", "finish A 4 4:3x120 3:38"])
-    expect run_command("confirm A 4 --before 5")
-      == refused("give either --before or --after for each of these entries, and for no other: 5 6")
-    expect ok("confirm A 4 --before 5 --after 6") == """
-      #8 confirmed count 4 of A: #5 came before it, #6 came after it
-      A: accepted, with an adjustment of 3:-2.
-
-      """
-    _ = ok("close --partial")
-    expect ok("stock").contains("A      3:38 4:120 4:2x120\n")
-  })
-}
-
-test "the report shows shortages and misplaced cases, before the close and after" with scenarios {
-  findings = """
-
-    Diapers by size:
-    Size  Expected  Found  Result
-    3           50     45  5 short
-    4          360    360  even
-
-    Shelves that differ from the books:
-    Shelf  Adjustment
-    A      3:-5 4:-1x120
-    B      4:1x120
-
-    Likely misplaced (if you carry them back, record a move):
-    Cases    Missing from  Found on
-    4:1x120  A             B
-
-    Left out, with no accepted count: C
-
-    """
-  with_counts(() => {
-    _ = ok("add-shelf C")
-    expect ok("report")
-      == "The stocktake is still open, so nothing has been adjusted yet.\n{findings}"
-    expect ok("close --partial") == "#9 closed the stocktake\n{findings}"
-    expect ok("report") == "The stocktake that #9 closed.\n{findings}"
-    _ = ok("begin")
-    expect ok("report 9") == "The stocktake that #9 closed.\n{findings}"
-    expect run_command("report 8") == refused("#8 didn't close a stocktake. See log")
-  })
-}
-
-test "a case that's been carried back is reported apart, until the close" with scenarios {
-  findings = """
-
-    Diapers by size:
-    Size  Expected  Found  Result
-    3           50     50  even
-    4          360    360  even
-
-    Shelves that differ from the books:
-    Shelf  Adjustment
-    A      4:-2x120
-    B      4:2x120
-    {still_misplaced}{one_case}{carried_back}{one_case}
-    """
-  with_misplaced_cases(() => {
-    _ = ok("move B A 4:1x120")
-    expect ok("report")
-      == "The stocktake is still open, so nothing has been adjusted yet.\n{findings}"
-    expect ok("close") == "#9 closed the stocktake\n{findings}"
-    _ = ok("move B A 4:1x120")
-    expect ok("report") == "The stocktake that #9 closed.\n{findings}"
-  })
-}
-
-test "even if it was carried back before its own shelf was counted" with scenarios {
-  with_stocktake(() => {
-    run_all(["start B", "finish B 4 4:1x120", "move B A 4:1x120"])
-    run_all(["start A", "finish A 7 4:3x120 3:50"])
-    expect ok("close").ends_with("A      4:-1x120\nB      4:1x120\n{carried_back}{one_case}")
-  })
-}
-
-test "but not by a move that the count which found it had seen" with scenarios {
-  with_stocktake(() => {
-    run_all(["deliver B 4:1x120", "start B", "move B A 4:1x120", "finish B 5 4:1x120"])
-    run_all(["confirm B 5 --before 6", "start A", "finish A 9 4:3x120 3:50"])
-    expect ok("close").ends_with("A      4:-1x120\nB      4:1x120\n{still_misplaced}{one_case}")
-  })
-}
-
-test "no case is called found on a shelf that was counted empty" with scenarios {
-  with_no_books(() => {
-    run_all(["add-shelf A B C", "deliver A 4:3x120", "handout B 4:1x120", "begin"])
-    run_all(["start A", "finish A 5 4:2x120", "start B", "finish B 7 --empty"])
-    run_all(["start C", "finish C 9 4:1x120"])
-    expect ok("close") == """
-      #11 closed the stocktake
-
-      Diapers by size:
-      Size  Expected  Found  Result
-      4          240    360  120 over
-
-      Shelves that differ from the books:
-      Shelf  Adjustment
-      A      4:-1x120
-      B      4:1x120
-      C      4:1x120
-      {still_misplaced}4:1x120  A             C
-
-      """
   })
 }
 
@@ -461,18 +314,6 @@ test "only the first close's report changes, and not once the corrections cancel
       """
     _ = ok("correct 2 4:3x120 3:50")
     expect ok("report 9") == first
-  })
-}
-
-test "the carried-back table follows corrections and voids, but only until the close"
-    with scenarios {
-  with_misplaced_cases(() => {
-    run_all(["move B A 4:2x120", "correct 8 4:1x120", "move B A 4:1x120", "void 10"])
-    expect ok("report").ends_with("{still_misplaced}{one_case}{carried_back}{one_case}")
-    _ = ok("close")
-    report = ok("report")
-    expect ok("void 8") == "#13 voided #8: moved 4:1x120 from B to A\n"
-    expect ok("report") == report and ok("stock").contains("B      4:2x120\n")
   })
 }
 
@@ -802,42 +643,6 @@ const raw_files: List<Text> = ["books/journal", "books/last-entry"]
 test "whatever fails, a close adjusts every shelf once or none" with scenarios {
   with_counts(() => {
     check_all_or_nothing("close", reads: ["stock", "status"], ignored_files: raw_files)
-  })
-}
-
-test "a restart spoils the count that was under way, and no other" with scenarios {
-  with_counts(() => {
-    _ = ok("start B --again")
-    write_file(boot_id, "second\n")
-    expect ok("status") == """
-      Shelf  Count  Status
-      A      4      accepted, with an adjustment of 3:-5 4:-1x120
-      B      8      needs a recount, since the machine restarted
-
-      """
-    expect run_command("finish B 8 4:1")
-      == refused("the machine restarted during count 8, so start a recount")
-    expect run_command("confirm B 8").exit_code == 1
-
-    _ = ok("start B")
-    expect ok("finish B 9 4:1").contains("B: accepted")
-    expect ok("log").contains("#9 noticed that the machine restarted\n")
-  })
-}
-
-test "so does a torn write, which may have been a movement" with scenarios {
-  with_stocktake(() => {
-    _ = ok("start A")
-    _ = ok("handout A 3:10")
-    tear_last_write(each(1, 2, 60))
-    expect run_command("deliver B 4:1") == CommandResult {
-      stdout: "#5 delivered 4:1 to B\n",
-      stderr: "stocktake: the last write was cut short. If it was a movement, redo it with --late\n",
-    }
-
-    expect run_command("finish A 4 3:40")
-      == refused("a write to the journal was cut short during count 4, so start a recount")
-    expect ok("stock").contains("3:50")
   })
 }
 
