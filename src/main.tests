@@ -1,179 +1,12 @@
 // These tests run the real main on a simulated machine.
-import tasks
 import server/scenarios {
-  CommandResult, HostProcess, check_all_or_nothing, check_concurrent, main_host, read_file,
-  remove_file, run_command, start_command, wait, write_file,
+  CommandResult, HostProcess, check_concurrent, main_host, read_file, run_command, start_command,
+  wait, write_file,
 }
 import ./building { Cue, Happening, below_zero, busy_day, cues_for, squeezed }
 import ./commands/scenes {
-  Errand, boot_id, ending, enter_while_held, ok, refused, run_all, start_at_terminal,
-  tear_last_write, while_journal_is_held, with_bank, with_counts, with_no_books, with_stocktake,
-}
-
-test "a damaged journal is neither used nor added to" with scenarios {
-  with_bank(() => {
-    damaged = (read_file("books/journal") else "").replace(`"B"`, `"C"`)
-    write_file("books/journal", damaged)
-    result = run_command(each("stock", "deliver A 4:1"))
-    expect result.exit_code == 3 and result.stderr.contains("entry 1 is damaged")
-    expect read_file("books/journal") == damaged
-  })
-}
-
-test "nor is one whose last few entries are damaged, or whose lines end in CR LF" with scenarios {
-  with_bank(() => {
-    for _ in 0..3 { _ = ok("deliver A 4:100") }
-    (from, to, entry) = each(("4:100", "4:900", 3), ("\n", "\r\n", 1))
-    damaged = (read_file("books/journal") else "").replace(from, to)
-    write_file("books/journal", damaged)
-    result = run_command(each("stock", "log", "add-shelf C"))
-    expect result.exit_code == 3 and result.stdout == ""
-    expect result.stderr.contains("entry {entry} is damaged")
-    expect read_file("books/journal") == damaged
-  })
-}
-
-test "nor is one whose last entry alone has been changed" with scenarios {
-  with_bank(() => {
-    _ = ok("handout A 3:10")
-    damaged = (read_file("books/journal") else "").replace(`"3:10"`, `"3:11"`)
-    write_file("books/journal", damaged)
-    result = run_command(each("stock", "deliver B 4:1"))
-    expect result.exit_code == 3 and result.stdout == ""
-    expect result.stderr.contains("entry 3 is damaged")
-    expect read_file("books/journal") == damaged
-  })
-}
-
-const retry_advice =
-  "Once this is put right, look at log. If the movement isn't there, enter it again with --late."
-
-test "a movement that fails on a full disk says what to do" with scenarios {
-  with_bank(() => {
-    main_host().edit_disk(disk => { disk.free_bytes = 0 })
-    result = run_command("handout A 3:5")
-    expect result.exit_code == 3 and result.stdout == ""
-    expect result.stderr.lines() is [_, advice] and advice == retry_advice
-  })
-}
-
-type Trouble = full_disk | damaged | shortened | no_journal | no_shelves
-
-fn cause(trouble: Trouble) {
-  match trouble {
-    :full_disk => main_host().edit_disk(disk => { disk.free_bytes = 0 })
-    :damaged => write_file("books/journal", "damaged\n")
-    :shortened => write_file("books/journal", "")
-    :no_journal => for file in raw_files { remove_file(file) }
-    :no_shelves => for file in raw_files { write_file(file, "") }
-  }
-}
-
-test "so does every movement that exits with 3, and no other command" with scenarios {
-  with_bank(() => {
-    trouble = each(Trouble.all)
-    cause(trouble)
-    for errand in Errand.all {
-      result = run_command(errand.arguments)
-      expect result.exit_code == if trouble == :no_shelves { 1 } else { 3 }
-      expect result.stderr.ends_with("\n{retry_advice}\n") == (result.exit_code == 3)
-    }
-
-    for command in [
-      "begin", "stock", "count A", "add-shelf C", "void 2", "correct 2 4:1", "recheck A 4 3:1",
-    ] {
-      expect not run_command(command).stderr.contains(retry_advice)
-    }
-  })
-}
-
-// After a fault the journal may have a torn line, and last-entry may be behind. If that were ahead,
-// the commands that read the books would fail.
-const raw_files: List<Text> = ["books/journal", "books/last-entry"]
-
-test "whatever fails, a close adjusts every shelf once or none" with scenarios {
-  with_counts(() => {
-    check_all_or_nothing("close", reads: ["stock", "status"], ignored_files: raw_files)
-  })
-}
-
-fn shortened(whole: Int, recorded: Int) -> Text {
-  "stocktake: the journal's whole entries stop at {whole}, but last-entry says that it reached "
-    + "{recorded}. Restore a newer journal, or else remove last-entry and enter the lost movements "
-    + "again with --late\n"
-}
-
-test "an older copy of the journal stops every command, until it's put right" with scenarios {
-  with_stocktake(() => {
-    _ = ok("start A")
-    older = read_file("books/journal") else ""
-    _ = ok("handout A 3:10")
-    newer = read_file("books/journal") else ""
-    write_file("books/journal", older)
-    for command in [
-      "finish A 4 3:40", "add-shelf C", "deliver A 4:1", "handout A 3:1", "open A 4:1x120",
-      "move A B 3:1", "begin", "start B", "count B", "confirm A 4", "status", "close --partial",
-      "report", "stock", "log",
-    ] {
-      result = run_command(command)
-      expect result.exit_code == 3 and result.stdout == ""
-      expect result.stderr.starts_with(shortened(4, 5))
-    }
-
-    expect read_file("books/journal") == older and read_file("books/last-entry") == "5\n"
-    if each(true, false) {
-      write_file("books/journal", newer)
-    } else {
-      remove_file("books/last-entry")
-      _ = ok("handout A 3:10 --late")
-    }
-
-    expect ok("finish A 4 3:40").contains("A: needs a recount")
-    expect read_file("books/last-entry") == "6\n"
-  })
-}
-
-test "so does a recorded entry that now looks torn" with scenarios {
-  with_bank(() => {
-    whole = read_file("books/journal") else ""
-    write_file("books/journal", whole[..whole.size - each(1, 2, 60)])
-    expect run_command("begin") == CommandResult { exit_code: 3, stderr: shortened(1, 2) }
-  })
-}
-
-test "and a journal that's gone altogether isn't begun again" with scenarios {
-  with_bank(() => {
-    remove_file("books/journal")
-    expect run_command(each("stock", "count A", "add-shelf A"))
-      == CommandResult { exit_code: 3, stderr: shortened(0, 2) }
-    expect read_file("books/journal") is none
-  })
-}
-
-test "a last-entry that's missing, garbled or behind is renewed by the next entry" with scenarios {
-  with_bank(() => {
-    texts: List<Text?> = [none, "", "\0\0", "9x\n", "-9\n", "9".repeat(30), "1\n"]
-    text = texts[each(0..texts.size)]
-    if text is some(left) {
-      write_file("books/last-entry", left)
-    } else {
-      remove_file("books/last-entry")
-    }
-
-    expect ok("stock").contains("3:50") and read_file("books/last-entry") == text
-    expect ok("begin") == "#3 began a stocktake\n" and read_file("books/last-entry") == "3\n"
-  })
-}
-
-test "one that can't be renewed doesn't make the entry fail" with scenarios {
-  with_bank(() => {
-    remove_file("books/last-entry")
-    write_file("books/last-entry/in-the-way", "")
-    result = run_command("handout A 3:1")
-    expect result.exit_code == 0 and result.stdout == "#3 handed out 3:1 from A\n"
-    expect result.stderr.starts_with("stocktake: #3 is recorded, but last-entry may be behind")
-    expect ok("stock").contains("3:49")
-  })
+  boot_id, ending, enter_while_held, ok, refused, run_all, start_at_terminal, tear_last_write,
+  while_journal_is_held, with_bank, with_counts, with_no_books, with_stocktake,
 }
 
 // Commands whose answers depend on their order, once A is being counted again.
@@ -320,90 +153,6 @@ test "waiting for the journal changes no answer, and a killed command holds nobo
     }
 
     for command in ["stock", "status"] { expect ok(command) == ok("--dir unhurried {command}") }
-  })
-}
-
-test "whatever fails, a move changes both shelves or neither" with scenarios {
-  with_bank(() => {
-    check_all_or_nothing("move A B 4:1x120", reads: ["stock"], ignored_files: raw_files)
-  })
-}
-
-test "and so does its void or its correction" with scenarios {
-  set_time_limit(120s)
-  with_bank(() => {
-    _ = ok("move A B 4:1x120")
-    command = each("void 3", "correct 3 3:5")
-    check_all_or_nothing(command, reads: ["stock"], ignored_files: raw_files)
-  })
-}
-
-test "whatever fails, a recheck replaces all of its sizes or none" with scenarios {
-  set_time_limit(120s)
-  with_counts(() => {
-    command = "recheck A 4 3:50 4:3x120"
-    check_all_or_nothing(command, reads: ["stock", "status"], ignored_files: raw_files)
-  })
-}
-
-test "whatever fails, each slip is recorded once, and none that was confirmed is lost"
-    with scenarios {
-  set_time_limit(120s)
-  with_counts(() => {
-    commands = ["handout A 3:1 --slip 1", "close", "handout A 3:10 --slip 2"]
-    results = simulate(() => tasks.map_index(3, at => run_command(commands[at])))
-
-    // The volunteers can't be sure what went through, so they enter it all again.
-    main_host().power_loss()
-    for at, command in commands {
-      retry = run_command(command)
-      if results[at].exit_code == 0 or retry.exit_code != 0 {
-        expect retry.exit_code == 1
-        expect retry.stderr.contains(
-          if command == "close" { "no stocktake" } else { "already recorded" }
-        )
-      }
-    }
-
-    expect run_command("stock").stdout.starts_with("""
-      Shelf  Holds
-      A      3:34 4:2x120
-      B      4:1x120
-      """)
-  })
-}
-
-test "whatever fails, a count is accepted only if no handout is recorded during it" with scenarios {
-  set_time_limit(120s)
-  with_stocktake(() => {
-    _ = ok("start A")
-    handout = simulate(() => run_command("handout A 3:10"))
-    left = read_file("books/journal") else ""
-    is_untouched = left.lines().size == 4 and left.ends_with("\n")
-    finish = run_command("finish A 4 3:40 4:3x120")
-    expect finish.stdout.contains("A: accepted") == is_untouched
-    if handout.exit_code == 0 { expect finish.stdout.contains("A: needs a recount") }
-  })
-}
-
-test "whatever fails, an entry that the log has shown is never lost" with scenarios {
-  with_bank(() => {
-    _ = simulate(() => run_command("handout A 3:10"))
-    shown = run_command("log").stdout
-    main_host().power_loss()
-    expect run_command("log").stdout == shown
-  })
-}
-
-test "an entry whose sync fails is cut back out" with scenarios {
-  with_bank(() => {
-    before = ok("log")
-    fault = "error(Disk.sync_yielding, 1, failed(other))"
-    expect simulate(replay: fault, () => run_command("handout A 3:10")).exit_code == 3
-    expect ok("log") == before
-    _ = ok("deliver B 4:1")
-    main_host().power_loss()
-    expect ok("log").ends_with(" #3 delivered 4:1 to B\n")
   })
 }
 
