@@ -1,7 +1,10 @@
-// These tests run the real main on a simulated machine.
+// Plays the model of the building against the whole program.
 import server/scenarios { HostProcess, main_host, run_command, write_file }
-import ./building { Cue, Happening, below_zero, busy_day, cues_for, squeezed }
-import ./commands/scenes { boot_id, start_at_terminal, tear_last_write, with_no_books }
+import ../books { Event }
+import ../building { Cue, Happening, below_zero, busy_day, cues_for, squeezed }
+import ../goods { Lot }
+import ../names { Name }
+import ./scenes { boot_id, start_at_terminal, tear_last_write, with_no_books }
 
 fn goods_words(lots: [Lot]) -> Text { lots.map(lot => "{lot}").join(" ") }
 
@@ -116,4 +119,6 @@ test "the program agrees with the model of the building" (day: Day) with scenari
   play(day)
 }
 
-test "even on a busy day" with scenarios { play(busy_day) }
+test "the program agrees with the model of the building on a busy day" with scenarios {
+  play(busy_day)
+}
