@@ -1,10 +1,10 @@
 // Compares books that have been amended with books in which every movement was right at first.
 import ./books { Books, Event }
-import ./building { Few, Job, Place }
+import ./building { Job, Place }
 import ./goods { Lot }
 import ./movement { Action }
 import ./report
-import ./samples { lots, name }
+import ./samples { Few, lots, movement_of, name }
 import ./views
 
 table Load | goods: Str {
@@ -214,10 +214,6 @@ test "or among a count, its rechecks and the stocktake after it" {
   play(deeds)
 }
 
-fn movement(action: Action, shelf: Str, goods: Str) -> Movement {
-  Movement { action, shelf: name(shelf), lots: lots(goods) }
-}
-
 // Does just what README.md says to, for a movement that was entered for a wrong shelf. Keep the two
 // in step.
 fn Bank.mend(edit self, entry: Int, right: Movement, counted: Map<Name, Counted>) {
@@ -269,9 +265,9 @@ test "the advice for a wrong shelf leaves the stock right, whichever shelves hav
   (from, to) = (each(four_shelves), each(four_shelves))
   (wrong, right) = if from == to {
     action = each(Action.deliver, Action.handout, Action.open)
-    (movement(action, "A", goods), movement(action, from, goods))
+    (movement_of(action, "A", goods), movement_of(action, from, goods))
   } else {
-    (movement(:move(name("B")), "A", goods), movement(:move(name(to)), from, goods))
+    (movement_of(:move(name("B")), "A", goods), movement_of(:move(name(to)), from, goods))
   }
 
   if wrong == right { return }
@@ -282,7 +278,7 @@ test "the advice for a wrong shelf leaves the stock right, whichever shelves hav
   var bank = Bank {}
   expect bank.record(:shelves_added(shelves)) and bank.record(:begun)
   for shelf in shelves {
-    expect bank.record(:moved(movement(:deliver, "{shelf}", "3:9x12 4:9x10")))
+    expect bank.record(:moved(movement_of(:deliver, "{shelf}", "3:9x12 4:9x10")))
   }
 
   var building = copy bank.books
@@ -324,9 +320,9 @@ test "the advice for a wrong shelf doesn't spoil books that a close has put righ
   var bank = Bank {}
   for event in [
     Event.shelves_added([name("A"), name("B")]),
-    :moved(movement(:deliver, "A", "3:50")),
-    :moved(movement(:deliver, "B", "3:50")),
-    :moved(movement(:handout, "A", "3:10")),
+    :moved(movement_of(:deliver, "A", "3:50")),
+    :moved(movement_of(:deliver, "B", "3:50")),
+    :moved(movement_of(:handout, "A", "3:10")),
     :begun,
     :started(name("A"), false, false),
     :finished(name("A"), 5, lots("3:50")),
@@ -338,7 +334,7 @@ test "the advice for a wrong shelf doesn't spoil books that a close has put righ
   }
 
   counted = Map.of(bank.books.names(), shelf => (shelf, Counted.since))
-  bank.mend(3, movement(:handout, "B", "3:10"), counted)
+  bank.mend(3, movement_of(:handout, "B", "3:10"), counted)
   expect views.stock(bank.books).contains("A      3:50\nB      3:40\n")
   expect not report.choose(bank.books, none).contains("short")
 }

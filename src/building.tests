@@ -7,7 +7,7 @@
 import ./books { Event }
 import ./movement { Action, Movement }
 import ./names { Name }
-import ./samples { lots, name }
+import ./samples { Few, lots, name }
 
 pub type Cue =
   | record(entry: Int, event: Event)
@@ -41,7 +41,6 @@ pub table Kind | size: Int | pack: Int {
   big_case_4   | 4         | 12
 }
 
-pub type Few = Int where 1 <= it <= 4
 pub data Work { place: Place, job: Job, kind: Kind, units: Few, second_kind: Kind? = none }
 
 pub type Happening =

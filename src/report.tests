@@ -1,9 +1,8 @@
-import ./books { Event }
-import ./building { Few, squeezed }
-import ./movement { Movement }
+import ./bank { Bank }
+import ./building { squeezed }
 import ./names { Name }
 import ./outcome { Misplaced }
-import ./samples { lots, name }
+import ./samples { Few, lots, movement_of, name }
 import ./tally { Tally }
 
 // Each count finds these gaps, so a shelf can be in several rows, and so can a pair of shelves.
@@ -37,9 +36,9 @@ type Deed =
   | settle(Place)
   | close
 
-type Bank {
-  books: Books = Books.new(),
-  entries: Int = 0,
+// Keeps a list of its own of the moves, the starts and the answers that it gives the bank.
+type Ledger {
+  bank: Bank,
   carries: Map<Int, Carry> = Map(),
   starts: Map<Name, Int> = Map(),
   confirmed_before: List<(Name, Int)> = [],
@@ -47,67 +46,53 @@ type Bank {
 
 fn Carry.goods(self) -> Text { "{@case.size}:{@units}x{@case.pack}" }
 
-fn Bank.record(edit self, event: Event) {
-  @entries += 1
-  @books.apply(@entries, event)
-}
-
-fn Bank.carry(edit self, carry: Carry) {
+fn Ledger.carry(edit self, carry: Carry) {
   if carry.from == carry.to { return }
-  (shelf, to) = (name(carry.from.name), name(carry.to.name))
-  @record(:moved(Movement {
-    action: :move(to),
-    shelf,
-    lots: lots(carry.goods()),
-    is_late: carry.is_late,
-  }))
-
-  @carries[@entries] = carry
+  move = movement_of(:move(name(carry.to.name)), carry.from.name, carry.goods(), carry.is_late)
+  @bank.record(:moved(move))
+  @carries[@bank.last_entry()] = carry
 }
 
-fn Bank.void(edit self, back: Few) {
+fn Ledger.void(edit self, back: Few) {
   entry = @carries.keys().get(@carries.size - back) else return
-  @record(:voided(entry))
+  @bank.record(:voided(entry))
   @carries.retain((other, _) => other != entry)
 }
 
-fn Bank.correct(edit self, back: Few, case: Case, units: Few) {
+fn Ledger.correct(edit self, back: Few, case: Case, units: Few) {
   entry = @carries.keys().get(@carries.size - back) else return
   carry = Carry { ..@carries[entry], case, units }
   if carry == @carries[entry] { return }
-  @record(:corrected(entry, lots(carry.goods())))
+  @bank.record(:corrected(entry, lots(carry.goods())))
   @carries[entry] = carry
 }
 
-fn Bank.start(edit self, place: Place) {
-  @record(:started(name(place.name), true, false))
-  @starts[name(place.name)] = @entries
+fn Ledger.start(edit self, place: Place) {
+  number = @bank.recount(name(place.name))
+  @starts[name(place.name)] = number
 }
 
-fn Bank.begin(edit self) {
-  @record(:begun)
+fn Ledger.begin(edit self) {
+  @bank.record(:begun)
   for place in Place.all { @start(place) }
 }
 
 // Gets the shelf's count accepted.
-fn Bank.settle(edit self, place: Place) {
+fn Ledger.settle(edit self, place: Place) {
   shelf = name(place.name)
-  count = @books.shelves[shelf].count else panic("each stocktake starts every count")
+  count = @bank.books.shelves[shelf].count else panic("each stocktake starts every count")
   if count.stage is :counting {
     var found = count.expected.minus(Tally.of(lots(place.lacks)))
     found.add_all(Tally.of(lots(place.has_extra)))
-    @record(:finished(shelf, count.number, lots("{found}")))
+    @bank.record(:finished(shelf, count.number, lots("{found}")))
   }
 
-  entries = count.overlaps.map(change => change.entry)
-  if entries.is_empty() { return }
-  before = entries.filter(entry => @carries[entry].came_before.has(place))
-  @record(:confirmed(shelf, count.number, before, entries.filter(entry => not before.has(entry))))
+  before = @bank.confirm_all(shelf, entry => @carries[entry].came_before.has(place))
   for entry in before { @confirmed_before.push((shelf, entry)) }
 }
 
 // Goes through every move that was ever entered.
-fn Bank.carried_back(self, pair: Misplaced) -> Int {
+fn Ledger.carried_back(self, pair: Misplaced) -> Int {
   var net = 0
   for entry, carry in @carries {
     if entry < @starts[pair.found_on] or @confirmed_before.has((pair.found_on, entry)) { continue }
@@ -131,11 +116,11 @@ fn table_of(title: Str, pairs: [Misplaced], diapers: fn(Misplaced) -> Int) -> Te
   }
 }
 
-fn Bank.close(edit self) {
+fn Ledger.close(edit self) {
   for place in Place.all { @settle(place) }
-  @record(:closed(false))
-  pairs = @books.closed[@entries].misplaced()
-  report = squeezed(choose(@books, none))
+  @bank.record(:closed(false))
+  pairs = @bank.books.closed[@bank.last_entry()].misplaced()
+  report = squeezed(choose(@bank.books, none))
   expect report[report.find_bytes("Likely") else report.size..]
     == table_of(
       " (if you carry them back, record a move)",
@@ -147,24 +132,23 @@ fn Bank.close(edit self) {
 test "each misplaced case is in one table, by the moves that its finder didn't see" (
   deeds: List<Deed>,
 ) {
-  var bank = Bank {}
-  for shelf in Place.all.map(place => name(place.name)) {
-    bank.record(:shelves_added([shelf]))
-    plenty = lots("3:90000x10 4:90000x10 4:90000x12")
-    bank.record(:moved(Movement { action: :deliver, shelf, lots: plenty }))
+  var ledger = Ledger { bank: Bank(["A", "B", "C"]) }
+  plenty = "3:90000x10 4:90000x10 4:90000x12"
+  for place in Place.all {
+    ledger.bank.record(:moved(movement_of(:deliver, place.name, plenty)))
   }
 
-  bank.begin()
+  ledger.begin()
   for deed in deeds + [:close] {
     match deed {
-      :carry(carry) => bank.carry(carry)
-      :void(back) => bank.void(back)
-      :correct(back, case, units) => bank.correct(back, case, units)
-      :start(place) => bank.start(place)
-      :settle(place) => bank.settle(place)
+      :carry(carry) => ledger.carry(carry)
+      :void(back) => ledger.void(back)
+      :correct(back, case, units) => ledger.correct(back, case, units)
+      :start(place) => ledger.start(place)
+      :settle(place) => ledger.settle(place)
       :close => {
-        bank.close()
-        bank.begin()
+        ledger.close()
+        ledger.begin()
       }
     }
   }

@@ -50,10 +50,10 @@ test "an entry that was cut back out doesn't come back, even if the cut's own sy
   expect shelves() == "A"
 }
 
-type Few = Int where 0 <= it <= 3
+type UpToThree = Int where 0 <= it <= 3
 
 // How the disk treats one command. Each of `changes` lets that many through, and then fails one.
-data Faults { syncs: Few, changes: List<Few> }
+data Faults { syncs: UpToThree, changes: List<UpToThree> }
 
 test "however the disk fails, a power cut doesn't change the books that were last shown" (
   commands: List<Faults>,
@@ -75,7 +75,7 @@ test "however the disk fails, a power cut doesn't change the books that were las
 }
 
 // The journal loses some whole lines and then some bytes from its end, which is cut off or wiped.
-data Loss { lines: Few, bytes: u8, is_wiped: Bool }
+data Loss { lines: UpToThree, bytes: u8, is_wiped: Bool }
 
 fn lose(loss: Loss) {
   whole = io.read("books/journal")

@@ -1,5 +1,6 @@
+import ./bank { Bank }
 import ./goods { Item }
-import ./samples { lots, name }
+import ./samples { lots, movement_of, name }
 
 type Place = a | b
 
@@ -15,56 +16,43 @@ type Deed =
 // Each delivery is one diaper of a size of its own, so the books show if they have it twice.
 data Delivery { shelf: Name, size: Name }
 
-type Bank { books: Books = Books.new(), entries: Int = 0, delivered: List<Delivery> = [] }
-
-// Returns the receipt, which is empty if the event was refused.
-fn Bank.record(edit self, event: Event) -> Text {
-  @entries += 1
-  @books.apply(@entries, event) catch _ { return "" }
-  receipt(@entries, event, @books)
+// Finishes the shelf's count, if it's under way, with all that has really been delivered there.
+fn finish(edit bank: Bank, shelf: Name, delivered: [Delivery]) {
+  number = bank.books.shelves[shelf].count?.number else return
+  found = delivered
+    .filter(delivery => delivery.shelf == shelf)
+    .flat_map(delivery => lots("{delivery.size}:1"))
+  _ = bank.try_record(:finished(shelf, number, found))
 }
 
-fn Bank.start(edit self, shelf: Name) { _ = @record(:started(shelf, true, false)) }
-
-fn Bank.finish(edit self, shelf: Name) {
-  number = @books.shelves[shelf].count?.number else return
-  here = @delivered.filter(delivery => delivery.shelf == shelf)
-  _ = @record(:finished(shelf, number, here.flat_map(delivery => lots("{delivery.size}:1"))))
-}
-
-fn Bank.enter_late(edit self, delivery: Delivery) {
+fn enter_late(edit bank: Bank, delivery: Delivery) {
   Delivery { shelf, size } = copy delivery
-  text =
-    @record(:moved(Movement { action: :deliver, shelf, lots: lots("{size}:1"), is_late: true }))
-  is_warned = text.contains("in the books twice")
-  if @books.shelves[shelf].stock.get(Item { size, pack: 1 }) > 1 { expect is_warned }
+  bank.record(:moved(movement_of(:deliver, "{shelf}", "{size}:1", is_late: true)))
+  is_warned = bank.receipt().contains("in the books twice")
+  if bank.books.shelves[shelf].stock.get(Item { size, pack: 1 }) > 1 { expect is_warned }
 
   // Nothing can be there twice until a close has used a count of that shelf.
-  if @books.closed.all((_, outcome) => outcome.unsettled.has(shelf)) { expect not is_warned }
+  if bank.books.closed.all((_, outcome) => outcome.unsettled.has(shelf)) { expect not is_warned }
 }
 
 test "a late entry never puts anything in the books twice without a warning" (deeds: List<Deed>) {
-  var bank = Bank {}, entered = 0
-  _ = bank.record(:shelves_added([name("A"), name("B")]))
-  _ = bank.record(:begun)
+  var bank = Bank(["A", "B"]), delivered = List<Delivery>(), entered = 0
+  bank.record(:begun)
   for at, deed in deeds + [:enter_paper] {
     match deed {
       :deliver_on_paper(place) =>
-        bank.delivered.push(Delivery { shelf: name(place.name), size: name("{at}") })
-      :start(place) => bank.start(name(place.name))
-      :finish(place) => bank.finish(name(place.name))
+        delivered.push(Delivery { shelf: name(place.name), size: name("{at}") })
+      :start(place) => _ = bank.recount(name(place.name))
+      :finish(place) => finish(edit bank, name(place.name), delivered)
       :count(place) => {
-        bank.start(name(place.name))
-        bank.finish(name(place.name))
+        _ = bank.recount(name(place.name))
+        finish(edit bank, name(place.name), delivered)
       }
-      :crash => _ = bank.record(:crashed(:restart))
-      :close => {
-        _ = bank.record(:closed(true))
-        _ = bank.record(:begun)
-      }
+      :crash => bank.record(:crashed(:restart))
+      :close => _ = bank.close_and_begin()
       :enter_paper => {
-        for delivery in copy bank.delivered[entered..] { bank.enter_late(delivery) }
-        entered = bank.delivered.size
+        for delivery in delivered[entered..] { enter_late(edit bank, delivery) }
+        entered = delivered.size
       }
     }
   }

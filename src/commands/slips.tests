@@ -1,6 +1,6 @@
 // Paper slips: a number is only recorded once, and a movement may be entered after it happened.
 import server/scenarios { read_file, run_command }
-import ../building { Few }
+import ../samples { Few }
 import ./scenes {
   Errand, ok, refused, run_all, with_bank, with_counts, with_no_books, with_stocktake,
 }
