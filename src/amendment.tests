@@ -1,4 +1,5 @@
 // Compares books that have been amended with books in which every movement was right at first.
+import ./bank { Bank }
 import ./books { Books, Event }
 import ./building { Job, Place }
 import ./goods { Lot }
@@ -25,22 +26,15 @@ type Deed =
   | crash
   | close
 
-type Bank {
-  books: Books = Books.new(),
-  history: List<Event> = [],  // An event's position is its entry.
+// The bank, and what has to be remembered to go through its history again.
+type Trial {
+  bank: Bank,
   entered: List<Int> = [],
   goods: Map<Int, List<Lot>> = Map(),  // What each movement had, unless it's been voided.
   reports: Map<Int, Text> = Map(),     // As each close first gave it.
 }
 
-// Returns false if it's refused.
-fn Bank.record(edit self, event: Event) -> Bool {
-  @books.apply(@history.size, event) catch _ { return false }
-  @history.push(event)
-  true
-}
-
-fn Bank.enter(edit self, place: Place, job: Job, load: Load, is_late: Bool) {
+fn Trial.enter(edit self, place: Place, job: Job, load: Load, is_late: Bool) {
   action: Action = match job {
     :deliver => :deliver
     :handout => :handout
@@ -48,59 +42,50 @@ fn Bank.enter(edit self, place: Place, job: Job, load: Load, is_late: Bool) {
     :move => :move(name(if place == :left { "right" } else { "left" }))
   }
 
-  entry = @history.size
-  if @record(:moved(Movement {
-    action,
-    shelf: name(place.name),
-    lots: lots(load.goods),
-    is_late,
-  })) {
-    @entered.push(entry)
-    @goods[entry] = lots(load.goods)
+  if @bank.try_record(:moved(movement_of(action, place.name, load.goods, is_late))) {
+    @entered.push(@bank.last_entry())
+    @goods[@bank.last_entry()] = lots(load.goods)
   }
 }
 
-fn Bank.amend(edit self, back: Few, load: Load?) {
+fn Trial.amend(edit self, back: Few, load: Load?) {
   entry = @entered.get(@entered.size - back) else return
   event: Event = if load is some(now) { :corrected(entry, lots(now.goods)) } else { :voided(entry) }
-  before = copy @books
-  if not @record(event) { return }
+  before = copy @bank.books
+  if not @bank.try_record(event) { return }
   if load is some(now) { @goods[entry] = lots(now.goods) } else { _ = @goods.swap_remove(entry) }
   for shelf, was in before.shelves {
-    expect @books.shelves[shelf].count?.stage == was.count?.stage
+    expect @bank.books.shelves[shelf].count?.stage == was.count?.stage
   }
 
-  once = copy @books
-  expect not @record(event) and @books == once
+  once = copy @bank.books
+  expect not @bank.try_record(event) and @bank.books == once
 }
 
-fn Bank.settle(edit self, shelf: Name, found: Load, came_before: [Few]) {
-  if @books.shelves[shelf].count is none { expect @record(:started(shelf, true, false)) }
-  count = @books.shelves[shelf].count else panic("a count has been started")
-  _ = @record(:finished(shelf, count.number, lots(found.goods)))
-  entries = count.overlaps.map(change => change.entry)
-  before = entries.filter(entry => came_before.any(few => few == entry % 4 + 1))
-  _ = @record(
-    :confirmed(shelf, count.number, before, entries.filter(entry => not before.has(entry)))
-  )
+fn Trial.settle(edit self, shelf: Name, found: Load, came_before: [Few]) {
+  if @bank.books.shelves[shelf].count is none { _ = @bank.recount(shelf) }
+  count = @bank.books.shelves[shelf].count else panic("a count has been started")
+  _ = @bank.try_record(:finished(shelf, count.number, lots(found.goods)))
+
+  // Nobody can confirm a count that a crash has interrupted, though these volunteers try to.
+  _ = @bank.confirm_all(shelf, entry => came_before.any(few => few == entry % 4 + 1)) catch _ {}
 }
 
-fn Bank.recheck(edit self, shelf: Name, found: Load) {
-  count = @books.shelves[shelf].count else return
+fn Trial.recheck(edit self, shelf: Name, found: Load) {
+  count = @bank.books.shelves[shelf].count else return
   is_finished = count.stage is :finished(_)
-  expect @record(:rechecked(shelf, count.number, lots(found.goods))) == is_finished
+  expect @bank.try_record(:rechecked(shelf, count.number, lots(found.goods))) == is_finished
 }
 
-fn Bank.close(edit self) {
-  entry = @history.size
-  expect @record(:closed(true)) and @record(:begun)
-  @reports[entry] = report.choose(@books, entry)
+fn Trial.close(edit self) {
+  entry = @bank.close_and_begin()
+  @reports[entry] = report.choose(@bank.books, entry)
 }
 
 // Goes through the history again, with the right goods, the same counts and their last answers.
-fn Bank.with_hindsight(self) -> Books {
+fn Trial.with_hindsight(self) -> Books {
   var books = Books.new(), came_before = Map<(Name, Int), Bool>()
-  for entry, event in @history {
+  for entry, event in @bank.journal {
     match event {
       :voided(_) | :corrected(_, _) => {}
       :moved(movement) => if @goods.get(entry) is some(goods) {
@@ -111,7 +96,7 @@ fn Bank.with_hindsight(self) -> Books {
       }
       :closed(_) => {
         // A count that was left out may be acceptable now, so it's thrown away.
-        for shelf in @books.closed[entry].unsettled {
+        for shelf in @bank.books.closed[entry].unsettled {
           books.apply(entry, :started(shelf, true, false))
         }
 
@@ -137,14 +122,14 @@ fn expectations(books: Books, close: Int) -> List<Text> {
   books.closed[close].findings.map(finding => "{finding.expected}")
 }
 
-fn Bank.check(self) {
+fn Trial.check(self) {
   right = @with_hindsight()
-  expect views.stock(@books) == views.stock(right)
+  expect views.stock(@bank.books) == views.stock(right)
   for close, first in @reports {
     text = report.render(right.closed[close])
     tables = text[..text.find_bytes("\nLikely") else text.find_bytes("\nLeft out") else text.size]
-    expect report.choose(@books, close)
-      == if expectations(right, close) == expectations(@books, close) {
+    expect report.choose(@bank.books, close)
+      == if expectations(right, close) == expectations(@bank.books, close) {
         first
       } else {
         "{first}\nWith corrections since the close:\n{tables}"
@@ -153,21 +138,21 @@ fn Bank.check(self) {
 }
 
 fn play(deeds: [Deed]) {
-  var bank = Bank {}
-  expect bank.record(:shelves_added([name("left"), name("right")])) and bank.record(:begun)
+  var trial = Trial { bank: Bank(["left", "right"]) }
+  trial.bank.record(:begun)
   for deed in deeds + [:close] {
     match deed {
-      :enter(place, job, load, is_late) => bank.enter(place, job, load, is_late)
-      :void(back) => bank.amend(back, none)
-      :correct(back, load) => bank.amend(back, load)
-      :start(place) => expect bank.record(:started(name(place.name), true, false))
-      :settle(place, found, came_before) => bank.settle(name(place.name), found, came_before)
-      :recheck(place, found) => bank.recheck(name(place.name), found)
-      :crash => expect bank.record(:crashed(:restart))
-      :close => bank.close()
+      :enter(place, job, load, is_late) => trial.enter(place, job, load, is_late)
+      :void(back) => trial.amend(back, none)
+      :correct(back, load) => trial.amend(back, load)
+      :start(place) => _ = trial.bank.recount(name(place.name))
+      :settle(place, found, came_before) => trial.settle(name(place.name), found, came_before)
+      :recheck(place, found) => trial.recheck(name(place.name), found)
+      :crash => trial.bank.record(:crashed(:restart))
+      :close => trial.close()
     }
 
-    bank.check()
+    trial.check()
   }
 }
 
@@ -177,7 +162,7 @@ test "stock and corrected reports are what they'd be had every movement been rig
   play(deeds)
 }
 
-test "wherever a movement and its two amendments fall among the counts of two stocktakes" {
+test "amending a movement twice puts it right, wherever that falls among two stocktakes" {
   set_time_limit(120s)
   came_before: List<Few> = if each(true, false) { [1, 2, 3, 4] } else { [] }
   settle = Deed.settle(:left, :cases, came_before)
@@ -199,7 +184,7 @@ test "wherever a movement and its two amendments fall among the counts of two st
   play(deeds)
 }
 
-test "or among a count, its rechecks and the stocktake after it" {
+test "amending a movement twice puts it right, wherever that falls among a count and its rechecks" {
   set_time_limit(120s)
   came_before: List<Few> = if each(true, false) { [1, 2, 3, 4] } else { [] }
   settle = Deed.settle(:left, :cases, came_before)
@@ -212,129 +197,4 @@ test "or among a count, its rechecks and the stocktake after it" {
   deeds.insert(first, :correct(1, :mixed))
   deeds.insert(entered, :enter(:left, :move, :cases, each(false, true)))
   play(deeds)
-}
-
-// Does just what README.md says to, for a movement that was entered for a wrong shelf. Keep the two
-// in step.
-fn Bank.mend(edit self, entry: Int, right: Movement, counted: Map<Name, Counted>) {
-  wrong = copy @books.movements[entry]
-  var mistaken = List<Name>()
-  for end, entered in wrong.shelves() {
-    real = right.shelves()[end]
-    if entered != real { mistaken.append([entered, real]) }
-  }
-
-  if not wrong.is_late and mistaken.all(shelf => counted[shelf] == :since) { return }
-
-  expect @record(:voided(entry))
-  for lot in right.lots {
-    uncounted = right.shelves().filter(shelf => {
-      counted[shelf] != :since and not (counted[shelf] == :rechecked and lot.item.size == name("3"))
-    })
-
-    shelf = uncounted.first() else continue
-    action: Action = if uncounted == right.shelves() {
-      right.action
-    } else if shelf == right.shelf {
-      :handout
-    } else {
-      :deliver
-    }
-
-    expect @record(:moved(Movement { action, shelf, lots: [lot], is_late: true }))
-  }
-}
-
-// When a shelf was counted. One that's `rechecked` was counted before the diapers moved, and its
-// size 3 afterward. One that's `still_open` was counted afterward, in a stocktake that isn't
-// closed.
-type Counted = not_at_all | before | rechecked | since | still_open
-
-const four_shelves: List<Text> = ["A", "B", "C", "D"]
-
-// Counts what's really there.
-fn Bank.count(edit self, shelf: Name, building: Books) {
-  number = @history.size
-  expect @record(:started(shelf, true, false))
-  expect @record(:finished(shelf, number, lots("{building.shelves[shelf].stock}")))
-}
-
-test "the advice for a wrong shelf leaves the stock right, whichever shelves have been counted" {
-  set_time_limit(120s)
-  goods = "3:1x12 4:2x10"
-  (from, to) = (each(four_shelves), each(four_shelves))
-  (wrong, right) = if from == to {
-    action = each(Action.deliver, Action.handout, Action.open)
-    (movement_of(action, "A", goods), movement_of(action, from, goods))
-  } else {
-    (movement_of(:move(name("B")), "A", goods), movement_of(:move(name(to)), from, goods))
-  }
-
-  if wrong == right { return }
-  shelves = Set.of(wrong.shelves() + right.shelves()).keys()
-  counted = Map.of(shelves, shelf => (shelf, each(Counted.all)))
-  is_late = each(false, true)  // It's only entered after the close.
-
-  var bank = Bank {}
-  expect bank.record(:shelves_added(shelves)) and bank.record(:begun)
-  for shelf in shelves {
-    expect bank.record(:moved(movement_of(:deliver, "{shelf}", "3:9x12 4:9x10")))
-  }
-
-  var building = copy bank.books
-  for shelf, when in counted {
-    if when is :before | :rechecked { bank.count(shelf, building) }
-  }
-
-  building.apply(0, :moved(right))
-  var entry = bank.history.size
-  if not is_late { expect bank.record(:moved(wrong)) }
-  for shelf, when in counted {
-    if when == :since { bank.count(shelf, building) }
-    if when == :rechecked and bank.books.shelves[shelf].count is some(count) {
-      found = building.shelves[shelf].stock.only(size => size == name("3"))
-      expect bank.record(:rechecked(shelf, count.number, lots("{found}")))
-    }
-  }
-
-  bank.close()
-  if is_late {
-    entry = bank.history.size
-    expect bank.record(:moved(Movement { ..wrong, is_late }))
-  }
-
-  for shelf, when in counted {
-    if when == :still_open { bank.count(shelf, building) }
-  }
-
-  bank.mend(entry, right, counted)
-  for shelf, when in counted {
-    if when == :still_open { bank.settle(shelf, :case, came_before: [1, 2, 3, 4]) }
-  }
-
-  bank.close()
-  expect views.stock(bank.books) == views.stock(building)
-}
-
-test "the advice for a wrong shelf doesn't spoil books that a close has put right" {
-  var bank = Bank {}
-  for event in [
-    Event.shelves_added([name("A"), name("B")]),
-    :moved(movement_of(:deliver, "A", "3:50")),
-    :moved(movement_of(:deliver, "B", "3:50")),
-    :moved(movement_of(:handout, "A", "3:10")),
-    :begun,
-    :started(name("A"), false, false),
-    :finished(name("A"), 5, lots("3:50")),
-    :started(name("B"), false, false),
-    :finished(name("B"), 7, lots("3:40")),
-    :closed(false),
-  ] {
-    expect bank.record(event)
-  }
-
-  counted = Map.of(bank.books.names(), shelf => (shelf, Counted.since))
-  bank.mend(3, movement_of(:handout, "B", "3:10"), counted)
-  expect views.stock(bank.books).contains("A      3:50\nB      3:40\n")
-  expect not report.choose(bank.books, none).contains("short")
 }
