@@ -33,6 +33,15 @@ pub fn Bank.try_record(edit self, event: Event) -> Bool {
   true
 }
 
+// Records an event that's being entered now, so a recheck's --after is checked first.
+pub fn Bank.record_new(edit self, event: Event, after: Int? = none) {
+  @books.check_fresh(event, after)
+  @record(event)
+}
+
+// Takes a crash that the next command notices, which uses up no entry.
+pub fn Bank.notice(edit self, crash: Event) { @books.apply(@last_entry() + 1, crash) }
+
 // What a volunteer would have been told of the last entry.
 pub fn Bank.receipt(self) -> Text {
   views.receipt(@last_entry(), @journal[@last_entry()], @books)

@@ -1,32 +1,32 @@
 // Plays the model of the building against the books.
+import ./bank { Bank }
 import ./building { Happening, Place, Work, below_zero, busy_day, cues_for, squeezed }
 import ./report
 import ./views
 
-// Takes a new event as the store does, and returns its receipt.
-fn Books.enter(edit self, entry: Int, event: Event, after: Int? = none) -> Text {
-  @check_fresh(event, after)
-  @apply(entry, event)
-  views.receipt(entry, event, self)
-}
-
 fn play(day: [Happening]) {
-  var books = Books.new(), receipt = ""
+  var bank = Bank {}, receipt = ""
   for cue in cues_for(day) {
     match cue {
-      :record(entry, event) => receipt = books.enter(entry, event)
+      :record(entry, event) => {
+        bank.record_new(event)
+        receipt = bank.receipt()
+        expect bank.last_entry() == entry
+      }
       :recheck_after(entry, event, after) => {
-        for other in [after - 1, after + 1] { expect books.enter(entry, event, other) fails _ }
-        receipt = books.enter(entry, event, after)
+        for other in [after - 1, after + 1] { expect bank.record_new(event, other) fails _ }
+        bank.record_new(event, after)
+        receipt = bank.receipt()
+        expect bank.last_entry() == entry
       }
       :hear(warnings) => expect below_zero(receipt) == warnings
-      :refuse(event) => expect books.enter(0, event) fails _
-      :tear(_) => books.apply(0, :crashed(:torn_write))
-      :restart => books.apply(0, :crashed(:restart))
-      :stop_counter(shelf) => books.apply(0, :counter_gone(shelf))
+      :refuse(event) => expect bank.record_new(event) fails _
+      :tear(_) => bank.notice(:crashed(:torn_write))
+      :restart => bank.notice(:crashed(:restart))
+      :stop_counter(shelf) => bank.notice(:counter_gone(shelf))
       :see(stock, findings) => {
-        expect squeezed(views.stock(books)) == stock
-        expect squeezed(report.choose(books, none)) == findings
+        expect squeezed(views.stock(bank.books)) == stock
+        expect squeezed(report.choose(bank.books, none)) == findings
       }
     }
   }
@@ -38,9 +38,9 @@ test "the stock and the report match the shelves, but for what no accepted count
   play(day)
 }
 
-test "even on a busy day" { play(busy_day) }
+test "the books agree with the model of the building on a busy day" { play(busy_day) }
 
-test "wherever a move, its entry and its correction fall among a count and its rechecks" {
+test "the books agree with the model wherever a move and its amendment fall among rechecks" {
   set_time_limit(120s)
   var day: List<Happening> = [
     :count(:left, 2, false),
