@@ -82,7 +82,7 @@ test "a changed byte in an earlier entry is reported as damage" (position: u16, 
   expect entries_in(contents) fails Damaged { entry: 1 }
 }
 
-test "so is an entry that's missing, repeated or of an unknown kind" {
+test "an entry that's missing, repeated or of an unknown kind is reported as damage" {
   expect entries_in(line(1) + line(3)) fails Damaged { entry: 2 }
   expect entries_in(line(1) + line(1)) fails Damaged { entry: 2 }
 
@@ -111,12 +111,15 @@ test "damage to the last few entries isn't taken for a torn write, if a number i
   expect entries_in(contents) fails Damaged { entry: 2 }
 }
 
-test "nor if the break between two of their lines is left" (first: Flaw, second: Flaw) {
+test "damage to the last two entries isn't taken for a torn write, if their line break is left" (
+  first: Flaw,
+  second: Flaw,
+) {
   contents = line(1) + flawed(line(2), first, end: 2) + flawed(line(3), second, start: 1)
   expect entries_in(contents) fails Damaged { entry: 2 }
 }
 
-test "nor if they've lost their numbers, or run together" {
+test "last entries that have lost their numbers, or run together, aren't taken for a torn write" {
   expect entries_in(line(1) + (line(2) + line(3)).replace("number", "Number")) fails Damaged {
     entry: 2,
   }
@@ -128,7 +131,7 @@ test "nor if they've lost their numbers, or run together" {
   ])) fails Damaged { entry: 2 }
 }
 
-test "nor are other line endings" {
+test "other line endings aren't taken for a torn write" {
   ending = each("\r\n", "\r", " \n")
   expect entries_in((line(1) + line(2)).replace("\n", ending)) fails Damaged { entry: 1 }
   expect entries_in(line(1).replace("\n", "\r\n")) fails Damaged { entry: 1 }
@@ -153,7 +156,7 @@ test "the last entry is never left out for a change that no crash could have mad
   expect entries == [entry(1), entry(2)]
 }
 
-test "nor for a change to its line break" (byte: Stray) {
+test "the last entry isn't left out for a change to its line break" (byte: Stray) {
   if byte == '\n' { return }
   expect entries_in(line(1) + line(2).replace("\n", [byte])) fails Damaged { entry: 2 }
 }
@@ -183,7 +186,7 @@ test "one crash after another is never taken for damage, and loses no whole entr
   }
 }
 
-test "even where a power cut left zeros in place of the mark" {
+test "a second torn write isn't taken for damage if a power cut left zeros in place of its mark" {
   holed = torn(line(2), Tear { lost_at_end: 0, zeros_from: 30, zeros: 9 })
   mark = each("!\n", "\0\0", "\0\n", "!\0")
   expect entries_in(concat([line(1), holed, mark, holed]))
