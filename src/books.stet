@@ -131,8 +131,8 @@ pub fn Books.check_fresh(self, event: Event, after: Int?) {
 
   // If there's no such finished count, `apply` says so.
   :rechecked(name, number, lots) = event else return
-  count = @shelves.get(name)?.count else return
-  if count.number != number or count.stage is not :finished(_) { return }
+  count = @shelves.get(name)?.count_numbered(number) else return
+  if count.stage is not :finished(_) { return }
 
   latest = @last_moved(name, count, lots)
   if after == latest { return }
@@ -340,9 +340,7 @@ pub fn Books.outcome(self) -> Outcome {
       outcome.surplus(size) == names[..at].sum(other => @surplus_on(other, size))
     }
 
-    if @shelves[name].count is some(count)
-        and count.is_accepted()
-        and count.stage is :finished(found) {
+    if @shelves[name].count is some(count) and count.accepted_figures() is some(found) {
       outcome.findings.push(Finding {
         shelf: name,
         expected: count.expected,

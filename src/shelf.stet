@@ -76,7 +76,12 @@ fn UsedCount.saw(self, entry: Int, size: Name) -> Bool {
   @saw_all(entry) or @rechecks.saw(entry, size)
 }
 
-pub fn Count.is_accepted(self) -> Bool { @stage is :finished(_) and @overlaps.is_empty() }
+// What the count found, if it's accepted: it's finished, and no overlap is waiting for an answer.
+pub fn Count.accepted_figures(self) -> read Tally? {
+  if @stage is :finished(found) and @overlaps.is_empty() { found } else { none }
+}
+
+pub fn Count.is_accepted(self) -> Bool { @accepted_figures() is not none }
 
 // Whether a movement in this entry may have come since the size was counted or last rechecked.
 pub fn Count.predates(self, entry: Int, size: Name) -> Bool {
@@ -148,6 +153,12 @@ pub type Shelf {
 }
 
 pub fn Shelf.new() -> Shelf { Shelf { stock: Tally.new(), count: none, used_counts: [] } }
+
+// The shelf's count, if it has this number. That keeps one volunteer's figures from being tied to
+// another's later start.
+pub fn Shelf.count_numbered(self, number: Int) -> edit Count? {
+  if @count?.number == number { @count } else { none }
+}
 
 // The first close to use a count that saw this size of the movement in this entry. From then on,
 // the stock of that size no longer depends on what the entry says.
@@ -262,10 +273,8 @@ pub fn Shelf.interrupt(edit self, crash: Crash) {
   if edit @count is some(count) and count.stage is :counting { count.stage = :interrupted(crash) }
 }
 
-// The number keeps one volunteer's figures from being tied to another's later start.
 pub fn Shelf.finish(edit self, number: Int, found: Tally) {
-  edit count = @count else fail Refusal.no_such_count(number)
-  if count.number != number { fail Refusal.no_such_count(number) }
+  edit count = @count_numbered(number) else fail Refusal.no_such_count(number)
   count.check_under_way()
   count.stage = :finished(found)
 }
@@ -302,8 +311,7 @@ pub fn Shelf.recheck(edit self, entry: Int, number: Int, lots: [Lot]) {
       }
   }
 
-  edit count = @count else fail Refusal.no_such_count(number)
-  if count.number != number { fail Refusal.no_such_count(number) }
+  edit count = @count_numbered(number) else fail Refusal.no_such_count(number)
   :finished(found) = edit count.stage else fail Refusal.never_finished(number)
   sizes = lots.map(lot => lot.item.size)
   found.replace_sizes(sizes, Tally.of(lots))
@@ -338,8 +346,7 @@ pub fn Shelf.confirm(edit self, number: Int, before: [Int], after: [Int]) {
       }
   }
 
-  edit count = @count else fail Refusal.no_such_count(number)
-  if count.number != number { fail Refusal.no_such_count(number) }
+  edit count = @count_numbered(number) else fail Refusal.no_such_count(number)
   if count.stage is not :finished(_) or count.overlaps.is_empty() {
     fail Refusal.nothing_to_confirm(number)
   }
@@ -379,8 +386,8 @@ pub fn Shelf.confirm(edit self, number: Int, before: [Int], after: [Int]) {
 // What closing will add to the stock. It's none unless the shelf has an accepted count.
 pub fn Shelf.adjustment(self) -> Tally? {
   count = try @count
-  :finished(found) = count.stage else return none
-  if count.overlaps.is_empty() { found.minus(count.expected) } else { none }
+  found = try count.accepted_figures()
+  found.minus(count.expected)
 }
 
 pub fn Shelf.close(edit self, entry: Int) {
