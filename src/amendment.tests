@@ -65,7 +65,7 @@ fn Trial.amend(edit self, back: Few, load: Load?) {
 fn Trial.settle(edit self, shelf: Name, found: Load, came_before: [Few]) {
   if @bank.books.shelves[shelf].count is none { _ = @bank.recount(shelf) }
   count = @bank.books.shelves[shelf].count else panic("a count has been started")
-  _ = @bank.try_record(:finished(shelf, count.number, lots(found.goods)))
+  _ = @bank.try_record(:finished(shelf, count.number(), lots(found.goods)))
 
   // Nobody can confirm a count that a crash has interrupted, though these volunteers try to.
   _ = @bank.confirm_all(shelf, entry => came_before.any(few => few == entry % 4 + 1)) catch _ {}
@@ -74,7 +74,7 @@ fn Trial.settle(edit self, shelf: Name, found: Load, came_before: [Few]) {
 fn Trial.recheck(edit self, shelf: Name, found: Load) {
   count = @bank.books.shelves[shelf].count else return
   is_finished = count.stage is :finished(_)
-  expect @bank.try_record(:rechecked(shelf, count.number, lots(found.goods))) == is_finished
+  expect @bank.try_record(:rechecked(shelf, count.number(), lots(found.goods))) == is_finished
 }
 
 fn Trial.close(edit self) {
@@ -105,7 +105,7 @@ fn Trial.with_hindsight(self) -> Books {
           before = count.overlaps.map(change => change.entry).filter(at => came_before[(shelf, at)])
           after = count.overlaps.map(change => change.entry).filter(at => not before.has(at))
           if count.overlaps.size > 0 {
-            books.apply(entry, :confirmed(shelf, count.number, before, after))
+            books.apply(entry, :confirmed(shelf, count.number(), before, after))
           }
         }
 

@@ -60,7 +60,7 @@ pub fn Bank.confirm_all(edit self, shelf: Name, came_before: fn(Int) -> Bool) ->
   entries = count.overlaps.map(change => change.entry)
   if entries.is_empty() { return [] }
   before = entries.filter(entry => came_before(entry))
-  @record(:confirmed(shelf, count.number, before, entries.filter(entry => not before.has(entry))))
+  @record(:confirmed(shelf, count.number(), before, entries.filter(entry => not before.has(entry))))
   before
 }
 

@@ -156,7 +156,7 @@ fn Books.last_moved(self, name: Name, count: Count, lots: [Lot]) -> Int? {
   for entry, movement in @movements {
     if movement.shelves().has(name)
         and movement.lots.any(
-          lot => sizes.has(lot.item.size) and count.predates(entry, lot.item.size)
+          lot => sizes.has(lot.item.size) and entry > count.sight.counted_at(lot.item.size)
         ) {
       latest = max(entry, latest else entry)
     }

@@ -6,7 +6,8 @@ import ./goods { Item, Lot, diapers_of }
 import ./movement { Movement }
 import ./names { Name }
 import ./outcome { Finding, Outcome }
-import ./shelf { Change, Count, Rechecks, Shelf, UsedCount }
+import ./shelf { Change, Count, Shelf, UsedCount }
+import ./sight { Sight }
 import ./tally { Tally }
 
 pub spec fn keeps_promises(before: Books, after: Books, entry: Int, event: Event) -> Bool {
@@ -37,11 +38,11 @@ pub spec fn is_valid(books: Books, event: Event) -> Bool {
       is_open and books.shelves.get(name) is some(shelf) and (again or needs_count(shelf))
     :finished(name, number, _) => is_open
       and count_on(books, name) is some(count)
-      and count.number == number
+      and count.sight.start == number
       and count.stage is :counting
     :rechecked(name, number, _) => is_open
       and count_on(books, name) is some(count)
-      and count.number == number
+      and count.sight.start == number
       and count.stage is :finished(_)
     :confirmed(name, number, before, after) =>
       is_open and count_on(books, name) is some(count) and settles(count, number, before, after)
@@ -72,8 +73,7 @@ spec fn count_on(books: Books, name: Name) -> Count? { (try books.shelves.get(na
 // count last looked at that size.
 pub spec fn is_news(entry: Int, movement: Movement, name: Name, count: Count, lots: [Lot]) -> Bool {
   touches(movement, name) and any lot in movement.lots {
-    names_size(lots, lot.item.size)
-      and entry > (count.rechecks.latest.get(lot.item.size) else count.number)
+    names_size(lots, lot.item.size) and entry > last_look(count.sight, lot.item.size)
   }
 }
 
@@ -99,8 +99,8 @@ pub spec fn undoes_no_movement(books: Books, event: Event, after: Int?) -> Bool 
   every entry, movement in books.movements {
     every item: Item {
       if names_size(lots, item.size) and effect(movement, name, item) != 0 {
-        entry <= count.number
-          or (count.rechecks.latest.get(item.size) is some(recheck) and entry <= recheck)
+        entry <= count.sight.start
+          or (count.sight.rechecks.get(item.size) is some(recheck) and entry <= recheck)
           or (after is some(named) and entry <= named)
       }
     }
@@ -115,7 +115,7 @@ spec fn needs_count(shelf: Shelf) -> Bool {
 // Whether a confirmation answers once for each of a finished count's overlaps, and for nothing
 // else.
 pub spec fn settles(count: Count, number: Int, before: [Int], after: [Int]) -> Bool {
-  count.number == number
+  count.sight.start == number
     and count.stage is :finished(_)
     and count.overlaps.size > 0
     and (every change in count.overlaps { before.has(change.entry) != after.has(change.entry) })
@@ -270,15 +270,23 @@ pub spec fn names_size(lots: [Lot], size: Name) -> Bool {
   any lot in lots { lot.item.size == size }
 }
 
-spec fn is_rechecked_since(rechecks: Rechecks, entry: Int, size: Name) -> Bool {
-  rechecks.latest.get(size) is some(recheck) and entry < recheck
+spec fn last_look(sight: Sight, size: Name) -> Int {
+  if sight.rechecks.get(size) is some(recheck) { recheck } else { sight.start }
+}
+
+spec fn is_rechecked_since(sight: Sight, entry: Int, size: Name) -> Bool {
+  sight.rechecks.get(size) is some(recheck) and entry < recheck
+}
+
+spec fn has_seen(sight: Sight, entry: Int, size: Name) -> Bool {
+  sight.came_before.has(entry) or entry < last_look(sight, size)
 }
 
 // What the overlaps that came before the count did to an item, but for those that a recheck of it
 // has taken in already.
-pub spec fn seen(overlaps: [Change], rechecks: Rechecks, before: [Int], item: Item) -> Int {
+pub spec fn seen(overlaps: [Change], sight: Sight, before: [Int], item: Item) -> Int {
   overlaps.sum(change => {
-    if before.has(change.entry) and not is_rechecked_since(rechecks, change.entry, item.size) {
+    if before.has(change.entry) and not has_seen(sight, change.entry, item.size) {
       change.amount.get(item)
     } else {
       0
@@ -330,17 +338,17 @@ spec fn Step.adjusts_once(self) -> Bool {
 spec fn Step.stays_anchored(self) -> Bool {
   count = @now.count else return @was.count is none or @event is :closed(_)
   if @ends_count() {
-    return count.number == @entry
+    return count.sight.start == @entry
       and count.stage is :counting
       and identical(count.expected, @was.stock)
   }
 
   earlier = @was.count else return false
-  count.number == earlier.number
+  count.sight.start == earlier.sight.start
     and if @event is :confirmed(name, _, before, _) and name == @name {
       every item: Item {
         count.expected.get(item)
-          == earlier.expected.get(item) + seen(earlier.overlaps, earlier.rechecks, before, item)
+          == earlier.expected.get(item) + seen(earlier.overlaps, earlier.sight, before, item)
       }
     } else if @event is :rechecked(name, _, lots) and name == @name {
       every item: Item {
@@ -362,7 +370,7 @@ spec fn Step.keeps_figures(self) -> Bool {
   if @ends_count() { return true }
   (some(earlier), some(count)) = (@was.count, @now.count) else return true
   if @event is :rechecked(name, number, lots) and name == @name {
-    return number == count.number
+    return number == count.sight.start
       and earlier.stage is :finished(first)
       and count.stage is :finished(found)
       and every item: Item {
@@ -375,7 +383,7 @@ spec fn Step.keeps_figures(self) -> Bool {
   :finished(found) = count.stage else return true
   @event is :finished(name, number, lots)
     and name == @name
-    and number == count.number
+    and number == count.sight.start
     and every item: Item { found.get(item) == amount(lots, item) }
 }
 
@@ -395,7 +403,7 @@ spec fn Step.holds_overlaps(self) -> Bool {
         }
     }
     :confirmed(name, number, before, after) if name == @name => {
-      number == count.number
+      number == count.sight.start
         and count.overlaps.size == 0
         and every change in earlier.overlaps { before.has(change.entry) != after.has(change.entry) }
     }
@@ -407,17 +415,18 @@ spec fn Step.holds_overlaps(self) -> Bool {
 spec fn Step.keeps_answers(self) -> Bool {
   count = @now.count else return true
   if @ends_count() {
-    return count.came_before.is_empty() and count.came_after.is_empty()
+    return count.sight.came_before.is_empty() and count.came_after.is_empty()
   }
 
   earlier = @was.count else return true
   if @event is :confirmed(name, _, before, after) and name == @name {
     every entry: Int {
-      count.came_before.has(entry) == (earlier.came_before.has(entry) or before.has(entry))
+      count.sight.came_before.has(entry)
+          == (earlier.sight.came_before.has(entry) or before.has(entry))
         and count.came_after.has(entry) == (earlier.came_after.has(entry) or after.has(entry))
     }
   } else {
-    identical(count.came_before, earlier.came_before)
+    identical(count.sight.came_before, earlier.sight.came_before)
       and identical(count.came_after, earlier.came_after)
   }
 }
@@ -425,15 +434,15 @@ spec fn Step.keeps_answers(self) -> Bool {
 // A count knows just when each of its sizes was last rechecked.
 spec fn Step.keeps_rechecks(self) -> Bool {
   count = @now.count else return true
-  if @ends_count() { return count.rechecks.latest.is_empty() }
+  if @ends_count() { return count.sight.rechecks.is_empty() }
   earlier = @was.count else return true
   if @event is :rechecked(name, _, lots) and name == @name {
     every size: Name {
-      count.rechecks.latest.get(size)
-        == if names_size(lots, size) { @entry } else { earlier.rechecks.latest.get(size) }
+      count.sight.rechecks.get(size)
+        == if names_size(lots, size) { @entry } else { earlier.sight.rechecks.get(size) }
     }
   } else {
-    identical(count.rechecks, earlier.rechecks)
+    identical(count.sight.rechecks, earlier.sight.rechecks)
   }
 }
 
@@ -458,10 +467,10 @@ spec fn Step.trusts_rechecks(self) -> Bool {
         now == amount(lots, item)
       :rechecked(_, _, _) => now == was
       :confirmed(_, _, _, _) => now == was or any change in count.overlaps {
-        not is_rechecked_since(count.rechecks, change.entry, item.size)
+        not is_rechecked_since(count.sight, change.entry, item.size)
       }
       :voided(original) | :corrected(original, _) =>
-        now == was or not is_rechecked_since(count.rechecks, original, item.size)
+        now == was or not is_rechecked_since(count.sight, original, item.size)
       else => true
     }
   }
@@ -473,9 +482,7 @@ spec fn Step.keeps_used_counts(self) -> Bool {
     @now.used_counts.last() is some(last)
       and identical(@now.used_counts[..@now.used_counts.size - 1], @was.used_counts[..])
       and last.close == @entry
-      and last.number == count.number
-      and identical(last.came_before, count.came_before)
-      and identical(last.rechecks, count.rechecks)
+      and identical(last.sight, count.sight)
       and every item: Item { last.correction.get(item) == 0 }
   } else {
     identical(@now.used_counts, @was.used_counts)
@@ -524,10 +531,6 @@ pub spec data Revision {
 
 pub spec fn Revision.allows(self, was: Shelf, now: Shelf) -> Bool {
   if not @corrects_first_close(was, now) or not @corrects_stock(was, now) { return false }
-  if any used in was.used_counts { has_seen_all(used, @original) } {
-    return identical(now.count, was.count)
-  }
-
   match (was.count, now.count) {
     (some(earlier), some(count)) =>
       @corrects_count(earlier, count, item => now.stock.get(item) - was.stock.get(item))
@@ -536,23 +539,20 @@ pub spec fn Revision.allows(self, was: Shelf, now: Shelf) -> Bool {
   }
 }
 
-spec fn has_seen_all(used: UsedCount, entry: Int) -> Bool {
-  entry < used.number or used.came_before.has(entry)
-}
-
-pub spec fn has_seen(used: UsedCount, entry: Int, size: Name) -> Bool {
-  has_seen_all(used, entry) or is_rechecked_since(used.rechecks, entry, size)
+// Whether this close came after the movement in this entry, and its count saw this size of it.
+spec fn puts_right(used: UsedCount, entry: Int, size: Name) -> Bool {
+  used.close > entry and has_seen(used.sight, entry, size)
 }
 
 pub spec fn is_first_to_see(counts: [UsedCount], at: Int, entry: Int, size: Name) -> Bool {
   counts.get(at) is some(used)
-    and has_seen(used, entry, size)
-    and every older in 0..at { not has_seen(counts[older], entry, size) }
+    and puts_right(used, entry, size)
+    and every older in 0..at { not puts_right(counts[older], entry, size) }
 }
 
 // Whether a close has used a count of this shelf that saw this size of the movement in this entry.
 pub spec fn is_put_right(shelf: Shelf, entry: Int, size: Name) -> Bool {
-  any used in shelf.used_counts { has_seen(used, entry, size) }
+  any used in shelf.used_counts { puts_right(used, entry, size) }
 }
 
 // Whether it's an opening, or a move whose two ends are judged alike for this size.
@@ -606,27 +606,27 @@ pub spec fn Revision.corrects_count(
   count: Count,
   gain: fn(Item) -> Int,
 ) -> Bool {
-  overlapped = earlier.came_before.has(@original)
+  overlapped = earlier.sight.came_before.has(@original)
     or earlier.came_after.has(@original)
     or any change in earlier.overlaps { change.entry == @original }
-  count.number == earlier.number
+  count.sight.start == earlier.sight.start
     and count.at_terminal == earlier.at_terminal
     and identical(count.stage, earlier.stage)
-    and identical(count.rechecks, earlier.rechecks)
+    and identical(count.sight.rechecks, earlier.sight.rechecks)
     and (every item: Item {
       count.expected.get(item) - earlier.expected.get(item)
-        == if is_rechecked_since(earlier.rechecks, @original, item.size) {
+        == if @original < last_look(earlier.sight, item.size) {
           gain(item)
-        } else if earlier.came_before.has(@original) {
+        } else if earlier.sight.came_before.has(@original) {
           -effect(@wrong, @name, item)
-        } else if @original < earlier.number and not overlapped {
-          gain(item)
         } else {
           0
         }
     })
+    and (overlapped or @corrects_moves(earlier, count, gain))
     and (every entry: Int {
-      count.came_before.has(entry) == (entry != @original and earlier.came_before.has(entry))
+      count.sight.came_before.has(entry)
+          == (entry != @original and earlier.sight.came_before.has(entry))
         and count.came_after.has(entry) == (entry != @original and earlier.came_after.has(entry))
     })
     and identical(apart_from(count.overlaps, @original), apart_from(earlier.overlaps, @original))
@@ -635,6 +635,25 @@ pub spec fn Revision.corrects_count(
     and every change in count.overlaps {
       change.entry != @original or every item: Item { change.amount.get(item) == @new_effect(item) }
     }
+}
+
+// What a count didn't see of a move goes to its gain from the other end, and from no other shelf.
+spec fn Revision.corrects_moves(self, earlier: Count, count: Count, gain: fn(Item) -> Int) -> Bool {
+  every other: Name {
+    every item: Item {
+      is_other_end = other != @name and touches(@wrong, other)
+      moved_in(count, other, item) - moved_in(earlier, other, item)
+        == if is_other_end and not has_seen(earlier.sight, @original, item.size) {
+          gain(item)
+        } else {
+          0
+        }
+    }
+  }
+}
+
+spec fn moved_in(count: Count, from: Name, item: Item) -> Int {
+  if count.moved_in.get(from) is some(tally) { tally.get(item) } else { 0 }
 }
 
 pub spec fn apart_from(overlaps: [Change], entry: Int) -> [Change] {

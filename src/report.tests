@@ -84,7 +84,7 @@ fn Ledger.settle(edit self, place: Place) {
   if count.stage is :counting {
     var found = count.expected.minus(Tally.of(lots(place.lacks)))
     found.add_all(Tally.of(lots(place.has_extra)))
-    @bank.record(:finished(shelf, count.number, lots("{found}")))
+    @bank.record(:finished(shelf, count.number(), lots("{found}")))
   }
 
   before = @bank.confirm_all(shelf, entry => @carries[entry].came_before.has(place))

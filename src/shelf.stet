@@ -8,10 +8,10 @@ import ./goods { Item, Lot }
 import ./movement { Movement }
 import ./names { Name }
 import ./promises {
-  amount, names_size, apart_from, has_seen, is_put_right, is_first_to_see, seen, settles, surplus,
-  touches,
+  amount, names_size, apart_from, is_put_right, is_first_to_see, seen, settles, surplus, touches,
 }
 import ./refusal { Refusal }
+import ./sight { Sight }
 import ./tally { Tally }
 
 // What the movement in a journal entry did to this shelf.
@@ -34,47 +34,19 @@ pub fn Change.new(entry: Int, movement: Movement, shelf: Name) -> Change {
 
 pub type Stage = counting | interrupted(Crash) | finished(found: Tally)
 
-// The entry of each size's latest recheck. That's when the size was counted.
-pub data Rechecks { latest: Map<Name, Int> = Map() }
-
-fn Rechecks.saw(self, entry: Int, size: Name) -> Bool {
-  @latest.get(size) is some(recheck) and entry < recheck
-}
-
-// The part of a change in this entry that no recheck saw.
-fn Rechecks.missed(self, entry: Int, amount: Tally) -> Tally {
-  amount.only(size => not @saw(entry, size))
-}
-
 pub data Count {
-  number: Int,  // The journal entry that started it.
+  sight: Sight,
   stage: Stage,
   at_terminal: Bool,       // A process has to stay alive until it's finished.
   expected: Tally,         // What the shelf should have held, leaving out the overlaps.
   overlaps: List<Change>,  // The movements that the counter may or may not have seen.
   // The net gain from each other shelf, by the moves that the counter didn't see.
   moved_in: Map<Name, Tally> = Map(),
-  // The entries of the overlaps that have been confirmed, by their answers.
-  came_before: Set<Int> = Set(),
+  // The overlaps that were confirmed to have come after it. Those that came before are in `sight`.
   came_after: Set<Int> = Set(),
-  rechecks: Rechecks = Rechecks {},
 }
 
-// What's kept of a count once a close has used it.
-pub data UsedCount {
-  close: Int,
-  number: Int,
-  came_before: Set<Int>,
-  rechecks: Rechecks,
-  // How much more it should have expected, by the voids and corrections since the close.
-  correction: Tally = Tally.new(),
-}
-
-fn UsedCount.saw_all(self, entry: Int) -> Bool { entry < @number or @came_before.has(entry) }
-
-fn UsedCount.saw(self, entry: Int, size: Name) -> Bool {
-  @saw_all(entry) or @rechecks.saw(entry, size)
-}
+pub fn Count.number(self) -> Int { @sight.start }
 
 // What the count found, if it's accepted: it's finished, and no overlap is waiting for an answer.
 pub fn Count.accepted_figures(self) -> read Tally? {
@@ -83,16 +55,11 @@ pub fn Count.accepted_figures(self) -> read Tally? {
 
 pub fn Count.is_accepted(self) -> Bool { @accepted_figures() is not none }
 
-// Whether a movement in this entry may have come since the size was counted or last rechecked.
-pub fn Count.predates(self, entry: Int, size: Name) -> Bool {
-  entry > (@rechecks.latest.get(size) else @number)
-}
-
 pub fn Count.check_under_way(self) {
   match @stage {
     :counting => {}
-    :interrupted(crash) => fail Refusal.interrupted(@number, crash)
-    :finished(_) => fail Refusal.already_finished(@number)
+    :interrupted(crash) => fail Refusal.interrupted(@number(), crash)
+    :finished(_) => fail Refusal.already_finished(@number())
   }
 }
 
@@ -100,28 +67,29 @@ fn Count.note_unseen(edit self, other_shelf: Name?, amount: Tally) {
   if other_shelf is some(other) { @moved_in.get_or_insert(other, Tally.new()).add_all(amount) }
 }
 
-// The difference is the one that the amendment makes to the stock.
-fn Count.amend(edit self, shelf: Name, amendment: Amendment, difference: Tally) {
+// Whether the movement in this entry overlaps the count, with an answer or without.
+fn Count.has_overlap(self, entry: Int) -> Bool {
+  @sight.came_before.has(entry)
+    or @came_after.has(entry)
+    or @overlaps.any(change => change.entry == entry)
+}
+
+// `gain` is what the amendment adds to the stock. The count expects the part of it that it saw.
+fn Count.amend(edit self, shelf: Name, amendment: Amendment, gain: Tally) {
   claim if touches(amendment.was, shelf) {
-    amendment.on(shelf).corrects_count(old self, self, item => difference.get(item))
+    amendment.on(shelf).corrects_count(old self, self, item => gain.get(item))
   }
 
-  was = Change(amendment.entry, amendment.was, shelf)
-  @expected.add_all(difference.only(size => @rechecks.saw(was.entry, size)))
-  rest = @rechecks.missed(was.entry, difference)
-  if @came_before.has(was.entry)
-      or @came_after.has(was.entry)
-      or @overlaps.any(change => change.entry == was.entry) {
+  entry = amendment.entry
+  if @has_overlap(entry) {
     // Any answer was about other diapers, so a corrected overlap has to be confirmed afresh.
-    @forget_overlap(was)
-    if amendment.now is some(now) {
-      insert_in_order(edit @overlaps, Change(was.entry, now, shelf))
-    }
-  } else if was.entry < @number {
-    @expected.add_all(rest)
+    @forget_overlap(Change(entry, amendment.was, shelf))
+    if amendment.now is some(now) { insert_in_order(edit @overlaps, Change(entry, now, shelf)) }
   } else {
-    @note_unseen(was.other_shelf, rest)
+    @note_unseen(amendment.was.other_end(shelf), @sight.unseen_part(entry, gain))
   }
+
+  @expected.add_all(@sight.seen_part(entry, gain))
 }
 
 fn insert_in_order(edit overlaps: List<Change>, overlap: Change) {
@@ -140,10 +108,25 @@ fn insert_in_order(edit overlaps: List<Change>, overlap: Change) {
 
 // Takes an overlap off the count, along with any answer that was given for it.
 fn Count.forget_overlap(edit self, overlap: Change) {
-  opposite = Tally.new().minus(@rechecks.missed(overlap.entry, overlap.amount))
-  if @came_before.swap_remove(overlap.entry) { @expected.add_all(opposite) }
+  came_before = @sight.came_before.swap_remove(overlap.entry)
+  opposite = Tally.new().minus(@sight.unseen_part(overlap.entry, overlap.amount))
+  if came_before { @expected.add_all(opposite) }
   if @came_after.swap_remove(overlap.entry) { @note_unseen(overlap.other_shelf, opposite) }
   @overlaps.retain(change => change.entry != overlap.entry)
+}
+
+// What's kept of a count once a close has used it.
+pub data UsedCount {
+  close: Int,
+  sight: Sight,
+  // How much more it should have expected, by the voids and corrections since the close.
+  correction: Tally = Tally.new(),
+}
+
+// The position of the first count that saw this size of the movement in this entry. None that was
+// closed before the entry can have, and years of those are much quicker to pass over than to ask.
+fn first_to_see(counts: [UsedCount], entry: Int, size: Name) -> Int? {
+  counts.find_where(used => entry < used.close and used.sight.saw(entry, size))
 }
 
 pub type Shelf {
@@ -157,13 +140,26 @@ pub fn Shelf.new() -> Shelf { Shelf { stock: Tally.new(), count: none, used_coun
 // The shelf's count, if it has this number. That keeps one volunteer's figures from being tied to
 // another's later start.
 pub fn Shelf.count_numbered(self, number: Int) -> edit Count? {
-  if @count?.number == number { @count } else { none }
+  if @count?.number() == number { @count } else { none }
 }
 
 // The first close to use a count that saw this size of the movement in this entry. From then on,
 // the stock of that size no longer depends on what the entry says.
 pub fn Shelf.put_right_by(self, entry: Int, size: Name) -> Int? {
-  @used_counts.first_where(used => used.saw(entry, size))?.close
+  @used_counts[try first_to_see(@used_counts, entry, size)].close
+}
+
+// The part of a change to the movement in this entry that still bears on the stock.
+pub fn Shelf.unseen_by_closes(self, entry: Int, change: Tally) -> Tally {
+  claim every item: Item {
+    result.get(item) == if is_put_right(self, entry, item.size) { 0 } else { change.get(item) }
+  }
+
+  claim every size: Name {
+    result.total(size) == if is_put_right(self, entry, size) { 0 } else { change.total(size) }
+  }
+
+  change.only(size => @put_right_by(entry, size) is none)
 }
 
 pub fn Shelf.record(edit self, change: Change) {
@@ -199,36 +195,32 @@ pub fn Shelf.amend(edit self, name: Name, amendment: Amendment) {
         }
   }
 
-  difference = correct_closes(edit @used_counts, amendment.entry, amendment.difference(name))
-  if @used_counts.any(used => used.saw_all(amendment.entry)) { return }
-  @stock.add_all(difference)
-  if edit @count is some(count) { count.amend(name, amendment, difference) }
+  difference = amendment.difference(name)
+  gain = @unseen_by_closes(amendment.entry, difference)
+  correct_closes(edit @used_counts, amendment.entry, difference)
+  @stock.add_all(gain)
+  if edit @count is some(count) { count.amend(name, amendment, gain) }
 }
 
-// Gives each size of a change in this entry to the first count that saw it. Returns what none saw.
-fn correct_closes(edit counts: List<UsedCount>, entry: Int, change: Tally) -> Tally {
+// Gives each item of a change to the movement in this entry to the first count that saw it, if any.
+fn correct_closes(edit counts: List<UsedCount>, entry: Int, change: Tally) {
   claim counts.size == (old counts).size
-  claim every at in 0..counts.size { takes_its_part(old counts, at, counts[at], entry, change) }
-  claim is_unseen_part(result, old counts, entry, change)
-
-  var rest = copy change
-  for at in 0..counts.size {
-    invariant counts.size == (old counts).size
-    invariant every done in 0..at {
-      takes_its_part(old counts, done, counts[done], entry, change)
-    }
-
-    invariant every left in at..counts.size { identical(counts[left], (old counts)[left]) }
-    invariant is_unseen_part(rest, (old counts)[..at], entry, change)
-
-    edit used = counts[at]
-    if used.saw_all(entry) or used.rechecks.latest.any((_, recheck) => entry < recheck) {
-      used.correction.add_all(rest.only(size => used.saw(entry, size)))
-      rest = rest.only(size => not used.saw(entry, size))
-    }
+  claim every at in 0..counts.size {
+    takes_its_part(old counts, at, counts[at], entry, item => change.get(item))
   }
 
-  rest
+  items = change.items()
+  for done, item in items {
+    invariant counts.size == (old counts).size
+    invariant every at in 0..counts.size {
+      takes_its_part(old counts, at, counts[at], entry, other => {
+        if items[..done].has(other) { change.get(other) } else { 0 }
+      })
+    }
+
+    at = first_to_see(counts, entry, item.size) else continue
+    counts[at].correction.add(item, change.get(item))
+  }
 }
 
 spec fn takes_its_part(
@@ -236,36 +228,31 @@ spec fn takes_its_part(
   at: Int,
   now: UsedCount,
   entry: Int,
-  change: Tally,
+  change: fn(Item) -> Int,
 ) -> Bool {
   counts.get(at) is some(was)
     and identical(now, UsedCount { ..was, correction: now.correction })
     and every item: Item {
       now.correction.get(item)
         == was.correction.get(item)
-          + if is_first_to_see(counts, at, entry, item.size) { change.get(item) } else { 0 }
-    }
-}
-
-spec fn is_unseen_part(part: Tally, counts: [UsedCount], entry: Int, change: Tally) -> Bool {
-  (every item: Item {
-    part.get(item)
-      == if any used in counts { has_seen(used, entry, item.size) } { 0 } else { change.get(item) }
-  })
-    and every size: Name {
-      part.total(size)
-        == if any used in counts { has_seen(used, entry, size) } { 0 } else { change.total(size) }
+          + if is_first_to_see(counts, at, entry, item.size) { change(item) } else { 0 }
     }
 }
 
 // It takes `again` to throw away a count that's accepted, or that someone may still be making.
 pub fn Shelf.start(edit self, number: Int, again: Bool, at_terminal: Bool) {
   if not again and @count is some(count) {
-    if count.is_accepted() { fail Refusal.already_counted(count.number) }
-    if count.stage is :counting { fail Refusal.being_counted(count.number) }
+    if count.is_accepted() { fail Refusal.already_counted(count.number()) }
+    if count.stage is :counting { fail Refusal.being_counted(count.number()) }
   }
 
-  @count = Count { number, stage: :counting, at_terminal, expected: @stock, overlaps: [] }
+  @count = Count {
+    sight: Sight { start: number },
+    stage: :counting,
+    at_terminal,
+    expected: @stock,
+    overlaps: [],
+  }
 }
 
 // A count that was finished before the crash stands.
@@ -283,7 +270,8 @@ pub fn Shelf.finish(edit self, number: Int, found: Tally) {
 // count now expects what the books have of them. Otherwise the close would repeat whatever has
 // moved since the start.
 pub fn Shelf.recheck(edit self, entry: Int, number: Int, lots: [Lot]) {
-  claim succeeds == (old @count is some(was) and was.number == number and was.stage is :finished(_))
+  claim succeeds
+    == (old @count is some(was) and was.sight.start == number and was.stage is :finished(_))
   claim if fails { identical(self, old self) }
   claim identical(self, Shelf { ..old self, count: @count })
   claim if succeeds {
@@ -294,7 +282,7 @@ pub fn Shelf.recheck(edit self, entry: Int, number: Int, lots: [Lot]) {
         stage: now.stage,
         expected: now.expected,
         moved_in: now.moved_in,
-        rechecks: now.rechecks,
+        sight: Sight { ..was.sight, rechecks: now.sight.rechecks },
       })
       and was.stage is :finished(first)
       and now.stage is :finished(found)
@@ -306,8 +294,8 @@ pub fn Shelf.recheck(edit self, entry: Int, number: Int, lots: [Lot]) {
         }
       })
       and every size: Name {
-        now.rechecks.latest.get(size)
-          == if names_size(lots, size) { entry } else { was.rechecks.latest.get(size) }
+        now.sight.rechecks.get(size)
+          == if names_size(lots, size) { entry } else { was.sight.rechecks.get(size) }
       }
   }
 
@@ -317,7 +305,7 @@ pub fn Shelf.recheck(edit self, entry: Int, number: Int, lots: [Lot]) {
   found.replace_sizes(sizes, Tally.of(lots))
   count.expected.replace_sizes(sizes, @stock)
   for _, edit gain in count.moved_in { gain.replace_sizes(sizes, Tally.new()) }
-  for size in sizes { count.rechecks.latest[size] = entry }
+  for size in sizes { count.sight.rechecks[size] = entry }
 }
 
 // Settles a finished count, by saying which of its overlaps happened before the counter got to
@@ -329,20 +317,20 @@ pub fn Shelf.confirm(edit self, number: Int, before: [Int], after: [Int]) {
   claim if succeeds {
     old @count is some(was)
       and @count is some(now)
-      and was.number == number
-      and now.number == number
+      and was.sight.start == number
+      and now.sight.start == number
       and now.at_terminal == was.at_terminal
       and identical(now.stage, was.stage)
-      and identical(now.rechecks, was.rechecks)
+      and identical(now.sight.rechecks, was.sight.rechecks)
       and now.overlaps.size == 0
       and (every entry: Int {
-        now.came_before.has(entry) == (was.came_before.has(entry) or before.has(entry))
+        now.sight.came_before.has(entry) == (was.sight.came_before.has(entry) or before.has(entry))
           and now.came_after.has(entry) == (was.came_after.has(entry) or after.has(entry))
       })
       and (every change in was.overlaps { before.has(change.entry) != after.has(change.entry) })
       and every item: Item {
         now.expected.get(item)
-          == was.expected.get(item) + seen(was.overlaps, was.rechecks, before, item)
+          == was.expected.get(item) + seen(was.overlaps, was.sight, before, item)
       }
   }
 
@@ -357,8 +345,6 @@ pub fn Shelf.confirm(edit self, number: Int, before: [Int], after: [Int]) {
     fail Refusal.wrong_overlaps(entries)
   }
 
-  count.came_before.extend(before)
-  count.came_after.extend(after)
   spec was = count
   overlaps = replace(edit count.overlaps, [])
   for at, change in overlaps {
@@ -371,16 +357,20 @@ pub fn Shelf.confirm(edit self, number: Int, before: [Int], after: [Int]) {
 
     invariant every item: Item {
       count.expected.get(item)
-        == was.expected.get(item) + seen(overlaps[..at], was.rechecks, before, item)
+        == was.expected.get(item) + seen(overlaps[..at], was.sight, before, item)
     }
 
-    in_doubt = count.rechecks.missed(change.entry, change.amount)
+    // An answer doesn't go for a size that has been rechecked since.
+    in_doubt = count.sight.unseen_part(change.entry, change.amount)
     if before.has(change.entry) {
       count.expected.add_all(in_doubt)
     } else {
       count.note_unseen(change.other_shelf, in_doubt)
     }
   }
+
+  count.sight.came_before.extend(before)
+  count.came_after.extend(after)
 }
 
 // What closing will add to the stock. It's none unless the shelf has an accepted count.
@@ -397,12 +387,7 @@ pub fn Shelf.close(edit self, entry: Int) {
 
   if @adjustment() is some(adjustment) and @count is some(count) {
     @stock.add_all(adjustment)
-    @used_counts.push(UsedCount {
-      close: entry,
-      number: count.number,
-      came_before: count.came_before,
-      rechecks: count.rechecks,
-    })
+    @used_counts.push(UsedCount { close: entry, sight: count.sight })
   }
 
   @count = none

@@ -103,8 +103,8 @@ fn announce_overlaps(folder: Path, shelf: Name, number: Int, announced: Int) -> 
   var news = List<Entry>()
   books = store.load(folder, entry => if entry.number > announced { news.push(entry) })
   count = books.shelves.get(shelf)?.count else fail Refusal.abandoned("the stocktake was closed")
-  if count.number != number {
-    fail Refusal.abandoned("count {count.number} has taken over")
+  if count.number() != number {
+    fail Refusal.abandoned("count {count.number()} has taken over")
   }
 
   count.check_under_way()

@@ -88,10 +88,10 @@ fn consequences(books: Books, amendment: Amendment) -> Text {
     shelf = books.shelves[name]
     difference = amendment.difference(name)
     text.add(already_right(shelf, name, amendment.entry, difference.by_size().keys()))
-    rest = difference.only(size => shelf.put_right_by(amendment.entry, size) is none)
-    if rest.items().is_empty() { continue }
+    gain = shelf.unseen_by_closes(amendment.entry, difference)
+    if gain.items().is_empty() { continue }
     if shelf.count is some(count) and count.stage is :finished(_) { text.add(verdict(books, name)) }
-    warnings.add(below_zero_warnings(books, name, rest))
+    warnings.add(below_zero_warnings(books, name, gain))
   }
 
   text + warnings
@@ -193,7 +193,7 @@ fn next_steps(books: Books, name: Name) -> Text {
   text.add("To recount: start {name}\n")
   text.add("Or, if you're sure whether each came before or after you counted those diapers:\n")
   choices = count.overlaps.map(change => "--before/--after {change.entry}").join(" ")
-  text + "  confirm {name} {count.number} {choices}\n"
+  text + "  confirm {name} {count.number()} {choices}\n"
 }
 
 pub fn status(books: Books) -> Text {
@@ -201,7 +201,7 @@ pub fn status(books: Books) -> Text {
   var rows: List<List<Text>> = [["Shelf", "Count", "Status"]], doubts = ""
   for name in books.names() {
     shelf = books.shelves[name]
-    number = shelf.count.map(count => "{count.number}") else "-"
+    number = shelf.count.map(count => "{count.number()}") else "-"
     rows.push(["{name}", number, standing(shelf)])
     steps = next_steps(books, name)
     if not steps.is_empty() { doubts.add("\nThe count of {name} overlaps:\n{steps}") }

@@ -18,7 +18,7 @@ data Delivery { shelf: Name, size: Name }
 
 // Finishes the shelf's count, if it's under way, with all that has really been delivered there.
 fn finish(edit bank: Bank, shelf: Name, delivered: [Delivery]) {
-  number = bank.books.shelves[shelf].count?.number else return
+  number = bank.books.shelves[shelf].count?.number() else return
   found = delivered
     .filter(delivery => delivery.shelf == shelf)
     .flat_map(delivery => lots("{delivery.size}:1"))

@@ -85,7 +85,7 @@ test "the advice for a wrong shelf leaves the stock right, whichever shelves hav
     if when == :since { count_shelf(edit bank, shelf, building) }
     if when == :rechecked and bank.books.shelves[shelf].count is some(count) {
       found = building.shelves[shelf].stock.only(size => size == name("3"))
-      bank.record(:rechecked(shelf, count.number, lots("{found}")))
+      bank.record(:rechecked(shelf, count.number(), lots("{found}")))
     }
   }
 
