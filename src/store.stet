@@ -2,6 +2,8 @@
 // entered before it, takes the kernel's lock on the journal's folder, replays the journal, and
 // holds the lock until its own entry is synced. So the journal's order is the only clock that the
 // books need.
+part store/counters, store/last_entry, store/queue, store/syncing
+
 import file_watch
 import io
 import tasks
@@ -19,37 +21,7 @@ pub NoJournal is Shown {
   }
 }
 
-pub data Shortened { whole_entries: Int, last_entry: Int }
-
-pub Shortened is Shown {
-  fn text(self) -> Text {
-    "the journal's whole entries stop at {@whole_entries}, but last-entry says that it reached "
-      + "{@last_entry}. Restore a newer journal, or else remove last-entry and enter the lost "
-      + "movements again with --late"
-  }
-}
-
 fn journal_path(folder: Path) -> Path { "{folder}/journal" }
-
-// This file has the number of the last entry that was recorded. It may be behind the journal, but
-// it's only ever ahead if the journal has lost entries.
-fn last_entry_path(folder: Path) -> Path { "{folder}/last-entry" }
-
-// This is 0 if the file is missing or garbled. One that can't be read may be intact, so that fails.
-fn read_last_entry(folder: Path) -> Int {
-  path = last_entry_path(folder)
-  if io.stat(path)?.kind != :file { return 0 }
-  io.read(path).trim().parse_digits(10) else 0
-}
-
-// The entry has been recorded, so this mustn't fail.
-fn renew_last_entry(folder: Path, number: Int) {
-  claim succeeds
-
-  io.save(last_entry_path(folder), "{number}\n") catch e {
-    Log.line("stocktake: #{number} is recorded, but last-entry may be behind: {e}")
-  }
-}
 
 // Makes an empty journal if there's none. Only this does, so a mistyped folder can't start new
 // books.
@@ -64,87 +36,6 @@ fn check_exists(folder: Path) {
   if io.exists(path) { return }
   check_not_lost(folder)
   fail NoJournal { path: path.display() }
-}
-
-// No lock is held, so the number is read first. Another command may be making the first entry.
-fn check_not_lost(folder: Path) {
-  last_entry = read_last_entry(folder)
-  if last_entry > 0 and not io.exists(journal_path(folder)) {
-    fail Shortened { whole_entries: 0, last_entry }
-  }
-}
-
-// This file is there while the journal may read differently from what's on the disk. It needn't
-// survive a power cut, since all that's read after one comes from the disk.
-fn unsynced_path(folder: Path) -> Path { "{folder}/unsynced" }
-
-// Takes the journal's lock, and makes sure that all that can be read in it is on the disk.
-fn lock_journal(folder: Path, is_shared: Bool) -> io.Lock {
-  // The journal is only ever replaced by what it holds.
-  claim before io.save(_, saved, _) { last io.read(_, _) returned found and saved == found }
-
-  check_exists(folder)
-  var lock = io.lock("{folder}/", shared: is_shared)
-  if not io.exists(unsynced_path(folder)) { return lock }
-  if is_shared {
-    _ = take lock
-    lock = io.lock("{folder}/")
-  }
-
-  // Syncing again wouldn't do. After a sync has failed, the next succeeds and saves nothing.
-  io.save(journal_path(folder), io.read(journal_path(folder)))
-  io.remove(unsynced_path(folder), durable: false)
-  lock
-}
-
-// This file stays empty. It's only there to be locked, so it's enough to be able to read it.
-fn open_queue(folder: Path) -> io.File {
-  check_exists(folder)
-  path: Path = "{folder}/queue"
-  if not io.exists(path) { _ = io.open_to_write(path, durable: false) }
-  io.open(path)
-}
-
-// Waits until every command that came earlier has finished or died, since the journal's lock goes
-// to its waiters in any order. Later commands wait in turn until the result is dropped.
-//
-// A command's place is a lock on the byte of the queue whose offset is the time of its arrival, by
-// a clock that's never set back. So there's nothing to wait for before it has one, and nothing to
-// clean up if it's killed.
-fn wait_for_turn(folder: Path) -> io.File {
-  queue = open_queue(folder)
-  place = Clock.monotonic_micros() + 1
-  if Disk.lock(queue.handle, place, 1, :shared) is :failed(reason) { fail queue.error(reason) }
-
-  var warn_at: MonotonicTime? = Clock.monotonic() + 10s
-  loop {
-    match Disk.is_locked(queue.handle, 0, place) {
-      :unlocked => return queue
-      :locked => if tasks.sleep(2ms) != :woke { fail queue.error(:canceled) }
-      :failed(reason) => fail queue.error(reason)
-    }
-
-    if warn_at is some(time) and Clock.monotonic() > time {
-      Log.line("stocktake: waiting for an earlier command, which may have been suspended")
-      warn_at = none
-    }
-  }
-}
-
-// A terminal that's counting a shelf holds a lock on this folder. Unlike a process id, that can't
-// outlive it or pass to another program. It's only taken or tried under the journal's lock.
-fn presence_path(folder: Path, shelf: Name) -> Path { "{folder}/terminals/{shelf.text()}/" }
-
-fn is_terminal_open(folder: Path, shelf: Name) -> Bool {
-  _probe = io.lock(presence_path(folder, shelf), 0s, shared: true) catch e {
-    return match e.reason {
-      :busy => true
-      :missing => false
-      else => fail e
-    }
-  }
-
-  false
 }
 
 // The books, and the start of the entry that would come next, with the crashes since the last one.
@@ -285,41 +176,4 @@ fn record_with<E>(folder: Path, event: Event, after: Int?, prepare: fn() fails E
   append(folder, edit log, journal.addition(present.end, present.next))
   renew_last_entry(folder, present.next.number)
   (present.next.number, take present.books)
-}
-
-fn append(folder: Path, edit log: io.Appender, line: [u8]) {
-  // Nothing is reported as recorded until it's on the disk.
-  claim if succeeds {
-    log.added == old log.added + line and log.synced_size == log.size
-  }
-
-  size = log.size
-  _ = io.open_to_write(unsynced_path(folder), durable: false)
-  {
-    log.add(line)
-    log.sync()
-  } catch e {
-    // Once the entry is gone for good there's nothing to save, and a full disk has no room for a
-    // copy.
-    if is_cut_back(folder, size) { clear_unsynced(folder) }
-    fail e
-  }
-
-  clear_unsynced(folder)
-}
-
-// Whether the journal has this size on the disk too. Until then a power cut could undo the cut.
-fn is_cut_back(folder: Path, size: Int) -> Bool {
-  path = journal_path(folder)
-  {
-    io.sync(path)
-    io.stat(path)?.size == size
-  } catch _ {
-    false
-  }
-}
-
-// If this fails, the next command only makes a copy that wasn't needed.
-fn clear_unsynced(folder: Path) {
-  io.remove(unsynced_path(folder), durable: false) catch _ {}
 }

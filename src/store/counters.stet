@@ -1,0 +1,18 @@
+// The folder `terminals`, by which a `count` command that has died is noticed.
+part of store
+
+// A terminal that's counting a shelf holds a lock on this folder. Unlike a process id, that can't
+// outlive it or pass to another program. It's only taken or tried under the journal's lock.
+fn presence_path(folder: Path, shelf: Name) -> Path { "{folder}/terminals/{shelf.text()}/" }
+
+fn is_terminal_open(folder: Path, shelf: Name) -> Bool {
+  _probe = io.lock(presence_path(folder, shelf), 0s, shared: true) catch e {
+    return match e.reason {
+      :busy => true
+      :missing => false
+      else => fail e
+    }
+  }
+
+  false
+}
