@@ -12,6 +12,7 @@ import ./journal { Damaged, Entry }
 import ./names { Name }
 import ./promises { is_fresh }
 import ./refusal { Refusal }
+import ./shelf { Shelf }
 
 pub data NoJournal { path: Text }
 
@@ -54,40 +55,50 @@ fn catch_up(folder: Path, file: io.File, visit: fn(Entry)) -> Present {
     last read_last_entry(_) returned last_entry and last_entry < result.end.next_number
   }
 
-  var books = Books.new(), last_boot: Text? = none
-  contents = file.read_all()
+  var past = replay(file.read_all(), visit)
+  number = past.end.next_number
+  check_not_shortened(folder, number - 1)
+
+  boot = copy io.read_text("/proc/sys/kernel/random/boot_id").trim()
+  crashes = notice_crashes(folder, past, boot)
+  for crash in crashes { past.books.apply(number, crash) }
+  next = Entry { number, at: Clock.now(), boot, events: crashes }
+  Present { books: take past.books, end: past.end, next }
+}
+
+// The books as the journal's last entry left them, and the boot id that it was written under.
+data Past { books: Books, end: journal.End, boot: Text? }
+
+fn replay(contents: [u8], visit: fn(Entry)) -> Past {
+  claim if succeeds { result.end.fits(contents) }
+
+  var books = Books.new(), boot: Text? = none
   end = journal.parse(contents, entry => {
     for event in entry.events {
       books.apply(entry.number, event) catch _ { fail Damaged { entry: entry.number } }
     }
 
-    last_boot = entry.boot
+    boot = entry.boot
     visit(entry)
   })
 
-  prove end.fits(contents)
-  (whole_entries, last_entry) = (end.next_number - 1, read_last_entry(folder))
-  if whole_entries < last_entry { fail Shortened { whole_entries, last_entry } }
+  Past { books, end, boot }
+}
 
-  boot = copy io.read_text("/proc/sys/kernel/random/boot_id").trim()
-  var events = List<Event>()
-  if last_boot is some(earlier) and earlier != boot { events.push(:crashed(:restart)) }
-  if end.is_torn {
+// The crashes since the last entry: a restart, a torn write, and any counters that have died.
+fn notice_crashes(folder: Path, past: Past, boot: Str) -> List<Event> {
+  var crashes = List<Event>()
+  if past.boot is some(earlier) and earlier != boot { crashes.push(:crashed(:restart)) }
+  if past.end.is_torn {
     Log.line("stocktake: the last write was cut short. If it was a movement, redo it with --late")
-    events.push(:crashed(:torn_write))
+    crashes.push(:crashed(:torn_write))
   }
 
-  for name, shelf in books.shelves {
-    if shelf.count is some(count)
-        and count.at_terminal
-        and count.stage is :counting
-        and not is_terminal_open(folder, name) {
-      events.push(:counter_gone(name))
-    }
+  for name, shelf in past.books.shelves {
+    if is_counter_gone(folder, name, shelf) { crashes.push(:counter_gone(name)) }
   }
 
-  for event in events { books.apply(end.next_number, event) }
-  Present { books, end, next: Entry { number: end.next_number, at: Clock.now(), boot, events } }
+  crashes
 }
 
 // Returns the books as they stand, and passes `visit` each entry that led to them.

@@ -16,3 +16,8 @@ fn is_terminal_open(folder: Path, shelf: Name) -> Bool {
 
   false
 }
+
+fn is_counter_gone(folder: Path, name: Name, shelf: Shelf) -> Bool {
+  count = shelf.count else return false
+  count.at_terminal and count.stage is :counting and not is_terminal_open(folder, name)
+}

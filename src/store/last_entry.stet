@@ -31,6 +31,11 @@ fn renew_last_entry(folder: Path, number: Int) {
   }
 }
 
+fn check_not_shortened(folder: Path, whole_entries: Int) {
+  last_entry = read_last_entry(folder)
+  if whole_entries < last_entry { fail Shortened { whole_entries, last_entry } }
+}
+
 // No lock is held, so the number is read first. Another command may be making the first entry.
 fn check_not_lost(folder: Path) {
   last_entry = read_last_entry(folder)
