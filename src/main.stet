@@ -18,12 +18,35 @@ import ./views
 
 // Nobody is given a receipt for anything but what has just been recorded.
 claim before views.receipt(number, event, _) {
-  last store.record(_, recorded, _) returned saved and recorded == event and saved.0 == number
+  (last store.record(_, recorded) returned saved and recorded == event and saved.0 == number)
+    or (last store.record_recheck(_, recheck, _) returned saved
+      and recheck == event
+      and saved.0 == number)
 }
 
-fn record(folder: Path, event: Event, after: Int? = none) -> Text {
-  (number, books) = store.record(folder, event, after)
+// The crashes that a command noticed are saved with its event, or the next would trust their
+// counts.
+claim before journal.addition(_, entry) {
+  last store.catch_up(_, _, _) returned noticed
+    and last store.Draft.add(_, event) returned _
+    and entry.events == noticed.next.events + [event]
+}
+
+// last-entry never gets ahead of what's on the disk, or a crash could make the journal look short.
+claim before store.renew_last_entry(_, number) {
+  last store.Draft.add(_, event) returned _ and store.is_saved(number, event)
+}
+
+fn record(folder: Path, event: Event) -> Text {
+  proved require event is not :rechecked(_, _, _)
+
+  (number, books) = store.record(folder, event)
   views.receipt(number, event, books)
+}
+
+fn record_recheck(folder: Path, recheck: Event, after: Int?) -> Text {
+  (number, books) = store.record_recheck(folder, recheck, after)
+  views.receipt(number, recheck, books)
 }
 
 fn moved(action: Action, shelf: Name, lots: List<Lot>, paper: Paper) -> Event {
@@ -56,7 +79,7 @@ fn run(folder: Path, command: Command) -> Text {
     :finish(shelf, count, options) => record(folder, :finished(shelf, count, options.found))
     :count(shelf, options) => terminal_count.run(folder, shelf, options.again)
     :recheck(shelf, count, found, options) =>
-      record(folder, :rechecked(shelf, count, found), options.after)
+      record_recheck(folder, :rechecked(shelf, count, found), options.after)
     :confirm(shelf, count, answers) =>
       record(folder, :confirmed(shelf, count, answers.before, answers.after))
     :status => views.status(store.load(folder, _ => {}))

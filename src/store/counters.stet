@@ -5,6 +5,13 @@ part of store
 // outlive it or pass to another program. It's only taken or tried under the journal's lock.
 fn presence_path(folder: Path, shelf: Name) -> Path { "{folder}/terminals/{shelf.text()}/" }
 
+fn show_presence(folder: Path, shelf: Name) -> io.Lock {
+  io.make_folders(presence_path(folder, shelf), durable: false)
+  io.lock(presence_path(folder, shelf), 0s) catch io.Error { reason: :busy, .. } {
+    fail Refusal.terminal_open(shelf)
+  }
+}
+
 fn is_terminal_open(folder: Path, shelf: Name) -> Bool {
   _probe = io.lock(presence_path(folder, shelf), 0s, shared: true) catch e {
     return match e.reason {
