@@ -118,6 +118,16 @@ test "a count from a pipe is given up if it's cut off, or a line can't be read" 
   })
 }
 
+test "whatever follows the input's last line break is a line of its own, even if it's blank"
+    with scenarios {
+  with_stocktake(() => {
+    (last, total) = each(("", "3:50"), ("3:1", "3:51"))
+    result = run_command("count A", input: "3:50\n{last}")
+    expect result.stdout.ends_with("a line.\nSo far: 3:50\nSo far: {total}\n")
+    expect result.stderr == "stocktake: the count was given up: the input ended before done\n"
+  })
+}
+
 test "count doesn't drop the piped lines that follow done" with scenarios {
   with_stocktake(() => {
     expect run_command("count A", input: "3:50\ndone\n4:3x120\ndone\n") == CommandResult {
