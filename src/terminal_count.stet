@@ -1,4 +1,5 @@
-// A count that's typed in at the shelf, as it's made.
+// The `count` command, which starts a count, reads what's found a line at a time, and finishes it.
+// The lines are typed at a terminal, or else come from a pipe or a file.
 //
 // Nothing is cleaned up if it's stopped, by Ctrl-C or by anything else. The kernel releases its
 // lock, and the next command sees from that that the count was interrupted.
@@ -19,12 +20,63 @@ import ./views
 const instructions =
   "Type what you find, such as 4:3x120 4:37. Then type done, or undo to take back a line.\n"
 
-// What the counter has typed so far.
+// Counts a shelf, and returns the last thing to print.
+pub fn run(folder: Path, shelf: Name, again: Bool) -> Text {
+  watch = store.watch(folder)
+  (number, _presence) = store.start_at_terminal(folder, shelf, again)
+  io.write_stdout("#{number} started counting {shelf}\n{instructions}")
+
+  var input = Input { folder, shelf, count: number, watch, announced: number }
+  found = if Terminal.is_terminal(:input) {
+    read_terminal(edit input)
+  } else {
+    read_pipe(edit input)
+  }
+
+  event = Event.finished(shelf, number, found)
+  (entry, books) = store.record(folder, event)
+  views.receipt(entry, event, books)
+}
+
+// Someone is there to retype a line that isn't taken. Nothing is read once they're done.
+fn read_terminal(edit input: Input) -> List<Lot> {
+  var sheet = Sheet {}
+  loop {
+    match sheet.enter(input.required_line()) {
+      :done => return sheet.found()
+      :carry_on(text) => io.write_stdout(text)
+      :not_taken(why) => io.write_stdout("That line wasn't taken: {why}.\n")
+    }
+  }
+}
+
+// Nobody is there to retype a line, and without it the count would be short. So it's given up
+// unless every line is taken, right to the input's end.
+fn read_pipe(edit input: Input) -> List<Lot> {
+  var sheet = Sheet {}
+  loop {
+    match sheet.enter(input.required_line()) {
+      :done => break
+      :carry_on(text) => io.write_stdout(text)
+      :not_taken(why) => fail Refusal.abandoned(why)
+    }
+  }
+
+  while input.next_line() is some(line) {
+    if not line.is_blank() {
+      fail Refusal.abandoned("there's more input after done or empty")
+    }
+  }
+
+  sheet.found()
+}
+
+// ## What the lines mean
+
+// What the counter has entered so far.
 type Sheet {
   lines: List<List<Lot>> = [],
   unreadable_lines: List<Text> = [],  // Those that the counter hasn't been asked about yet.
-  unfinished_line: List<u8> = [],
-  is_done: Bool = false,
 }
 
 type Reply = carry_on(Text) | not_taken(Text) | done
@@ -68,55 +120,77 @@ fn Sheet.ask_again(edit self) -> Text {
   text + "Add what's missing, or type {ending} to finish without them.\n"
 }
 
-// Takes the next piece of input. Returns true if the count is to be finished without waiting for
-// the input's end, which is only so at a terminal.
-fn Sheet.feed(edit self, input: [u8]) -> Bool {
-  for byte in input {
-    if byte != '\n' {
-      @unfinished_line.push(byte)
-      continue
-    }
+// ## Waiting for them
 
-    line = replace(edit @unfinished_line, []).utf8_lossy()
-    if @is_done {
-      if line.is_blank() { continue }
-      fail Refusal.abandoned("there's more input after done or empty")
-    }
-
-    match @enter(line) {
-      :done if Terminal.is_terminal(:input) => return true
-      :done => @is_done = true
-      :carry_on(text) => io.write_stdout(text)
-      // Nobody is there to retype a line from a pipe, and without it the count would be short.
-      :not_taken(why) if not Terminal.is_terminal(:input) => fail Refusal.abandoned(why)
-      :not_taken(why) => io.write_stdout("That line wasn't taken: {why}.\n")
-    }
-  }
-
-  false
+// Standard input as lines. While it waits for one, it follows the journal for news of the count.
+type Input {
+  folder: Path,
+  shelf: Name,
+  count: Int,
+  watch: TreeWatch,
+  announced: Int,  // The last entry that has been looked at for news.
+  lines: Deque<Text> = Deque(),
+  unfinished_line: List<u8> = [],
+  has_ended: Bool = false,
 }
 
-// Tells the counter what has happened on the shelf since the entry `announced`, while it's still
-// easy to remember what had been counted by then. Fails if the count can't be finished any more.
-// Returns the last entry's number.
-fn announce_overlaps(folder: Path, shelf: Name, number: Int, announced: Int) -> Int {
+fn Input.required_line(edit self) -> Text {
+  @next_line() else fail Refusal.abandoned("the input ended before done")
+}
+
+// This is none once the input has ended.
+fn Input.next_line(edit self) -> Text? {
+  while @lines.is_empty() and not @has_ended { @wait() }
+  @lines.pop_front()
+}
+
+// Waits for more input or a change to the journal.
+fn Input.wait(edit self) {
+  (wake, read) = tasks.race(() => next_change(edit @watch), () => Stdin.read(4096))
+  match wake {
+    :changed => @announce_overlaps()
+    :nothing => {}
+    :failed(e) => fail e
+  }
+
+  match read {
+    :ok(bytes) => for byte in bytes {
+      if byte == '\n' { @end_line() } else { @unfinished_line.push(byte) }
+    }
+    // The last line needs no line break, so `done` counts without one.
+    :closed => {
+      @end_line()
+      @has_ended = true
+    }
+    :timed_out | :canceled => {}
+    :failed(_) | :malformed => fail Refusal.abandoned("the input can't be read")
+  }
+}
+
+fn Input.end_line(edit self) {
+  @lines.push_back(replace(edit @unfinished_line, []).utf8_lossy())
+}
+
+// Tells the counter what has happened on the shelf, while it's still easy to remember what had been
+// counted by then. Fails if the count can't be finished any more.
+fn Input.announce_overlaps(edit self) {
   var news = List<Entry>()
-  books = store.load(folder, entry => if entry.number > announced { news.push(entry) })
-  count = books.shelves.get(shelf)?.count else fail Refusal.abandoned("the stocktake was closed")
-  if count.number() != number {
+  books = store.load(@folder, entry => if entry.number > @announced { news.push(entry) })
+  count = books.shelves.get(@shelf)?.count else fail Refusal.abandoned("the stocktake was closed")
+  if count.number() != @count {
     fail Refusal.abandoned("count {count.number()} has taken over")
   }
 
   count.check_under_way()
   for entry in news {
     for event in entry.events {
-      if views.announcement(entry.number, event, books, shelf, number) is some(line) {
+      if views.announcement(entry.number, event, books, @shelf, @count) is some(line) {
         io.write_stdout(line)
       }
     }
-  }
 
-  news.last()?.number else announced
+    @announced = entry.number
+  }
 }
 
 // A side of a race can't fail, so this returns its failure.
@@ -126,35 +200,3 @@ fn next_change(edit watch: TreeWatch) -> Wake {
 }
 
 type Wake = changed | nothing | failed(io.Error)
-
-// Counts a shelf, and returns the last thing to print.
-pub fn run(folder: Path, shelf: Name, again: Bool) -> Text {
-  var watch = store.watch(folder)
-  (number, _presence) = store.start_at_terminal(folder, shelf, again)
-  io.write_stdout("#{number} started counting {shelf}\n{instructions}")
-
-  var sheet = Sheet {}, announced = number
-  loop {
-    (wake, input) = tasks.race(() => next_change(edit watch), () => Stdin.read(4096))
-    match wake {
-      :changed => announced = announce_overlaps(folder, shelf, number, announced)
-      :nothing => {}
-      :failed(e) => fail e
-    }
-
-    match input {
-      :ok(bytes) => if sheet.feed(bytes) { break }
-      :closed => if sheet.feed("\n") or sheet.is_done {
-        break
-      } else {
-        fail Refusal.abandoned("the input ended before done")
-      }
-      :timed_out | :canceled => {}
-      :failed(_) | :malformed => fail Refusal.abandoned("the input can't be read")
-    }
-  }
-
-  event = Event.finished(shelf, number, sheet.found())
-  (entry, books) = store.record(folder, event)
-  views.receipt(entry, event, books)
-}
