@@ -19,7 +19,8 @@ pub type Event =
   | shelves_added(List<Name>)
   | moved(Movement)
   | begun
-  | started(shelf: Name, again: Bool, at_terminal: Bool)
+  // A live count is one that the `count` command takes, from a terminal or from a pipe.
+  | started(shelf: Name, again: Bool, is_live: Bool)
   | finished(shelf: Name, count: Int, found: List<Lot>)
   | confirmed(shelf: Name, count: Int, before: List<Int>, after: List<Int>)
   | crashed(Crash)
@@ -95,9 +96,9 @@ pub fn Books.apply(edit self, entry: Int, event: Event) {
       if @is_stocktake_open { fail Refusal.stocktake_open }
       @is_stocktake_open = true
     }
-    :started(name, again, at_terminal) => {
+    :started(name, again, is_live) => {
       @check_countable(name)
-      @shelves[name].start(entry, again, at_terminal)
+      @shelves[name].start(entry, again, is_live)
     }
     :finished(name, count, found) => {
       @check_countable(name)

@@ -13,7 +13,7 @@ import ./options { Command, Options, Paper }
 import ./refusal { Refusal }
 import ./report
 import ./store
-import ./terminal_count
+import ./live_count
 import ./views
 
 // Nobody is given a receipt for anything but what has just been recorded.
@@ -77,7 +77,7 @@ fn run(folder: Path, command: Command) -> Text {
     :begin => record(folder, :begun)
     :start(shelf, options) => record(folder, :started(shelf, options.again, false))
     :finish(shelf, count, options) => record(folder, :finished(shelf, count, options.found))
-    :count(shelf, options) => terminal_count.run(folder, shelf, options.again)
+    :count(shelf, options) => live_count.run(folder, shelf, options.again)
     :recheck(shelf, count, found, options) =>
       record_recheck(folder, :rechecked(shelf, count, found), options.after)
     :confirm(shelf, count, answers) =>

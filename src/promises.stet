@@ -506,13 +506,13 @@ spec fn Step.distrusts_crashes(self) -> Bool {
 spec fn Step.makes_progress(self) -> Bool {
   count = @now.count else return not (@event is :started(name, _, _) and name == @name)
   match @event {
-    :started(name, _, at_terminal) if name == @name =>
-      count.overlaps.size == 0 and count.at_terminal == at_terminal
+    :started(name, _, is_live) if name == @name =>
+      count.overlaps.size == 0 and count.is_live == is_live
     :finished(name, _, _) if name == @name => count.stage is :finished(_)
     :rechecked(name, _, _) if name == @name =>
-      count.stage is :finished(_) and @was.count?.at_terminal == count.at_terminal
+      count.stage is :finished(_) and @was.count?.is_live == count.is_live
     else => @was.count is some(earlier)
-      and count.at_terminal == earlier.at_terminal
+      and count.is_live == earlier.is_live
       and (@is_crash() or identical(count.stage, earlier.stage))
   }
 }
@@ -610,7 +610,7 @@ pub spec fn Revision.corrects_count(
     or earlier.came_after.has(@original)
     or any change in earlier.overlaps { change.entry == @original }
   count.sight.start == earlier.sight.start
-    and count.at_terminal == earlier.at_terminal
+    and count.is_live == earlier.is_live
     and identical(count.stage, earlier.stage)
     and identical(count.sight.rechecks, earlier.sight.rechecks)
     and (every item: Item {

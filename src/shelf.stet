@@ -37,7 +37,7 @@ pub type Stage = counting | interrupted(Crash) | finished(found: Tally)
 pub data Count {
   sight: Sight,
   stage: Stage,
-  at_terminal: Bool,       // A process has to stay alive until it's finished.
+  is_live: Bool,           // A `count` command is taking it, and has to last until it's finished.
   expected: Tally,         // What the shelf should have held, leaving out the overlaps.
   overlaps: List<Change>,  // The movements that the counter may or may not have seen.
   // The net gain from each other shelf, by the moves that the counter didn't see.
@@ -240,7 +240,7 @@ spec fn takes_its_part(
 }
 
 // It takes `again` to throw away a count that's accepted, or that someone may still be making.
-pub fn Shelf.start(edit self, number: Int, again: Bool, at_terminal: Bool) {
+pub fn Shelf.start(edit self, number: Int, again: Bool, is_live: Bool) {
   if not again and @count is some(count) {
     if count.is_accepted() { fail Refusal.already_counted(count.number()) }
     if count.stage is :counting { fail Refusal.being_counted(count.number()) }
@@ -249,7 +249,7 @@ pub fn Shelf.start(edit self, number: Int, again: Bool, at_terminal: Bool) {
   @count = Count {
     sight: Sight { start: number },
     stage: :counting,
-    at_terminal,
+    is_live,
     expected: @stock,
     overlaps: [],
   }
@@ -319,7 +319,7 @@ pub fn Shelf.confirm(edit self, number: Int, before: [Int], after: [Int]) {
       and @count is some(now)
       and was.sight.start == number
       and now.sight.start == number
-      and now.at_terminal == was.at_terminal
+      and now.is_live == was.is_live
       and identical(now.stage, was.stage)
       and identical(now.sight.rechecks, was.sight.rechecks)
       and now.overlaps.size == 0

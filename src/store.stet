@@ -84,7 +84,7 @@ pub fn record_recheck(folder: Path, recheck: Event, after: Int?) -> (Int, Books)
 }
 
 // Starts a count that's interrupted unless it's finished before the lock is released.
-pub fn start_at_terminal(folder: Path, shelf: Name, again: Bool) -> (Int, io.Lock) {
+pub fn start_live_count(folder: Path, shelf: Name, again: Bool) -> (Int, io.Lock) {
   claim append.calls.size <= 1
   claim if succeeds { is_recorded(result.0, :started(shelf, again, true)) }
 

@@ -23,8 +23,8 @@ fn command_for(event: Event) -> Text {
       "{command} {goods_words(movement.lots)}{if movement.is_late { " --late" } else { "" }}"
     }
     :begun => "begin"
-    :started(shelf, again, at_terminal) =>
-      "{if at_terminal { "count" } else { "start" }} {shelf}{if again { " --again" } else { "" }}"
+    :started(shelf, again, is_live) =>
+      "{if is_live { "count" } else { "start" }} {shelf}{if again { " --again" } else { "" }}"
     :finished(shelf, count, []) => "finish {shelf} {count} --empty"
     :finished(shelf, count, found) => "finish {shelf} {count} {goods_words(found)}"
     :rechecked(shelf, count, found) => "recheck {shelf} {count} {goods_words(found)}"

@@ -1,8 +1,8 @@
 // The folder `terminals`, by which a `count` command that has died is noticed.
 part of store
 
-// A terminal that's counting a shelf holds a lock on this folder. Unlike a process id, that can't
-// outlive it or pass to another program. It's only taken or tried under the journal's lock.
+// A `count` command holds a lock on this folder, even if it reads a pipe. Unlike a process id, that
+// can't outlive it or pass to another program. It's only taken or tried under the journal's lock.
 fn presence_path(folder: Path, shelf: Name) -> Path { "{folder}/terminals/{shelf.text()}/" }
 
 fn show_presence(folder: Path, shelf: Name) -> io.Lock {
@@ -12,7 +12,7 @@ fn show_presence(folder: Path, shelf: Name) -> io.Lock {
   }
 }
 
-fn is_terminal_open(folder: Path, shelf: Name) -> Bool {
+fn is_present(folder: Path, shelf: Name) -> Bool {
   _probe = io.lock(presence_path(folder, shelf), 0s, shared: true) catch e {
     return match e.reason {
       :busy => true
@@ -26,5 +26,5 @@ fn is_terminal_open(folder: Path, shelf: Name) -> Bool {
 
 fn is_counter_gone(folder: Path, name: Name, shelf: Shelf) -> Bool {
   count = shelf.count else return false
-  count.at_terminal and count.stage is :counting and not is_terminal_open(folder, name)
+  count.is_live and count.stage is :counting and not is_present(folder, name)
 }

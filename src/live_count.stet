@@ -1,5 +1,5 @@
-// The `count` command, which starts a count, reads what's found a line at a time, and finishes it.
-// The lines are typed at a terminal, or else come from a pipe or a file.
+// A live count: the `count` command starts it, reads what's found a line at a time, and finishes
+// it. The lines are typed at a terminal, or else come from a pipe or a file.
 //
 // Nothing is cleaned up if it's stopped, by Ctrl-C or by anything else. The kernel releases its
 // lock, and the next command sees from that that the count was interrupted.
@@ -23,7 +23,7 @@ const instructions =
 // Counts a shelf, and returns the last thing to print.
 pub fn run(folder: Path, shelf: Name, again: Bool) -> Text {
   watch = store.watch(folder)
-  (number, _presence) = store.start_at_terminal(folder, shelf, again)
+  (number, _presence) = store.start_live_count(folder, shelf, again)
   io.write_stdout("#{number} started counting {shelf}\n{instructions}")
 
   var input = Input { folder, shelf, count: number, watch, announced: number }
