@@ -46,20 +46,15 @@ None.
   movement puts the count in doubt, so it's always judged by the books.
 - A movement's command that fails and leaves nothing in the journal, or is killed before it writes, spoils
   no count. So one that exits with 3 ends by saying to look at `log`, and to enter it again with `--late`.
-- A recheck, a void or a correction isn't a movement. It overlaps no count, can't be voided or corrected,
-  and gives no advice about `--late` if it exits with 3.
+- A recheck, a void or a correction isn't a movement. It overlaps no count, and gives no advice
+  about `--late` if it exits with 3.
 
 ### Counts and rechecks
 - A count was made between its start and its finish. For `count` from a pipe, that's until the input
   ends, which is often an instant.
-- A count covers a whole shelf, so whatever it doesn't list was found to be absent. An empty shelf
-  has to be called so, by `--empty` or by typing `empty`.
-- Any movement on a shelf overlaps its count, even if it's of another size or is put back.
-- A confirmation says, for each movement that overlaps the count, whether the counter's figures
-  already show it.
-- One stocktake is open at a time. It won't close until every shelf has an accepted count, unless
-  `--partial` leaves the others as they are. Their counts are then dropped.
-- `stock` doesn't include a count's adjustment until the close.
+- A movement on the shelf overlaps a count even if it's of another size, or is put back.
+- Only one stocktake is open at a time. An accepted count stays so until its close, unless someone starts it
+  `--again`, enters a `--late` movement on its shelf, or corrects a movement that was confirmed for it.
 - For `count`, `empty` after some goods is an unreadable line. `done` before any isn't taken, but isn't
   asked about again. `undo` takes back the last line of goods, and never an unreadable one.
 - For a recheck, a movement has moved a size if its present goods name it, even if it's an opening, or is
@@ -70,10 +65,12 @@ None.
 ### Voids and corrections
 - Each is a new entry, and nothing is taken out of the journal. `log` marks the movement's line with its
   latest one, and a running `count` shows each one of a movement that overlaps it.
-- Both are refused for a movement that's been voided. So is a correction to the goods that the movement
-  has now, item by item, or of an opening to loose diapers.
-- A correction withdraws no answer of a count that a close has used. Overlaps are listed in entry order,
-  with their corrected goods.
+- Both are refused for an entry that isn't a movement, or one that's been voided. So is a correction to
+  the goods that the movement has now, item by item, or of an opening to loose diapers.
+- Where closes have used counts that saw the movement, the difference only goes to what the first of them
+  should have expected. Otherwise it goes to the stock, and to what the open count expects if that saw it.
+- A correction withdraws only the open count's answer for that movement. Other answers stand, and so do
+  those of a count that a close used. Overlaps are listed in entry order, with their corrected goods.
 - The receipt takes each shelf, a move's source first. It names the close that put it right, or else says
   how its count stands, if that's finished. If the sizes that it changes were judged differently, it names
   a close for each size that one put right, and says how the count stands if any is left. The warnings of
@@ -96,6 +93,7 @@ None.
 - `last-entry` is garbled unless it's a file with just a decimal number in it. If it's there but can't
   be read, commands stop before they record anything, since it may be intact. If it can't be renewed,
   the command warns of that and succeeds.
-- A command that finds `unsynced` left behind saves the journal afresh even if it only reads. It stops if
-  it has no room for a copy, or may not write there.
+- After a write that may not have reached the disk, a file called `unsynced` is left behind. The next
+  command then saves the journal afresh, even if it only reads. It stops if it has no room for a copy,
+  or may not write there.
 - A command that has waited 10 seconds for an earlier one says so, once, and goes on waiting.
