@@ -249,6 +249,16 @@ fn Books.amend(edit self, amendment: Amendment) {
       }
   }
 
+  // An opening keeps each size, and what one end of a move gains, the other loses.
+  prove every size: Name {
+    here = amendment.difference(amendment.was.shelf).total(size)
+    match amendment.was.action {
+      :deliver | :handout => true
+      :open => here == 0
+      :move(to) => here + amendment.difference(to).total(size) == 0
+    }
+  }
+
   @shelves[amendment.was.shelf].amend(amendment.was.shelf, amendment)
   if amendment.was.destination() is some(to) { @shelves[to].amend(to, amendment) }
   @amendments[amendment.entry] = amendment

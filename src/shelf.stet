@@ -84,6 +84,7 @@ fn Count.amend(edit self, shelf: Name, amendment: Amendment, gain: Tally) {
   if @has_overlap(entry) {
     // Any answer was about other diapers, so a corrected overlap has to be confirmed afresh.
     @forget_overlap(Change(entry, amendment.was, shelf))
+    prove identical(apart_from(@overlaps, entry), apart_from(old @overlaps, entry))
     if amendment.now is some(now) { insert_in_order(edit @overlaps, Change(entry, now, shelf)) }
   } else {
     @note_unseen(amendment.was.other_end(shelf), @sight.unseen_part(entry, gain))
